@@ -1,0 +1,60 @@
+// Addresses, and the ranges that assign them to response zones. All are within one town.
+
+// These limits are what the files' columns can hold.
+pub type HouseNumber = Int where 0 <= it <= 999_999
+pub type Zone = Int where 0 <= it <= 99_999
+
+pub type Side = odd | even
+
+pub fn side_of(number: Int) -> Side {
+  if number % 2 == 0 { :even } else { :odd }
+}
+
+pub table Sides | letter: Str {
+  odd           | "O"
+  even          | "E"
+  both          | "B"
+}
+
+pub fn Sides.only(side: Side) -> Sides {
+  match side {
+    :odd => :odd
+    :even => :even
+  }
+}
+
+pub fn Sides.has(self, side: Side) -> Bool { self == :both or self == Sides.only(side) }
+
+pub data Address { street: Text, number: HouseNumber }
+
+// The house numbers from low to high, on one side of a street or on both.
+pub data Block { street: Text, low: HouseNumber, high: HouseNumber, sides: Sides } where low <= high
+
+pub fn Block.has(self, address: Address) -> Bool {
+  // One side of a street never takes in a house from the other.
+  claim if result and @sides == :odd { address.number % 2 == 1 }
+  claim if result and @sides == :even { address.number % 2 == 0 }
+
+  address.street == @street
+    and @low <= address.number <= @high
+    and @sides.has(side_of(address.number))
+}
+
+Block is Shown {
+  fn text(self) -> Text { "{@street} {@low}-{@high} {@sides.name}" }
+}
+
+pub data Range { block: Block, zone: Zone }
+
+test "a block has its ends, and only its own sides and street" {
+  block = Block { street: "ELM ST", low: 3, high: 6, sides: each(Sides.all) }
+  numbers: List<HouseNumber> = [2, 3, 4, 5, 6, 7]
+  expected: List<HouseNumber> = match block.sides {
+    :odd => [3, 5]
+    :even => [4, 6]
+    :both => [3, 4, 5, 6]
+  }
+
+  expect numbers.filter(number => block.has(Address { street: "ELM ST", number })) == expected
+  expect not numbers.any(number => block.has(Address { street: "OAK ST", number }))
+}
