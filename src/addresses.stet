@@ -40,6 +40,22 @@ pub fn Block.has(self, address: Address) -> Bool {
     and @sides.has(side_of(address.number))
 }
 
+pub fn Block.first(self) -> Address { Address { street: @street, number: @low } }
+
+// Makes one block of two that face each other, such as 1-9 odd and 2-10 even.
+pub fn Block.joined(self, next: Block) -> Block? {
+  claim if result is some(both) {
+    both.has(both.first())
+      and every address: Address { both.has(address) == (@has(address) or next.has(address)) }
+  }
+
+  are_opposite = (@sides, next.sides) is (:odd, :even) | (:even, :odd)
+  are_level = next.low == @low + 1 and (next.high - @high).abs() == 1
+  ends_are_real = @has(@first()) and @sides.has(side_of(@high))
+  if not (@street == next.street and are_opposite and are_level and ends_are_real) { return none }
+  Block { ..self, high: max(@high, next.high), sides: :both }
+}
+
 Block is Shown {
   fn text(self) -> Text { "{@street} {@low}-{@high} {@sides.name}" }
 }

@@ -14,14 +14,19 @@ pub spec fn Runs.owner_of(self, number: Int) -> Size? {
   @sorted.first_where(run => run.has(number))?.owner
 }
 
-// Where runs overlap, the one that starts lowest owns the numbers, or the first given of those.
-pub fn Runs.of(runs: [Run]) -> Runs {
-  claim every number: Int {
-    match result.owner_of(number) {
+// Whether just the numbers in these runs have owners, and each got its owner from one of them.
+pub spec fn Runs.is_made_of(self, runs: [Run]) -> Bool {
+  every number: Int {
+    match @owner_of(number) {
       some(owner) => any run in runs { run.has(number) and run.owner == owner }
       none => every run in runs { not run.has(number) }
     }
   }
+}
+
+// Where runs overlap, the one that starts lowest owns the numbers, or the first given of those.
+pub fn Runs.of(runs: [Run]) -> Runs {
+  claim result.is_made_of(runs)
 
   by_low = runs.sorted_by(run => run.low)
   var sorted = List<Run>()
