@@ -1,0 +1,122 @@
+// Standard spellings, so that "North Main Street" and "N. MAIN ST" are the same street.
+
+// In capitals, with single spaces, and without periods or commas.
+pub fn tidy(name: Str) -> Text {
+  name.upper_ascii().replace(".", " ").replace(",", " ").words().list().join(" ")
+}
+
+// A street is [direction] name [type] [direction]. The parts around the name are abbreviated. The
+// name isn't, since a town may have both an EAST ST and an E ST.
+pub fn standard_street(street: Str) -> Text {
+  tidied =
+    tidy(street.upper_ascii().replace(",", " ").words().map(word => undotted(word)).join(" "))
+  words = tidied.words().list()
+  var name = words[..], before = List<Text>(), after = List<Text>()
+
+  // In AVENUE N, the letter is the name.
+  is_lettered = name.size == 2 and street_type(name[0]) is not none
+  if name.size > 1 and not is_lettered and direction(name[name.size - 1]) is some(found) {
+    after.push(found.short)
+    name = name[..name.size - 1]
+  }
+
+  if name.size > 1 and street_type(name[name.size - 1]) is some(found) {
+    after.insert(0, found.short)
+    name = name[..name.size - 1]
+  }
+
+  if name.size > 1 and direction(name[0]) is some(found) {
+    before.push(found.short)
+    name = name[1..]
+  }
+
+  for at, word in name {
+    before.push(name_word(word, ends_name: at > 0 and at == name.size - 1))
+  }
+
+  (before + after).join(" ")
+}
+
+// Inside a name, a street type is spelled out, as in COUNTY ROAD 5, and a title is abbreviated. ST
+// and DR could be either, and are taken for titles unless they end a name of several words.
+fn name_word(word: Str, ends_name: Bool) -> Text {
+  if not ends_name and title(word) is some(found) { return found.short }
+  if street_type(word) is some(found) { found.name.upper_ascii() } else { word }
+}
+
+// Keeps N.W. from becoming two words.
+fn undotted(word: Str) -> Text {
+  joined = word.replace(".", "")
+  if direction(joined) is none { word } else { joined }
+}
+
+table Direction | short: Str {
+  north         | "N"
+  south         | "S"
+  east          | "E"
+  west          | "W"
+  northeast     | "NE"
+  northwest     | "NW"
+  southeast     | "SE"
+  southwest     | "SW"
+}
+
+fn direction(word: Str) -> Direction? {
+  Direction.all.first_where(each => word == each.short or word.equals_no_case_ascii(each.name))
+}
+
+table Title | short: Str {
+  doctor    | "DR"
+  fort      | "FT"
+  mount     | "MT"
+  saint     | "ST"
+}
+
+fn title(word: Str) -> Title? {
+  Title.all.first_where(each => word == each.short or word.equals_no_case_ascii(each.name))
+}
+
+// The short forms are the US Postal Service's.
+table StreetType | short: Str | others: Str {
+  alley          | "ALY"      | ""
+  avenue         | "AVE"      | "AV AVEN AVN"
+  boulevard      | "BLVD"     | "BOUL BLV"
+  bypass         | "BYP"      | ""
+  circle         | "CIR"      | "CIRC CRCL"
+  court          | "CT"       | "CRT"
+  cove           | "CV"       | ""
+  crescent       | "CRES"     | ""
+  crossing       | "XING"     | ""
+  drive          | "DR"       | "DRV"
+  expressway     | "EXPY"     | "EXPWY"
+  extension      | "EXT"      | "EXTN"
+  freeway        | "FWY"      | "FRWY"
+  heights        | "HTS"      | ""
+  highway        | "HWY"      | "HIWAY"
+  lane           | "LN"       | ""
+  parkway        | "PKWY"     | "PKY"
+  place          | "PL"       | ""
+  plaza          | "PLZ"      | ""
+  point          | "PT"       | ""
+  road           | "RD"       | ""
+  route          | "RTE"      | "RT"
+  square         | "SQ"       | "SQR"
+  street         | "ST"       | "STR"
+  terrace        | "TER"      | "TERR"
+  trail          | "TRL"      | ""
+  turnpike       | "TPKE"     | "TRNPK"
+}
+
+const street_types: Map<Text, StreetType> = street_types_by_spelling()
+
+fn street_types_by_spelling() -> Map<Text, StreetType> {
+  var types = Map<Text, StreetType>()
+  for kind in StreetType.all {
+    spellings = "{kind.name.upper_ascii()} {kind.short} {kind.others}"
+    for spelling in spellings.words() { types[spelling] = kind }
+  }
+
+  types
+}
+
+fn street_type(word: Str) -> StreetType? { street_types.get(word) }
