@@ -8,6 +8,7 @@ pub table Reason | code: Str {
   bad_name       | "E05"
   bad_sides      | "E06"
   empty_range    | "E07"
+  misplaced      | "E08"
 }
 
 pub data Fault { reason: Reason, message: Text }

@@ -1,0 +1,31 @@
+import ./samples { fixed, sample_guide }
+
+fn flaws_of(rows: [Text]) -> List<Text> {
+  _ = parse(fixed(rows)) catch bad { return bad.flaws.map(flaw => "{flaw.line}: {flaw.message}") }
+  []
+}
+
+test "a guide in standard form is written as it was read" {
+  expect parse(sample_guide()).file() == sample_guide()
+}
+
+test "any other guide is standardized and sorted" {
+  given = fixed(["C|Ashby|0", "R|Oak Avenue|0|100|O|1", "R|elm street|1|9|B|1", "Z|1|City"])
+  expect parse(given).file()
+    == fixed(["Z|1|CITY", "C|ASHBY|0", "R|ELM ST|1|9|B|1", "R|OAK AVE|1|99|O|1"])
+}
+
+test "each damaged line is named" {
+  expect flaws_of(["R|ELM ST|1|9|B|1", "Z|1|A", "Z|1|B", "C|ASHBY|0", "C|Ashby|1", "H|ASHBY|1"])
+    == [
+      "1: a range has to follow its town's C record",
+      "3: zone 1 is listed twice",
+      "5: ASHBY is listed twice",
+      "6: a guide's records begin with Z, C or R",
+    ]
+}
+
+test "a guide can't have an address in two zones, or a zone with no center" {
+  expect flaws_of(["Z|1|A", "C|ASHBY|0", "R|ELM ST|1|9|B|1", "R|ELM STREET|5|15|O|2"])
+    == ["4: zone 2 has no Z record", "4: line 3 puts ELM ST 5-9 odd in another zone"]
+}

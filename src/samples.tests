@@ -1,0 +1,37 @@
+// Builds test files from README.md's layouts, without the program's own writer.
+
+// Each row is a record's fields with | between them, as in "I|ELM ST|1|99|O|12".
+pub fn fixed(rows: [Text]) -> Text {
+  var file = ""
+  for row in rows {
+    file.add(match row.split('|').list() {
+      ["Z", zone, center] => "Z {digits(zone, 5)} {center}"
+      ["T", number, count] => "T {digits(number, 6)} {digits(count, 6)}"
+      ["N", from, to] => "N {from.pad_end(48)} {to}"
+      [letter, town, number] => "{letter} {town.pad_end(28)} {digits(number, 6)}"
+      [letter, street, low, high, sides, zone] =>
+        "{letter} {street.pad_end(48)} {digits(low, 6)} {digits(high, 6)} {sides} {digits(zone, 5)}"
+      else => row
+    })
+
+    file.add("\n")
+  }
+
+  file
+}
+
+fn digits(number: Str, width: Size) -> Text { number.pad_start(width, '0') }
+
+pub fn sample_guide() -> Text {
+  fixed([
+    "Z|1|CITY POLICE",
+    "Z|2|COUNTY SHERIFF",
+    "Z|3|COUNTY SHERIFF",
+    "C|ASHBY|6",
+    "R|ELM ST|1|100|B|1",
+    "R|OAK AVE|1|99|O|1",
+    "R|OAK AVE|2|98|E|2",
+    "C|BOLTON|0",
+    "R|ELM ST|1|100|B|3",
+  ])
+}
