@@ -9,10 +9,43 @@ pub table Reason | code: Str {
   bad_sides      | "E06"
   empty_range    | "E07"
   misplaced      | "E08"
+  no_header      | "E10"
+  no_trailer     | "E11"
+  wrong_trailer  | "E12"
+  wrong_count    | "E13"
 }
 
 pub data Fault { reason: Reason, message: Text }
 
 pub fn Fault.new(reason: Reason, take message: Text) -> Fault { Fault { reason, message } }
+
+pub data Rejection { line: Size, fault: Fault }
+
+// The line number of a fault that's in no one line.
+pub const whole_file = 0
+
+pub fn Rejection.new(line: Size, reason: Reason, take message: Text) -> Rejection {
+  Rejection { line, fault: Fault { reason, message } }
+}
+
+pub data Rejected { rejections: List<Rejection> } where not rejections.is_empty()
+
+pub fn Rejected.only(line: Size, reason: Reason, take message: Text) -> Rejected {
+  Rejected { rejections: [Rejection(line, reason, message)] }
+}
+
+pub fn reject_if_any(rejections: [Rejection]) {
+  claim succeeds == rejections.is_empty()
+
+  if not rejections.is_empty() {
+    fail Rejected { rejections: rejections.sorted_by(each => each.line) }
+  }
+}
+
+pub fn Rejected.file(self) -> Text {
+  @rejections
+    .map(each => "{each.fault.reason.code} {each.line.zero_pad(7)} {each.fault.message}\n")
+    .join("")
+}
 
 expect Set.of(Reason.all.map(reason => "{reason.code}")).size == Reason.all.size

@@ -1,0 +1,98 @@
+// A town's numbered batch of changes: a header, the changes, and a trailer that counts them.
+import ./addresses { Range }
+import ./columns
+import ./faults { Fault, Rejected, Rejection }
+import ./guide { BatchNumber }
+
+pub data Header { line: Size, town: Text, number: BatchNumber }
+pub data Insertion { line: Size, range: Range }
+
+// A deletion or a retirement. Only a retirement may leave its addresses with no zone.
+pub data Removal { line: Size, range: Range, retires: Bool }
+pub data Renaming { line: Size, from: Text, to: Text }
+data Trailer { line: Size, number: BatchNumber, count: Size }
+
+pub data Batch {
+  header: Header,
+  insertions: List<Insertion> = [],
+  removals: List<Removal> = [],
+  renamings: List<Renaming> = [],
+}
+
+type Record =
+  | header(Header)
+  | insertion(Insertion)
+  | removal(Removal)
+  | renaming(Renaming)
+  | trailer(Trailer)
+
+pub fn parse(file: [u8]) -> Batch {
+  var records = List<Record>(), rejections = List<Rejection>()
+  for line in columns.lines_of(file) {
+    records.push(parse_record(line)) catch fault {
+      rejections.push(Rejection { line: line.number, fault })
+    }
+  }
+
+  faults.reject_if_any(rejections)
+  assemble(records)
+}
+
+fn parse_record(source: columns.Line) -> Record {
+  line = source.number
+  source.parse((edit fields) => match source.letter() {
+    'H' => Record.header(Header { line, town: fields.name(:town), number: fields.number(:batch) })
+    'I' => :insertion(Insertion { line, range: fields.range() })
+    'D' => :removal(Removal { line, range: fields.range(), retires: false })
+    'X' => :removal(Removal { line, range: fields.range(), retires: true })
+    'N' => :renaming(Renaming { line, from: fields.street(), to: fields.street() })
+    'T' => :trailer(Trailer { line, number: fields.number(:batch), count: fields.number(:count) })
+    else => fail Fault(:unknown_record, "a batch's records begin with H, I, D, X, N or T")
+  })
+}
+
+fn assemble(records: [Record]) -> Batch {
+  // A batch is accepted only if its trailer is its own, and counts the changes that it ends up
+  // with.
+  claim if succeeds {
+    records.last() is some(:trailer(trailer))
+      and trailer.number == result.header.number
+      and trailer.count == records.size - 2
+      and trailer.count == result.insertions.size + result.removals.size + result.renamings.size
+  }
+
+  some(:header(header)) = records.first()
+    else fail Rejected.only(faults.whole_file, :no_header, "the batch doesn't begin with a header")
+  some(:trailer(trailer)) = records.last()
+    else fail Rejected.only(faults.whole_file, :no_trailer, "the batch doesn't end with a trailer")
+
+  changes = records[1..records.size - 1]
+  var batch = Batch { header }
+  for at, change in changes {
+    invariant batch.header == header
+      and at == batch.insertions.size + batch.removals.size + batch.renamings.size
+
+    match change {
+      :insertion(insertion) => batch.insertions.push(insertion)
+      :removal(removal) => batch.removals.push(removal)
+      :renaming(renaming) => batch.renamings.push(renaming)
+      :header(Header { line, .. }) | :trailer(Trailer { line, .. }) => fail Rejected.only(
+        line,
+        :misplaced,
+        "a file holds one batch, with one header and one trailer",
+      )
+    }
+  }
+
+  if trailer.number != header.number {
+    message = "the trailer is for batch {trailer.number}, but this is batch {header.number}"
+    fail Rejected.only(trailer.line, :wrong_trailer, message)
+  }
+
+  if trailer.count != changes.size {
+    message = "the trailer's count is {trailer.count}, but the batch has {changes.size}"
+    fail Rejected.only(trailer.line, :wrong_count, message)
+  }
+
+  batch
+}

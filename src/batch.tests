@@ -1,0 +1,57 @@
+import ./samples { fixed }
+
+fn rejections_of(file: Str) -> Text {
+  _ = parse(file) catch rejected { return rejected.file() }
+  ""
+}
+
+fn sample() -> Text {
+  fixed([
+    "H|Ashby|7",
+    "D|ELM ST|1|9|O|1",
+    "I|ELM ST|1|9|O|2",
+    "X|ELM ST|2|8|E|1",
+    "N|Oak Avenue|King Road",
+    "T|7|4",
+  ])
+}
+
+test "each kind of change is read" {
+  batch = parse(sample())
+  expect batch.header == Header { line: 1, town: "ASHBY", number: 7 }
+  expect batch.insertions.map(each => (each.line, each.range.zone)) == [(3, 2)]
+  expect batch.removals.map(each => (each.line, each.retires)) == [(2, false), (4, true)]
+  expect batch.renamings == [Renaming { line: 5, from: "OAK AVE", to: "KING RD" }]
+}
+
+test "a batch that's cut short anywhere is rejected" {
+  whole = sample()
+  for size in 0..whole.size - 1 { expect rejections_of(whole[..size]) != "" }
+}
+
+test "a batch that loses or repeats any line is rejected" {
+  whole = sample()
+  for line in whole.lines() {
+    expect rejections_of(whole.replace(line, "")) != ""
+    expect rejections_of(whole.replace(line, "{line}\n{line}")) != ""
+  }
+}
+
+test "faults in the header and the trailer have their own codes" {
+  expect rejections_of("") == "E10 0000000 the batch doesn't begin with a header\n"
+  expect rejections_of(fixed(["H|A|7"])) == "E11 0000000 the batch doesn't end with a trailer\n"
+  expect rejections_of(fixed(["H|A|7", "T|8|0"]))
+    == "E12 0000002 the trailer is for batch 8, but this is batch 7\n"
+  expect rejections_of(fixed(["H|A|7", "T|7|1"]))
+    == "E13 0000002 the trailer's count is 1, but the batch has 0\n"
+  expect rejections_of(fixed(["H|A|7", "T|7|0", "H|A|7", "T|7|2"]))
+    == "E08 0000002 a file holds one batch, with one header and one trailer\n"
+  expect rejections_of(fixed(["H|A|7", "T|7|0"])) == ""
+}
+
+test "every damaged line is reported" {
+  expect rejections_of(fixed(["H|A|7", "R|ELM ST|1|9|O|1", "N|ELM ST|", "T|7|2"])).lines() == [
+    "E02 0000002 a batch's records begin with H, I, D, X, N or T",
+    "E05 0000003 the street is blank",
+  ]
+}
