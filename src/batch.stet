@@ -16,7 +16,7 @@ pub data Batch {
   header: Header,
   insertions: List<Insertion> = [],
   removals: List<Removal> = [],
-  renamings: List<Renaming> = [],
+  renamings: Map<Text, Renaming> = Map(),  // by the street's old name
 }
 
 type Record =
@@ -75,7 +75,10 @@ fn assemble(records: [Record]) -> Batch {
     match change {
       :insertion(insertion) => batch.insertions.push(insertion)
       :removal(removal) => batch.removals.push(removal)
-      :renaming(renaming) => batch.renamings.push(renaming)
+      :renaming(renaming) => if batch.renamings.put(renaming.from, renaming) is some(earlier) {
+        message = "line {earlier.line} also renames {renaming.from}"
+        fail Rejected.only(renaming.line, :renamed_twice, message)
+      }
       :header(Header { line, .. }) | :trailer(Trailer { line, .. }) => fail Rejected.only(
         line,
         :misplaced,

@@ -21,7 +21,7 @@ test "each kind of change is read" {
   expect batch.header == Header { line: 1, town: "ASHBY", number: 7 }
   expect batch.insertions.map(each => (each.line, each.range.zone)) == [(3, 2)]
   expect batch.removals.map(each => (each.line, each.retires)) == [(2, false), (4, true)]
-  expect batch.renamings == [Renaming { line: 5, from: "OAK AVE", to: "KING RD" }]
+  expect batch.renamings.values() == [Renaming { line: 5, from: "OAK AVE", to: "KING RD" }]
 }
 
 test "a batch that's cut short anywhere is rejected" {
@@ -54,4 +54,9 @@ test "every damaged line is reported" {
     "E02 0000002 a batch's records begin with H, I, D, X, N or T",
     "E05 0000003 the street is blank",
   ]
+}
+
+test "a street can be renamed only once" {
+  expect rejections_of(fixed(["H|A|7", "N|ELM ST|OAK ST", "N|Elm Street|ASH ST", "T|7|2"]))
+    == "E35 0000003 line 2 also renames ELM ST\n"
 }

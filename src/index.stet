@@ -1,5 +1,5 @@
 // Finds which of a list of ranges holds each address, without visiting addresses one at a time.
-import ./addresses { Address, Block, Range, Side, Sides, side_of }
+import ./addresses { Address, Block, Range, Side, Sides, Zone, side_of }
 import ./runs { Run, Runs }
 
 // Every address in the ranges has one owner, which is the position of a range that has it.
@@ -88,6 +88,8 @@ spec fn is_grouped(groups: Map<Text, List<Run>>, block: Block, owner: Size, side
 
 // Addresses that all have the same owner, or that all have none.
 pub data Piece { block: Block, owner: Size? }
+
+pub fn Index.zone_of(self, piece: Piece) -> Zone? { @ranges[try piece.owner].zone }
 
 // Whether this piece is a part of `whole`, starts at a real address, and names the right owner.
 pub spec fn Index.is_piece_of(self, piece: Piece, whole: Block) -> Bool {

@@ -35,3 +35,8 @@ pub fn sample_guide() -> Text {
     "R|ELM ST|1|100|B|3",
   ])
 }
+
+// The next batch for the sample guide's first town. Its changes begin on line 2.
+pub fn next_batch(changes: [Text]) -> Text {
+  fixed(["H|ASHBY|7"]) + fixed(changes) + fixed(["T|7|{changes.size}"])
+}

@@ -1,0 +1,95 @@
+// Checks that a batch was written for this guide, before its changes are tried.
+import ./batch { Batch }
+import ./faults { Rejected, Rejection }
+import ./guide { Guide }
+import ./index { Index }
+import ./routing { Routing }
+
+pub fn check_turn(current: Guide, header: batch.Header) {
+  claim succeeds
+    == (current.towns.get(header.town) is some(known) and header.number == known.last_batch + 1)
+
+  town = current.towns.get(header.town)
+    else fail Rejected.only(header.line, :unknown_town, "{header.town} isn't in the guide")
+  if header.number <= town.last_batch {
+    message = "the guide is already at batch {town.last_batch} for {header.town}"
+    fail Rejected.only(header.line, :already_applied, message)
+  }
+
+  if header.number > town.last_batch + 1 {
+    message = "batch {town.last_batch + 1} for {header.town} has to come first"
+    fail Rejected.only(header.line, :out_of_turn, message)
+  }
+}
+
+pub fn check_changes(current: Guide, changes: Batch) {
+  require current.towns.has(changes.header.town)
+
+  town = current.towns[changes.header.town].routing
+  faults.reject_if_any(
+    bad_insertions(current, changes)
+      + bad_removals(town, changes)
+      + repeated_removals(changes)
+      + bad_renamings(town, changes)
+  )
+}
+
+fn bad_insertions(current: Guide, changes: Batch) -> List<Rejection> {
+  new_names = Set.of(changes.renamings.map((_, renaming) => renaming.to))
+  var found = List<Rejection>()
+  for insertion in changes.insertions {
+    zone = insertion.range.zone
+    if not current.centers.has(zone) {
+      found.push(Rejection(insertion.line, :unknown_zone, "zone {zone} has no answering center"))
+    }
+
+    // This would bring the old name back, when the town most likely meant the renamed street.
+    street = insertion.range.block.street
+    if changes.renamings.get(street) is some(renaming) and not new_names.has(street) {
+      message = "line {renaming.line} renames {street}, so insert under {renaming.to}"
+      found.push(Rejection(insertion.line, :old_name, message))
+    }
+  }
+
+  found
+}
+
+// Names the first fault of each removal.
+fn bad_removals(town: Routing, changes: Batch) -> List<Rejection> {
+  listed = Index.of(town.ranges)
+  changes.removals.filter_map(removal => {
+    zone = removal.range.zone
+    pieces = listed.split(removal.range.block)
+    piece = try pieces.first_where(each => listed.zone_of(each) != zone)
+    match listed.zone_of(piece) {
+      some(actual) =>
+        Rejection(removal.line, :wrong_zone, "{piece.block} is in zone {actual}, not {zone}")
+      none => Rejection(removal.line, :not_in_guide, "{piece.block} isn't in the guide")
+    }
+  })
+}
+
+fn repeated_removals(changes: Batch) -> List<Rejection> {
+  removed = Index.of(changes.removals.map(removal => removal.range))
+  var found = List<Rejection>()
+  for at, removal in changes.removals {
+    for piece in removed.split(removal.range.block) {
+      if piece.owner is some(owner) and owner != at {
+        message = "line {changes.removals[owner].line} also removes {piece.block}"
+        found.push(Rejection(removal.line, :removed_twice, message))
+        break
+      }
+    }
+  }
+
+  found
+}
+
+fn bad_renamings(town: Routing, changes: Batch) -> List<Rejection> {
+  streets = Set.of(town.ranges.map(range => range.block.street))
+  changes.renamings
+    .filter((street, _) => not streets.has(street))
+    .map(
+      (street, renaming) => Rejection(renaming.line, :unknown_street, "{street} isn't in the guide")
+    )
+}
