@@ -62,6 +62,14 @@ Block is Shown {
 
 pub data Range { block: Block, zone: Zone }
 
+pub spec fn routes(ranges: [Range], address: Address, zone: Zone) -> Bool {
+  any range in ranges { range.block.has(address) and range.zone == zone }
+}
+
+pub spec fn covers(ranges: [Range], address: Address) -> Bool {
+  any range in ranges { range.block.has(address) }
+}
+
 test "a block has its ends, and only its own sides and street" {
   block = Block { street: "ELM ST", low: 3, high: 6, sides: each(Sides.all) }
   numbers: List<HouseNumber> = [2, 3, 4, 5, 6, 7]

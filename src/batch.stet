@@ -1,5 +1,5 @@
 // A town's numbered batch of changes: a header, the changes, and a trailer that counts them.
-import ./addresses { Range }
+import ./addresses { Address, Block, Range }
 import ./columns
 import ./faults { Fault, Rejected, Rejection }
 import ./guide { BatchNumber }
@@ -17,6 +17,32 @@ pub data Batch {
   insertions: List<Insertion> = [],
   removals: List<Removal> = [],
   renamings: Map<Text, Renaming> = Map(),  // by the street's old name
+}
+
+pub fn Batch.new_name(self, street: Str) -> Text {
+  if @renamings.get(street) is some(renaming) { renaming.to } else { street }
+}
+
+pub fn Batch.renamed(self, block: Block) -> Block {
+  Block { ..block, street: @new_name(block.street) }
+}
+
+pub spec fn Batch.new_address(self, address: Address) -> Address {
+  Address { ..address, street: @new_name(address.street) }
+}
+
+pub spec fn Batch.inserts(self, address: Address, zone: Int) -> Bool {
+  any insertion in @insertions {
+    insertion.range.block.has(address) and insertion.range.zone == zone
+  }
+}
+
+pub spec fn Batch.removes(self, address: Address) -> Bool {
+  any removal in @removals { removal.range.block.has(address) }
+}
+
+pub spec fn Batch.retires(self, address: Address) -> Bool {
+  any removal in @removals { removal.retires and removal.range.block.has(address) }
 }
 
 type Record =

@@ -23,6 +23,8 @@ pub table Reason  | code: Str {
   unknown_street  | "E34"
   renamed_twice   | "E35"
   old_name        | "E36"
+  two_zones       | "E40"
+  coverage_lost   | "E41"
 }
 
 pub data Fault { reason: Reason, message: Text }
@@ -44,12 +46,14 @@ pub fn Rejected.only(line: Size, reason: Reason, take message: Text) -> Rejected
   Rejected { rejections: [Rejection(line, reason, message)] }
 }
 
+pub fn Rejected.all(rejections: [Rejection]) -> Rejected {
+  Rejected { rejections: rejections.sorted_by(each => each.line) }
+}
+
 pub fn reject_if_any(rejections: [Rejection]) {
   claim succeeds == rejections.is_empty()
 
-  if not rejections.is_empty() {
-    fail Rejected { rejections: rejections.sorted_by(each => each.line) }
-  }
+  if not rejections.is_empty() { fail Rejected.all(rejections) }
 }
 
 pub fn Rejected.file(self) -> Text {

@@ -1,5 +1,5 @@
 // Finds which of a list of ranges holds each address, without visiting addresses one at a time.
-import ./addresses { Address, Block, Range, Side, Sides, Zone, side_of }
+import ./addresses { Address, Block, Range, Side, Sides, Zone, covers, routes, side_of }
 import ./runs { Run, Runs }
 
 // Every address in the ranges has one owner, which is the position of a range that has it.
@@ -129,6 +129,39 @@ pub fn Index.split(self, block: Block) -> List<Piece> {
   }
 
   pieces
+}
+
+// The parts of a block that no indexed range has.
+pub fn Index.gaps_in(self, block: Block) -> List<Block> {
+  claim every gap in result { gap.has(gap.first()) }
+  claim every address: Address {
+    (any gap in result { gap.has(address) })
+      == (block.has(address) and not covers(@ranges, address))
+  }
+
+  @split(block).filter(piece => piece.owner is none).map(piece => piece.block)
+}
+
+// What's left of these ranges without the indexed addresses.
+pub fn Index.subtract_from(self, ranges: [Range]) -> List<Range> {
+  claim @is_remainder(result, ranges)
+
+  var left = List<Range>()
+  for at, range in ranges {
+    invariant @is_remainder(left, ranges[..at])
+
+    left += @gaps_in(range.block).map(block => Range { block, zone: range.zone })
+  }
+
+  left
+}
+
+pub spec fn Index.is_remainder(self, left: [Range], whole: [Range]) -> Bool {
+  every address: Address {
+    every zone: Zone {
+      routes(left, address, zone) == (routes(whole, address, zone) and not covers(@ranges, address))
+    }
+  }
 }
 
 fn Index.split_side(self, block: Block, side: Side) -> List<Piece> {

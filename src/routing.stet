@@ -1,14 +1,6 @@
 // A town's ranges, which can only exist if they give no address two zones.
-import ./addresses { Address, Block, Range, Zone }
+import ./addresses { Address, Block, Range, Zone, covers, routes }
 import ./index { Index }
-
-pub spec fn routes(ranges: [Range], address: Address, zone: Zone) -> Bool {
-  any range in ranges { range.block.has(address) and range.zone == zone }
-}
-
-pub spec fn covers(ranges: [Range], address: Address) -> Bool {
-  any range in ranges { range.block.has(address) }
-}
 
 pub spec fn gives_one_zone_each(ranges: [Range]) -> Bool {
   every address: Address {

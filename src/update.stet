@@ -1,0 +1,189 @@
+// Tries a batch on a copy of the guide. The order of its lines doesn't matter: the removals are
+// made first, then all the renamings at once, and then the insertions. Only the outcome is judged.
+import ./addresses { Address, Range, Zone, covers, routes }
+import ./batch { Batch }
+import ./faults { Rejected, Rejection }
+import ./guide { Guide, Town }
+import ./index { Index }
+import ./routing { Clash, Routing }
+import ./screening
+
+pub fn apply(current: Guide, changes: Batch) -> Guide {
+  spec name = changes.header.town
+  claim if succeeds {
+    current.towns.get(name) is some(before)
+      and result.towns.get(name) is some(after)
+      and before.last_batch + 1 == changes.header.number
+      and after.last_batch == changes.header.number
+      and keeps_coverage(before.routing.ranges, changes, after.routing.ranges)
+      and does_just_what_it_says(before.routing.ranges, changes, after.routing.ranges)
+  }
+
+  claim if succeeds {
+    identical(result.centers, current.centers) and every other: Text {
+      other == name or identical(result.towns.get(other), current.towns.get(other))
+    }
+  }
+
+  screening.check_turn(current, changes.header)
+  screening.check_changes(current, changes)
+  var updated = copy current
+  updated.towns[changes.header.town] = Town {
+    last_batch: changes.header.number,
+    routing: reroute(current.towns[changes.header.town].routing, changes),
+  }
+
+  updated
+}
+
+pub spec fn keeps_coverage(before: [Range], changes: Batch, after: [Range]) -> Bool {
+  every address: Address {
+    if covers(before, address) and not changes.retires(address) {
+      covers(after, changes.new_address(address))
+    }
+  }
+}
+
+// An address is in a zone exactly if it was inserted there, or was there and wasn't removed.
+pub spec fn does_just_what_it_says(before: [Range], changes: Batch, after: [Range]) -> Bool {
+  every address: Address {
+    every zone: Zone {
+      routes(after, address, zone)
+        == (changes.inserts(address, zone) or is_carried_over(before, changes, address, zone))
+    }
+  }
+}
+
+pub spec fn is_carried_over(before: [Range], changes: Batch, address: Address, zone: Zone) -> Bool {
+  any former: Address {
+    routes(before, former, zone)
+      and not changes.removes(former)
+      and changes.new_address(former) == address
+  }
+}
+
+fn reroute(before: Routing, changes: Batch) -> Routing {
+  claim if succeeds { keeps_coverage(before.ranges, changes, result.ranges) }
+  claim if succeeds {
+    does_just_what_it_says(before.ranges, changes, result.ranges)
+  }
+
+  proposals = propose(before.ranges, changes)
+  ranges = proposals.map(proposal => proposal.range)
+  losses = find_losses(ranges, changes)
+  after = Routing.of(ranges) catch clashes {
+    fail Rejected.all(losses + clashes.list.map(clash => clash_rejection(clash, proposals)))
+  }
+
+  faults.reject_if_any(losses)
+  after
+}
+
+// A range for the new guide, and the line that inserted or renamed it, if any did.
+data Proposal { range: Range, line: Size? }
+
+fn propose(before: [Range], changes: Batch) -> List<Proposal> {
+  claim does_just_what_it_says(before, changes, result.map(proposal => proposal.range))
+
+  kept = without_removals(before, changes)
+  renamed = kept.map(range => Proposal {
+    range: Range { ..range, block: changes.renamed(range.block) },
+    line: changes.renamings.get(range.block.street)?.line,
+  })
+
+  inserted = changes.insertions.map(each => Proposal { range: each.range, line: each.line })
+
+  spec carried = renamed.map(proposal => proposal.range)
+  spec added = inserted.map(proposal => proposal.range)
+  prove (renamed + inserted).map(proposal => proposal.range) == carried + added
+  prove every address: Address {
+    every zone: Zone {
+      routes(carried + added, address, zone)
+        == (changes.inserts(address, zone) or is_carried_over(before, changes, address, zone))
+    }
+  } by {
+    renaming_moves_routes(kept, changes, carried, address, zone)
+    prove routes(carried, address, zone) == is_carried_over(before, changes, address, zone)
+    prove routes(added, address, zone) == changes.inserts(address, zone)
+  }
+
+  renamed + inserted
+}
+
+proof fn renaming_moves_routes(
+  ranges: [Range],
+  changes: Batch,
+  renamed: [Range],
+  address: Address,
+  zone: Zone,
+) {
+  require renamed.size == ranges.size
+  require every at, range in ranges {
+    renamed[at] == Range { ..range, block: changes.renamed(range.block) }
+  }
+
+  claim routes(renamed, address, zone) == any former: Address {
+    routes(ranges, former, zone) and changes.new_address(former) == address
+  }
+
+  if renamed.find_where(range => range.block.has(address) and range.zone == zone) is some(at) {
+    former = Address { ..address, street: ranges[at].block.street }
+    prove routes(ranges, former, zone) and changes.new_address(former) == address
+  }
+}
+
+fn without_removals(ranges: [Range], changes: Batch) -> List<Range> {
+  claim every address: Address {
+    every zone: Zone {
+      routes(result, address, zone)
+        == (routes(ranges, address, zone) and not changes.removes(address))
+    }
+  }
+
+  Index.of(changes.removals.map(removal => removal.range)).subtract_from(ranges)
+}
+
+fn find_losses(after: [Range], changes: Batch) -> List<Rejection> {
+  claim result.is_empty()
+    == every removal in changes.removals { is_harmless(removal, changes, after) }
+
+  covered = Index.of(after)
+  var losses = List<Rejection>()
+  for at, removal in changes.removals {
+    invariant losses.is_empty()
+      == every done in changes.removals[..at] { is_harmless(done, changes, after) }
+
+    if removal.retires { continue }
+    losses += covered.gaps_in(changes.renamed(removal.range.block)).map(
+      gap => Rejection(
+        removal.line,
+        :coverage_lost,
+        "{gap} would have no zone: insert it again, or retire it",
+      )
+    )
+  }
+
+  losses
+}
+
+spec fn is_harmless(removal: batch.Removal, changes: Batch, after: [Range]) -> Bool {
+  removal.retires or every address: Address {
+    if changes.renamed(removal.range.block).has(address) { covers(after, address) }
+  }
+}
+
+fn clash_rejection(clash: Clash, proposals: [Proposal]) -> Rejection {
+  earlier = proposals[clash.earlier]
+  later = proposals[clash.later]
+  line = later.line else earlier.line else panic("ranges that a batch leaves alone can't clash")
+  Rejection(
+    line,
+    :two_zones,
+    "{clash.block} would be in {earlier.describe()} and {later.describe()}",
+  )
+}
+
+fn Proposal.describe(self) -> Text {
+  source = if @line is some(line) { "line {line}" } else { "the guide" }
+  "zone {@range.zone} ({source})"
+}

@@ -1,0 +1,64 @@
+import ./samples { next_batch, sample_guide }
+
+// The town's new ranges, or else the rejections.
+fn outcome(changes: [Text]) -> List<Text> {
+  current = guide.parse(sample_guide())
+  updated = apply(current, batch.parse(next_batch(changes))) catch rejected {
+    return rejected.file().lines().map(line => "{line}")
+  }
+
+  updated.towns["ASHBY"].routing.ranges.map(range => "{range.block} {range.zone}").sorted()
+}
+
+test "part of one side moves to another zone, whichever line comes first" {
+  lines: List<Text> = ["D|ELM ST|51|99|O|1", "I|Elm Street|51|99|O|2"]
+  expect outcome(each(lines, lines.reversed())) == [
+    "ELM ST 1-49 odd 1",
+    "ELM ST 2-100 even 1",
+    "ELM ST 51-99 odd 2",
+    "OAK AVE 1-99 odd 1",
+    "OAK AVE 2-98 even 2",
+  ]
+}
+
+test "an insertion can't give an address a second zone" {
+  expect outcome(["I|OAK AVE|98|200|B|1"])
+    == ["E40 0000002 OAK AVE 98-98 even would be in zone 2 (the guide) and zone 1 (line 2)"]
+  expect outcome(["I|ASH ST|5|9|O|1", "I|Ash Street|1|5|B|2"])
+    == ["E40 0000003 ASH ST 5-5 odd would be in zone 1 (line 2) and zone 2 (line 3)"]
+}
+
+test "nor can a renaming" {
+  expect outcome(["N|ELM ST|OAK AVE"])
+    == ["E40 0000002 OAK AVE 2-98 even would be in zone 1 (line 2) and zone 2 (the guide)"]
+}
+
+test "two zones of one center are still two zones" {
+  expect outcome(["I|OAK AVE|2|2|E|3"])
+    == ["E40 0000002 OAK AVE 2-2 even would be in zone 2 (the guide) and zone 3 (line 2)"]
+}
+
+test "a deletion has to be covered again in full, on each side" {
+  expect outcome(["D|ELM ST|1|100|B|1", "I|ELM ST|1|97|O|2", "I|OAK AVE|1|1|O|2"]) == [
+    "E41 0000002 ELM ST 2-100 even would have no zone: insert it again, or retire it",
+    "E41 0000002 ELM ST 99-99 odd would have no zone: insert it again, or retire it",
+    "E40 0000004 OAK AVE 1-1 odd would be in zone 1 (the guide) and zone 2 (line 4)",
+  ]
+}
+
+test "a retirement needn't be" {
+  expect outcome(["X|ELM ST|11|100|B|1", "X|OAK AVE|1|99|O|1"])
+    == ["ELM ST 1-10 both 1", "OAK AVE 2-98 even 2"]
+}
+
+test "two streets can swap names" {
+  expect outcome(["N|ELM ST|OAK AVE", "N|OAK AVE|ELM ST"])
+    == ["ELM ST 1-99 odd 1", "ELM ST 2-98 even 2", "OAK AVE 1-100 both 1"]
+}
+
+test "a deletion on a renamed street has to be covered under the new name" {
+  expect outcome(["D|ELM ST|1|100|B|1", "N|ELM ST|KING RD", "I|KING RD|1|100|B|3"])
+    == ["KING RD 1-100 both 3", "OAK AVE 1-99 odd 1", "OAK AVE 2-98 even 2"]
+  expect outcome(["D|ELM ST|1|9|O|1", "N|ELM ST|KING RD", "N|OAK AVE|ELM ST"])
+    == ["E41 0000002 KING RD 1-9 odd would have no zone: insert it again, or retire it"]
+}
