@@ -1,0 +1,178 @@
+// What a batch did to each address, worked out by comparing a town's old and new routing.
+import ./addresses { Address, Block, Range, Zone, covers, routes }
+import ./batch { Batch }
+import ./index { Index, Piece }
+import ./routing { Routing }
+
+// Addresses of the old guide that have a new street name, a new zone or no zone.
+pub data Change { was: Range, street: Text, zone: Zone? }
+
+pub data Account { changes: List<Change>, gains: List<Range> }
+
+pub fn Account.of(before: Routing, applied: Batch, after: Routing) -> Account {
+  // Each change is true of all its addresses, and is a real change.
+  claim every change in result.changes {
+    change.is_real() and every address: Address {
+      if change.was.block.has(address) {
+        routes(before.ranges, address, change.was.zone)
+          and successor(applied, address).street == change.street
+          and has_zone(after.ranges, successor(applied, address), change.zone)
+      }
+    }
+  }
+
+  // An address that isn't among the changes has the name and the zone that it had.
+  claim every address: Address {
+    every zone: Zone {
+      if routes(before.ranges, address, zone) and not lists(result.changes, address) {
+        successor(applied, address) == address and routes(after.ranges, address, zone)
+      }
+    }
+  }
+
+  // The gains are exactly the addresses that weren't there before, under any name.
+  claim every address: Address {
+    every zone: Zone {
+      routes(result.gains, address, zone)
+        == (routes(after.ranges, address, zone)
+          and not is_successor(before.ranges, applied, address))
+    }
+  }
+
+  moves = follow(before.ranges, applied)
+  targets = moves.map(move => move.target())
+  prove every address: Address {
+    covers(targets, address) == is_successor(before.ranges, applied, address)
+  } by {
+    if targets.find_where(target => target.block.has(address)) is some(at) {
+      former = Address { ..address, street: moves[at].was.block.street }
+      prove moves[at].was.block.has(former)
+      prove covers(before.ranges, former) and successor(applied, former) == address
+    }
+  }
+
+  Account {
+    changes: changes_in(moves, Index.of(after.ranges)),
+    gains: Index.of(targets).subtract_from(after.ranges),
+  }
+}
+
+// What an address is called after the batch. A retired one doesn't take its street's new name.
+pub spec fn successor(applied: Batch, address: Address) -> Address {
+  if applied.retires(address) { address } else { applied.new_address(address) }
+}
+
+pub spec fn is_successor(before: [Range], applied: Batch, address: Address) -> Bool {
+  any former: Address {
+    covers(before, former) and successor(applied, former) == address
+  }
+}
+
+pub spec fn has_zone(ranges: [Range], address: Address, zone: Zone?) -> Bool {
+  match zone {
+    some(known) => routes(ranges, address, known)
+    none => not covers(ranges, address)
+  }
+}
+
+pub spec fn lists(changes: [Change], address: Address) -> Bool {
+  any change in changes { change.was.block.has(address) }
+}
+
+pub spec fn Change.is_real(self) -> Bool { @street != @was.block.street or @zone != @was.zone }
+
+// A range of the old guide, and the street on which to look for it in the new one.
+data Move { was: Range, street: Text }
+
+fn Move.target(self) -> Range {
+  Range { ..@was, block: Block { ..@was.block, street: @street } }
+}
+
+fn follow(before: [Range], applied: Batch) -> List<Move> {
+  claim every move in result {
+    every address: Address {
+      if move.was.block.has(address) {
+        routes(before, address, move.was.zone) and successor(applied, address).street == move.street
+      }
+    }
+  }
+
+  claim every address: Address {
+    if covers(before, address) {
+      any move in result { move.was.block.has(address) }
+    }
+  }
+
+  retirements = applied.removals.filter(removal => removal.retires).map(removal => removal.range)
+  staying = Index.of(retirements).subtract_from(before)
+  retired = Index.of(staying).subtract_from(before)
+  prove every address: Address { covers(retirements, address) == applied.retires(address) }
+  prove every address: Address {
+    if covers(before, address) { covers(staying, address) or covers(retired, address) }
+  } by {
+    if before.first_where(range => range.block.has(address)) is some(range) {
+      prove routes(staying, address, range.zone) or routes(retired, address, range.zone)
+    }
+  }
+
+  staying.map(was => Move { was, street: applied.new_name(was.block.street) })
+    + retired.map(was => Move { was, street: was.block.street })
+}
+
+fn changes_in(moves: [Move], now: Index) -> List<Change> {
+  claim every change in result {
+    change.is_real() and any move in moves { move.explains(change, now.ranges) }
+  }
+
+  claim every move in moves { move.is_accounted_for(result, now.ranges) }
+
+  moves.flat_map(move => move.changes(now))
+}
+
+fn Move.changes(self, now: Index) -> List<Change> {
+  claim every change in result { change.is_real() and @explains(change, now.ranges) }
+  claim @is_accounted_for(result, now.ranges)
+
+  pieces = now.split(@target().block)
+  outcomes = pieces.map(piece => @outcome(piece, now))
+  prove every address: Address {
+    if @was.block.has(address) { lists(outcomes, address) }
+  } by {
+    moved = Address { ..address, street: @street }
+    prove @target().block.has(moved)
+    if pieces.find_where(piece => piece.block.has(moved)) is some(at) {
+      prove outcomes[at].was.block.has(address)
+    }
+  }
+
+  outcomes.filter(change => change.street != @was.block.street or change.zone != @was.zone)
+}
+
+fn Move.outcome(self, piece: Piece, now: Index) -> Change {
+  proved require now.is_piece_of(piece, @target().block)
+  claim @explains(result, now.ranges)
+
+  block = Block { ..piece.block, street: @was.block.street }
+  prove every address: Address {
+    if block.has(address) { piece.block.has(Address { ..address, street: @street }) }
+  }
+
+  Change { was: Range { ..@was, block }, street: @street, zone: now.zone_of(piece) }
+}
+
+spec fn Move.explains(self, change: Change, after: [Range]) -> Bool {
+  change.street == @street and change.was.zone == @was.zone and every address: Address {
+    if change.was.block.has(address) {
+      @was.block.has(address)
+        and has_zone(after, Address { ..address, street: @street }, change.zone)
+    }
+  }
+}
+
+spec fn Move.is_accounted_for(self, changes: [Change], after: [Range]) -> Bool {
+  every address: Address {
+    if @was.block.has(address) and not lists(changes, address) {
+      @street == address.street and routes(after, address, @was.zone)
+    }
+  }
+}
