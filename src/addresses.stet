@@ -42,6 +42,16 @@ pub fn Block.has(self, address: Address) -> Bool {
 
 pub fn Block.first(self) -> Address { Address { street: @street, number: @low } }
 
+pub fn Block.address_count(self) -> Int {
+  all = @high - @low + 1
+  odd = (@high + 1) / 2 - @low / 2
+  match @sides {
+    :odd => odd
+    :even => all - odd
+    :both => all
+  }
+}
+
 // Makes one block of two that face each other, such as 1-9 odd and 2-10 even.
 pub fn Block.joined(self, next: Block) -> Block? {
   claim if result is some(both) {
@@ -81,4 +91,11 @@ test "a block has its ends, and only its own sides and street" {
 
   expect numbers.filter(number => block.has(Address { street: "ELM ST", number })) == expected
   expect not numbers.any(number => block.has(Address { street: "OAK ST", number }))
+}
+
+test "a block counts the addresses that it has" {
+  block = Block { street: "ELM ST", low: each(0..=3), high: each(3..=6), sides: each(Sides.all) }
+  numbers = List.filled_by(9, number => number)
+  expect block.address_count()
+    == numbers.count(number => block.has(Address { street: "ELM ST", number }))
 }

@@ -1,0 +1,42 @@
+fn elm(low: Int, high: Int, zone: Zone) -> Range {
+  Range { block: Block { street: "ELM ST", low, high, sides: :odd }, zone }
+}
+
+fn lines_for(found: Account) -> List<Text> {
+  centers: Map<Zone, Text> = Map.of_pairs([(1, "CITY"), (2, "COUNTY"), (3, "COUNTY")])
+  file(Header { line: 1, town: "ASHBY", number: 7 }, found, centers).lines().map(line => "{line}")
+}
+
+test "a batch that changes nothing says so" {
+  expect lines_for(Account { changes: [], gains: [] })
+    == ["ASHBY, batch 7", "", "No address's routing changes."]
+}
+
+test "each range is under the heading for what happens to its calls" {
+  changes: List<Change> = [
+    Change { was: elm(1, 9, 1), street: "KING RD", zone: 1 },
+    Change { was: elm(11, 19, 2), street: "ELM ST", zone: 3 },
+    Change { was: elm(31, 39, 1), street: "KING RD", zone: 2 },
+    Change { was: elm(21, 29, 3), street: "ELM ST", zone: 1 },
+    Change { was: elm(41, 41, 1), street: "ELM ST", zone: none },
+  ]
+  expect lines_for(Account { changes, gains: [elm(51, 53, 2)] }) == [
+    "ASHBY, batch 7",
+    "",
+    "Lose their answering center: 1 address",
+    "  ELM ST 41-41 odd: from CITY (zone 1) to no zone",
+    "",
+    "Change answering center: 10 addresses",
+    "  ELM ST 21-29 odd: from COUNTY (zone 3) to CITY (zone 1)",
+    "  ELM ST 31-39 odd: renamed KING RD, from CITY (zone 1) to COUNTY (zone 2)",
+    "",
+    "Gain an answering center: 2 addresses",
+    "  ELM ST 51-53 odd: from no zone to COUNTY (zone 2)",
+    "",
+    "Change zone, with the same answering center: 5 addresses",
+    "  ELM ST 11-19 odd: from COUNTY (zone 2) to COUNTY (zone 3)",
+    "",
+    "Change street name only: 5 addresses",
+    "  ELM ST 1-9 odd: renamed KING RD, stays in CITY (zone 1)",
+  ]
+}
