@@ -19,6 +19,9 @@ pub type Routing { pub readonly ranges: List<Range> }
 pub data Clash { block: Block, earlier: Size, later: Size }
 pub data Clashes { list: List<Clash> }
 
+// Only this many are listed, since a few thousand ranges that all overlap have millions of clashes.
+const clashes_per_range = 20
+
 // Where ranges of one zone overlap, all but one are trimmed, so that no address is listed twice.
 pub fn Routing.of(ranges: [Range]) -> Routing {
   claim succeeds == gives_one_zone_each(ranges)
@@ -39,6 +42,7 @@ pub fn Routing.of(ranges: [Range]) -> Routing {
       is_settled(owners, trimmed, clashes, ranges[done].block, done)
     }
 
+    clash_limit = clashes.size + clashes_per_range
     pieces = owners.split(range.block)
     for count, piece in pieces {
       invariant every part in trimmed { agrees(owners, part.block, part.zone) }
@@ -54,7 +58,7 @@ pub fn Routing.of(ranges: [Range]) -> Routing {
       owner = piece.owner else panic("every address of an indexed range has an owner")
       if owner == at {
         trimmed.push(Range { block: piece.block, zone: range.zone })
-      } else if ranges[owner].zone != range.zone {
+      } else if ranges[owner].zone != range.zone and clashes.size < clash_limit {
         clashes.push(Clash { block: piece.block, earlier: min(owner, at), later: max(owner, at) })
       }
     }

@@ -22,3 +22,14 @@ test "an overlap within one zone is listed once" {
   expect Routing.of([elm(1, 50, :both, 1), elm(1, 50, :both, 1), elm(41, 99, :odd, 1)]).ranges
     == [elm(1, 50, :both, 1), elm(51, 99, :odd, 1)]
 }
+
+test "ranges that all overlap are each named, without a clash for every pair" {
+  ranges = List.filled_by(300, low => elm(low, low + 500, :both, low))
+  _ = Routing.of(ranges) catch clashes {
+    expect clashes.list.size <= 20 * 300
+    expect Set.of(clashes.list.map(clash => clash.later)).size == 299
+    return
+  }
+
+  panic("overlapping ranges were accepted")
+}
