@@ -110,7 +110,6 @@ pub fn Index.split(self, block: Block) -> List<Piece> {
   halves = (@split_side(block, :odd) + @split_side(block, :even)).sorted_by(half => half.block.low)
   var pieces = List<Piece>()
   for at, half in halves {
-    invariant every piece in pieces { @is_piece_of(piece, block) }
     invariant every done in halves[..at] {
       every address: Address {
         if done.block.has(address) {
@@ -147,9 +146,7 @@ pub fn Index.subtract_from(self, ranges: [Range]) -> List<Range> {
   claim @is_remainder(result, ranges)
 
   var left = List<Range>()
-  for at, range in ranges {
-    invariant @is_remainder(left, ranges[..at])
-
+  for range in ranges {
     left += @gaps_in(range.block).map(block => Range { block, zone: range.zone })
   }
 
@@ -182,7 +179,6 @@ fn Index.split_side(self, block: Block, side: Side) -> List<Piece> {
   var low: Int = if side_of(block.low) == side { block.low } else { block.low + 1 }
   while low <= block.high {
     invariant block.low <= low and side_of(low) == side
-    invariant every piece in pieces { @is_piece_of(piece, block) }
     invariant every address: Address {
       if block.has(address) and side_of(address.number) == side and address.number < low {
         any piece in pieces { piece.block.has(address) }

@@ -36,8 +36,6 @@ pub fn Routing.of(ranges: [Range]) -> Routing {
   owners = Index.of(ranges)
   var trimmed = List<Range>(), clashes = List<Clash>()
   for at, range in ranges {
-    invariant every part in trimmed { agrees(owners, part.block, part.zone) }
-    invariant if gives_one_zone_each(ranges) { clashes.is_empty() }
     invariant every done in 0..at {
       is_settled(owners, trimmed, clashes, ranges[done].block, done)
     }

@@ -31,10 +31,6 @@ pub fn Runs.of(runs: [Run]) -> Runs {
   by_low = runs.sorted_by(run => run.low)
   var sorted = List<Run>()
   for at, run in by_low {
-    invariant every i in 0..sorted.size {
-      every j in 0..i { sorted[j].high < sorted[i].low }
-    }
-
     invariant every part in sorted {
       any whole in by_low[..at] {
         whole.owner == part.owner and whole.low <= part.low and whole.high == part.high

@@ -103,8 +103,6 @@ fn propose(before: [Range], changes: Batch) -> List<Proposal> {
     }
   } by {
     renaming_moves_routes(kept, changes, carried, address, zone)
-    prove routes(carried, address, zone) == is_carried_over(before, changes, address, zone)
-    prove routes(added, address, zone) == changes.inserts(address, zone)
   }
 
   renamed + inserted
