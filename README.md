@@ -78,8 +78,8 @@ range.
 
 ## What's proved
 These hold for the records as they were read, with their names standardized:
-- No address in a town's routing has two zones, and ranges are said to clash only if they really
-  give one address two. A range on one side of a street never holds a house on the other.
+- No address in a town's routing has two zones, and that check passes any ranges that give each
+  address one. A range holds just the houses between its ends, on its own side or sides.
 - After an accepted batch, every address that it didn't retire still has a zone, under its street's
   new name if it has one.
 - An address is then in a zone exactly if the batch inserted it there, or it was there and wasn't
@@ -88,9 +88,9 @@ These hold for the records as they were read, with their names standardized:
 - The account's ranges hold every address whose zone or name changed, and no other, each with its
   true old and new zone.
 
-These are only tested: reading and writing the files, standardizing names, the account's wording,
-centers and totals, the other rejections and their codes, that a sound batch is accepted, and that OUT
-is whole after a crash. Whole runs are compared with a model that keeps each address by itself. That
-only OUT is written is enforced at run time.
+These are only tested: reading and writing the files, standardizing names, looking up a street's new
+name, the account's wording, centers and totals, the other checks, what each rejection says, that a
+sound batch is accepted, and that OUT is whole after a crash. Whole runs are compared with a model
+that keeps each address by itself. That only OUT is written is enforced at run time.
 
 The largest batch, 999,999 changes, takes about 7 seconds and 1.2 GB on a guide of a million ranges.

@@ -35,6 +35,12 @@ pub fn Block.has(self, address: Address) -> Bool {
   claim if result and @sides == :odd { address.number % 2 == 1 }
   claim if result and @sides == :even { address.number % 2 == 0 }
 
+  // Otherwise it has every house of its street from low to high, and no other.
+  spec is_between_ends = address.street == @street and @low <= address.number <= @high
+  claim if result { is_between_ends }
+  claim if is_between_ends and address.number % 2 == 1 and @sides != :even { result }
+  claim if is_between_ends and address.number % 2 == 0 and @sides != :odd { result }
+
   address.street == @street
     and @low <= address.number <= @high
     and @sides.has(side_of(address.number))
