@@ -18,3 +18,17 @@
 4. A batch is applied whole or not at all, and never if it's cut short, repeated or out of turn.
 5. The account lists every address whose routing changed, and says nothing untrue of any.
 6. The guide that I give is never changed, and I never find half of a result.
+
+## Other rules
+- Each town numbers its batches from 1, with no gaps. A rejected batch doesn't use up its number, and
+  an accepted one with no changes does.
+- A batch can't add a town or a zone, or change a zone's center. The team edits the guide for that.
+- Two zones clash even if they share an answering center.
+- A guide that already gives an address two zones, in any town, is refused. A batch can't mend it.
+- A batch may retire an address and cover it again. The account then tells only the net change.
+- A retired address doesn't take its street's new name, so the account lists it under the old one.
+- A range's ends needn't be on its side: 0-100 odd means 1-99, and is written that way.
+- The new guide has every town's names standardized and its ranges sorted. Neighboring ranges aren't
+  merged.
+- Names of towns and centers are put in capitals, without periods, commas or repeated blanks. They
+  aren't abbreviated.
