@@ -81,3 +81,98 @@ test "whatever fails, the result is whole or absent" with scenarios {
 test "two runs at once don't mix their results" with scenarios {
   with_tool(() => check_concurrent("guide good out", "guide bad out"))
 }
+
+fn ashby_guide(last_batch: Int, ranges: [Text]) -> Text {
+  fixed(["Z|1|CITY POLICE", "Z|2|COUNTY SHERIFF", "C|ASHBY|{last_batch}"]) + fixed(ranges)
+}
+
+test "an everyday spelling can't put a street's houses in a second zone" with scenarios {
+  (listed, inserted) = each(
+    ("US HIGHWAY 1", "U.S. Hwy 1"),
+    ("FOX RIDGE", "Fox Rdg"),
+    ("1ST ST", "First Street"),
+    ("N RIDGE", "North Rdg"),
+  )
+  with_tool(() => {
+    write_file("guide", ashby_guide(6, ["R|{listed}|1|99|B|1"]))
+    write_file("batch", next_batch(["I|{inserted}|51|99|O|2"]))
+    expect run_command("guide batch out")
+      == CommandResult { exit_code: 1, stdout: "rejected: wrote 1 reason to rejections.txt\n" }
+    expect read_file("out/rejections.txt")
+      == "E40 0000002 {listed} 51-99 odd would be in zone 1 (the guide) and zone 2 (line 2)\n"
+  })
+}
+
+test "a guide is refused if two spellings put an address in two zones" with scenarios {
+  with_tool(() => {
+    write_file("guide", ashby_guide(6, ["R|MOUNTAIN VIEW WAY|1|99|B|1", "R|Mtn Vw Wy|1|99|O|2"]))
+    write_file("batch", next_batch([]))
+    expect run_command("guide batch out") == CommandResult {
+      exit_code: 2,
+      stderr: "rangecheck: guide line 5: line 4 puts MOUNTAIN VIEW WAY 1-99 odd in another zone\n",
+    }
+  })
+}
+
+test "everyday spellings find their streets, in this batch and the next" with scenarios {
+  with_tool(() => {
+    write_file("guide", ashby_guide(6, [
+      "R|N 2ND AVE|1|99|B|1",
+      "R|Mill Crk Rd|1|99|B|1",
+      "R|OLD US ROUTE 20|1|99|B|1",
+      "R|U S 9|1|99|B|1",
+    ]))
+    write_file("batch", next_batch([
+      "D|North Second Avenue|51|99|O|1",
+      "I|N 2nd Ave|51|99|O|2",
+      "X|Mill Creek Road|2|10|E|1",
+      "X|US 9|1|9|O|1",
+      "N|Old U. S. Rte 20|Twentieth Street",
+    ]))
+    accepted = CommandResult { stdout: "accepted: wrote guide.txt and account.txt\n" }
+    expect run_command("guide batch out") == accepted
+
+    write_file("next", fixed([
+      "H|Ashby|8",
+      "X|20th St|1|99|B|1",
+      "X|North Second Avenue|51|99|O|2",
+      "T|8|2",
+    ]))
+    expect run_command("out/guide.txt next out2") == accepted
+    expect read_file("out2/account.txt")
+      == "ASHBY, batch 8\n\nLose their answering center: 124 addresses\n"
+        + "  20TH ST 1-99 both: from CITY POLICE (zone 1) to no zone\n"
+        + "  N 2ND AVE 51-99 odd: from COUNTY SHERIFF (zone 2) to no zone\n"
+  })
+}
+
+test "streets that only look alike can be in different zones" with scenarios {
+  with_tool(() => {
+    write_file("guide", ashby_guide(6, [
+      "R|AVENUE US|1|99|B|1",
+      "R|1ST ST|1|99|B|1",
+      "R|FOX RIDGE RD|1|99|B|1",
+      "R|FOX RIDGE|1|99|O|1",
+      "R|EAST ST|1|99|B|1",
+    ]))
+    write_file("batch", next_batch([
+      "I|Avenue U S|1|99|B|2",
+      "I|Twenty First St|1|99|B|2",
+      "I|Fox Rdg|2|98|E|2",
+      "I|E St|1|99|B|2",
+    ]))
+    expect run_command("guide batch out")
+      == CommandResult { stdout: "accepted: wrote guide.txt and account.txt\n" }
+    expect read_file("out/guide.txt") == ashby_guide(7, [
+      "R|1ST ST|1|99|B|1",
+      "R|AVENUE U S|1|99|B|2",
+      "R|AVENUE US|1|99|B|1",
+      "R|E ST|1|99|B|2",
+      "R|EAST ST|1|99|B|1",
+      "R|FOX RIDGE|1|99|O|1",
+      "R|FOX RIDGE|2|98|E|2",
+      "R|FOX RIDGE RD|1|99|B|1",
+      "R|TWENTY FIRST ST|1|99|B|2",
+    ])
+  })
+}
