@@ -46,6 +46,7 @@ test "each kind of damage has its reason" {
     ("I ELM ST", :bad_number),
     ("I", :bad_name),
     (record("HWY " + "X".repeat(44), "000001 000099 O 00012"), :bad_name),
+    (record("MTN " + "X".repeat(40), "000001 000099 O 00012"), :bad_name),
     (record("ELM ST", "000001 000099 X 00012"), :bad_sides),
     (record("ELM ST", "000099 000001 O 00012"), :empty_range),
     (record("ELM ST", "000004 000004 O 00012"), :empty_range),

@@ -10,7 +10,7 @@ pub fn tidy(name: Str) -> Text {
 pub fn standard_street(street: Str) -> Text {
   tidied =
     tidy(street.upper_ascii().replace(",", " ").words().map(word => undotted(word)).join(" "))
-  words = tidied.words().list()
+  words = with_us_joined(tidied.words().list())
   var name = words[..], before = List<Text>(), after = List<Text>()
 
   // In AVENUE N, the letter is the name.
@@ -31,7 +31,7 @@ pub fn standard_street(street: Str) -> Text {
   }
 
   for at, word in name {
-    before.push(name_word(word, ends_name: at > 0 and at == name.size - 1))
+    before.push(name_word(word, begins_name: at == 0, ends_name: at > 0 and at == name.size - 1))
   }
 
   (before + after).join(" ")
@@ -39,9 +39,28 @@ pub fn standard_street(street: Str) -> Text {
 
 // Inside a name, a street type is spelled out, as in COUNTY ROAD 5, and a title is abbreviated. ST
 // and DR could be either, and are taken for titles unless they end a name of several words.
-fn name_word(word: Str, ends_name: Bool) -> Text {
+fn name_word(word: Str, begins_name: Bool, ends_name: Bool) -> Text {
+  // A later ordinal may be part of a larger number, as in TWENTY FIRST ST.
+  if begins_name and ordinal_in_digits(word) is some(digits) { return digits }
   if not ends_name and title(word) is some(found) { return found.short }
-  if street_type(word) is some(found) { found.name.upper_ascii() } else { word }
+  if street_type(word) is some(found) { return found.name.upper_ascii() }
+  spelled_out(word) else word
+}
+
+// U S is one word only before a highway, a route or a number. AVENUE U S is the south of AVENUE U.
+fn with_us_joined(words: [Str]) -> List<Str> {
+  var joined = List<Str>()
+  for word in words {
+    if joined is [.., "U", "S"]
+        and (street_type(word) is some(:highway | :route) or word[0].is_digit()) {
+      joined.truncate(joined.size - 2)
+      joined.push("US")
+    }
+
+    joined.push(word)
+  }
+
+  joined
 }
 
 // Keeps N.W. from becoming two words.
@@ -120,3 +139,63 @@ fn street_types_by_spelling() -> Map<Text, StreetType> {
 }
 
 fn street_type(word: Str) -> StreetType? { street_types.get(word) }
+
+table ordinal_in_digits(word: Str) -> Str? {
+  "FIRST"       => "1ST"
+  "SECOND"      => "2ND"
+  "THIRD"       => "3RD"
+  "FOURTH"      => "4TH"
+  "FIFTH"       => "5TH"
+  "SIXTH"       => "6TH"
+  "SEVENTH"     => "7TH"
+  "EIGHTH"      => "8TH"
+  "NINTH"       => "9TH"
+  "TENTH"       => "10TH"
+  "ELEVENTH"    => "11TH"
+  "TWELFTH"     => "12TH"
+  "THIRTEENTH"  => "13TH"
+  "FOURTEENTH"  => "14TH"
+  "FIFTEENTH"   => "15TH"
+  "SIXTEENTH"   => "16TH"
+  "SEVENTEENTH" => "17TH"
+  "EIGHTEENTH"  => "18TH"
+  "NINETEENTH"  => "19TH"
+  "TWENTIETH"   => "20TH"
+  else          => none
+}
+
+// These aren't street types, so they stay part of the name even at its end: North Rdg is N RIDGE.
+table spelled_out(word: Str) -> Str? {
+  "BND"  => "BEND"
+  "BRG"  => "BRIDGE"
+  "BRK"  => "BROOK"
+  "CMNS" => "COMMONS"
+  "CRK"  => "CREEK"
+  "CSWY" => "CAUSEWAY"
+  "CTR"  => "CENTER"
+  "ESTS" => "ESTATES"
+  "GDNS" => "GARDENS"
+  "GLN"  => "GLEN"
+  "GRV"  => "GROVE"
+  "HBR"  => "HARBOR"
+  "HL"   => "HILL"
+  "HLS"  => "HILLS"
+  "HOLW" => "HOLLOW"
+  "JCT"  => "JUNCTION"
+  "LK"   => "LAKE"
+  "LNDG" => "LANDING"
+  "MDW"  => "MEADOW"
+  "MDWS" => "MEADOWS"
+  "MNR"  => "MANOR"
+  "MTN"  => "MOUNTAIN"
+  "RDG"  => "RIDGE"
+  "SPG"  => "SPRING"
+  "SPGS" => "SPRINGS"
+  "STA"  => "STATION"
+  "TRCE" => "TRACE"
+  "VLG"  => "VILLAGE"
+  "VLY"  => "VALLEY"
+  "VW"   => "VIEW"
+  "WY"   => "WAY"
+  else   => none
+}

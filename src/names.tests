@@ -15,6 +15,12 @@ test "each spelling of a street has the same standard form" {
     ("Hwy 12 West", "HIGHWAY 12 W"),
     ("Main St Extension", "MAIN STREET EXT"),
     ("Ave N", "AVENUE N"),
+    ("U.S.Hwy 1", "US HIGHWAY 1"),
+    ("Old U. S. Rte 20", "OLD US ROUTE 20"),
+    ("U S 1 U S 9", "US 1 US 9"),
+    ("U.S. Grant Rd", "U S GRANT RD"),
+    ("North Second Avenue", "N 2ND AVE"),
+    ("Mtn Vw Wy", "MOUNTAIN VIEW WAY"),
     (". ,", ""),
   )
   expect standard_street(given) == standard
@@ -31,6 +37,21 @@ test "a name that looks like a direction or a type is kept" {
     "AVENUE NORTH",
     "NORTH",
     "CIRCLE",
+  )
+  expect standard_street(street) == street
+}
+
+test "U S, an ordinal or part of a word is kept where no rule applies" {
+  street = each(
+    "AVENUE U S",
+    "U S",
+    "U S RD",
+    "U SOUTH HWY",
+    "TWENTY FIRST ST",
+    "TWENTY-FIRST ST",
+    "OLD FIRST ST",
+    "FIRSTBORN ST",
+    "STATE ST",
   )
   expect standard_street(street) == street
 }
