@@ -56,17 +56,64 @@ test "U S, an ordinal or part of a word is kept where no rule applies" {
   expect standard_street(street) == street
 }
 
+// Every name that four of these make, however odd. The rules are likeliest to collide in them.
+fn odd_names() -> List<Text> {
+  words = [
+    "", "n", "North", "s.e.", "st", "Street", "Saint", "av", "Mount", "Elm", "U", "s", "U.S.",
+    "Hwy", "Highway", "First", "1st", "Rdg", "Ridge",
+  ]
+  var streets: List<Text> = [""]
+  for _ in 0..4 {
+    streets = streets.flat_map(start => words.map(word => "{start} {word}"))
+  }
+
+  streets
+}
+
 // Otherwise a street would change its name each time that the guide is read.
 test "a standard name is its own standard form" {
-  words = ["", "n", "North", "s.e.", "st", "Street", "Saint", "av", "Mount", "Elm"]
-  for a in words {
-    for b in words {
-      for c in words {
-        for d in words {
-          standard = standard_street("{a} {b} {c} {d}")
-          expect standard_street(standard) == standard
-        }
-      }
+  for street in odd_names() {
+    standard = standard_street(street)
+    expect standard_street(standard) == standard
+  }
+}
+
+// Otherwise a town's usual spelling would stop finding its street in a guide that's already in use.
+test "spellings that the first release took for one street stay one street" {
+  for street in odd_names() {
+    expect standard_street(first_release_name(street)) == standard_street(street)
+  }
+}
+
+// The rules that the first release wrote its guides by, which stay as they are when today's change.
+// The tables are today's, so it's spellings.tests that notices if a word leaves one.
+fn first_release_name(street: Str) -> Text {
+  tidied =
+    tidy(street.upper_ascii().replace(",", " ").words().map(word => undotted(word)).join(" "))
+  var words = tidied.words().map(word => "{word}"), start = 0, end = words.size
+  is_lettered = end == 2 and street_type(words[0]) is not none
+  if end > 1 and not is_lettered and direction(words[end - 1]) is some(found) {
+    end -= 1
+    words[end] = found.short
+  }
+
+  if end > 1 and street_type(words[end - 1]) is some(found) {
+    end -= 1
+    words[end] = found.short
+  }
+
+  if end > 1 and direction(words[0]) is some(found) {
+    words[0] = found.short
+    start = 1
+  }
+
+  for at in start..end {
+    if (at == start or at < end - 1) and title(words[at]) is some(found) {
+      words[at] = found.short
+    } else if street_type(words[at]) is some(found) {
+      words[at] = found.name.upper_ascii()
     }
   }
+
+  words.join(" ")
 }
