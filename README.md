@@ -39,9 +39,42 @@ The order of the changes doesn't matter. Deletions and retirements are made firs
 street names. They may take part of a range, or span several. Then all the renamings happen at once,
 so streets can swap names or merge. Insertions come last, and use the new names.
 
-Street names in both files are standardized: `North Oak Avenue` and `n. oak av` are `N OAK AVE`. A
-word that is the name itself isn't abbreviated, so `EAST ST` and `E ST` stay different streets.
-[src/names.stet](src/names.stet) has the abbreviations.
+## Street spellings
+Every street field of both files is standardized, and the new guide, the account and the rejections use
+the standard form. **Only the spellings below are recognized. Any other counts as a different
+street,** so `Fox Rdge` wouldn't clash with `FOX RIDGE`. When the account shows a gain on a street
+that's new to the guide, check that it isn't an old one spelled another way.
+
+Capitals and extra blanks don't matter, and a period or a comma counts as a blank. A street is read as
+`[direction] name [type] [direction]`, from its end, and always keeps a word for its name. Below, each
+standard form has its other spellings in parentheses.
+
+- **Directions,** before or after the name: N (NORTH), S (SOUTH), E (EAST), W (WEST),
+  NE (NORTHEAST), NW (NORTHWEST), SE (SOUTHEAST), SW (SOUTHWEST). `North Oak Avenue` and
+  `n. oak av` are `N OAK AVE`. A direction is one word, so `N.W.` is NW, but `N. W.` and
+  `North West` aren't. One in the name isn't abbreviated, so `EAST ST` and `E ST` are different
+  streets. Nor is one that follows only a spelling of a type: `AVENUE NORTH` isn't `AVENUE N`, and
+  `DR WEST` isn't `Doctor West`, which is `DR W`.
+- **Types,** after the name: ALY (ALLEY), AVE (AVENUE, AV, AVEN, AVN), BLVD (BOULEVARD, BOUL, BLV),
+  BYP (BYPASS), CIR (CIRCLE, CIRC, CRCL), CT (COURT, CRT), CV (COVE), CRES (CRESCENT),
+  XING (CROSSING), DR (DRIVE, DRV), EXPY (EXPRESSWAY, EXPWY), EXT (EXTENSION, EXTN),
+  FWY (FREEWAY, FRWY), HTS (HEIGHTS), HWY (HIGHWAY, HIWAY), LN (LANE), PKWY (PARKWAY, PKY),
+  PL (PLACE), PLZ (PLAZA), PT (POINT), RD (ROAD), RTE (ROUTE, RT), SQ (SQUARE, SQR),
+  ST (STREET, STR), TER (TERRACE, TERR), TRL (TRAIL), TPKE (TURNPIKE, TRNPK). In the name they're
+  spelled out: `County Rd 5` is `COUNTY ROAD 5`.
+- **Titles,** in the name: DR (DOCTOR), FT (FORT), MT (MOUNT), ST (SAINT). The last word of a name
+  of several words isn't a title, so `OLD FORT RD` and `OLD FT RD` are different streets. That's
+  also the only place in a name where ST and DR mean STREET and DRIVE.
+- **US** (`U.S.`, `U. S.`, `U S`), when the next word is a spelling of HIGHWAY or ROUTE, or begins
+  with a digit. `U.S. Hwy 1` is `US HIGHWAY 1`, and `AVENUE U S` stays.
+- **Ordinals,** 1ST (FIRST) to 20TH (TWENTIETH), as the name's first word. `North Second Avenue` is
+  `N 2ND AVE`, and `TWENTY FIRST ST` stays.
+- **Whole words,** wherever they stand: BEND (BND), BRIDGE (BRG), BROOK (BRK), COMMONS (CMNS),
+  CREEK (CRK), CAUSEWAY (CSWY), CENTER (CTR), ESTATES (ESTS), GARDENS (GDNS), GLEN (GLN),
+  GROVE (GRV), HARBOR (HBR), HILL (HL), HILLS (HLS), HOLLOW (HOLW), JUNCTION (JCT), LAKE (LK),
+  LANDING (LNDG), MEADOW (MDW), MEADOWS (MDWS), MANOR (MNR), MOUNTAIN (MTN), RIDGE (RDG),
+  SPRING (SPG), SPRINGS (SPGS), STATION (STA), TRACE (TRCE), VILLAGE (VLG), VALLEY (VLY), VIEW (VW),
+  WAY (WY). `Mtn Vw Wy` is `MOUNTAIN VIEW WAY`.
 
 ## Rejections
 Each line of `rejections.txt` has a code in columns 1-3, the batch's line number in 5-11 (0 for the
@@ -92,5 +125,9 @@ These are only tested: reading and writing the files, standardizing names, looki
 name, the account's wording, centers and totals, the other checks, what each rejection says, that a
 sound batch is accepted, and that OUT is whole after a crash. Whole runs are compared with a model
 that keeps each address by itself. That only OUT is written is enforced at run time.
+
+So it's only tested that a street's recognized spellings are one street, on streets drawn from the
+lists above. That a written name reads back unchanged, and that spellings which the first release took
+for one street still are one, are tested on every name that four of 19 awkward words can make.
 
 The largest batch, 999,999 changes, takes about 7 seconds and 1.2 GB on a guide of a million ranges.
