@@ -1,14 +1,9 @@
 # Notes
 
 ## Open questions
-- **Is there a layout to match?** SPEC.md gives no columns or rejection codes, so they are this
-  program's own.
-- **Does a renaming take coverage from the old name?** We say that it doesn't: the address is the
-  same house, and keeps its zone under the new name. The old name is no longer in the guide.
-- **Is an address that's listed twice in one zone an error?** We say that it isn't, since it has
-  only one zone. The new guide lists it once.
-- **Should one run take several batches?** It takes one, so that it ends in either a new guide or
-  rejections. Give that guide to the next run.
+- **Should `Old Ft Rd` be OLD FORT RD, and `Rocky Mt Rd` be ROCKY MOUNT RD?** A title isn't recognized
+  as the last word of a longer name, so each pair is two streets, and may be in two zones. We leave
+  them so, since MT may mean MOUNTAIN there, and joining them would respell guides that are in use.
 
 ## Rules that must always hold
 1. No address is ever in two zones. A batch that would put one in two is rejected.
@@ -18,8 +13,16 @@
 4. A batch is applied whole or not at all, and never if it's cut short, repeated or out of turn.
 5. The account lists every address whose routing changed, and says nothing untrue of any.
 6. The guide that I give is never changed, and I never find half of a result.
+7. No recognized spelling of a street lets an address have two zones. README.md lists them.
+8. Two spellings that are one street today stay one street.
+9. A street's name, once written in a guide, doesn't change when that guide is read again.
 
 ## Other rules
+- The columns and the rejection codes are this program's own. There's no other layout to match.
+- A renaming takes no coverage away: the house keeps its zone under the new name, and the old name
+  leaves the guide.
+- An address that's listed twice in one zone isn't an error. The new guide lists it once.
+- A run takes one batch. Give its new guide to the next run.
 - Each town numbers its batches from 1, with no gaps. A rejected batch doesn't use up its number, and
   an accepted one with no changes does.
 - A batch can't add a town or a zone, or change a zone's center. The team edits the guide for that.
@@ -30,5 +33,8 @@
 - A range's ends needn't be on its side: 0-100 odd means 1-99, and is written that way.
 - The new guide has every town's names standardized and its ranges sorted. Neighboring ranges aren't
   merged.
+- A respelling isn't a renaming, so the account doesn't list it. That goes for a guide that was written
+  before a spelling was recognized, too: its FOX RDG becomes FOX RIDGE, once.
+- A street whose standard name is over 48 characters is refused, in a guide as in a batch.
 - Names of towns and centers are put in capitals, without periods, commas or repeated blanks. They
   aren't abbreviated.
