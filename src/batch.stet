@@ -20,10 +20,25 @@ pub data Batch {
 }
 
 pub fn Batch.new_name(self, street: Str) -> Text {
+  // A renamed street takes the name that its own renaming gives, even if that name is renamed too.
+  claim every from, renaming in @renamings {
+    if from == street { result == renaming.to }
+  }
+
+  // No other street's name changes.
+  claim result == street or @renamings.has(street)
+
   if @renamings.get(street) is some(renaming) { renaming.to } else { street }
 }
 
 pub fn Batch.renamed(self, block: Block) -> Block {
+  // A renaming neither drops a house nor adds one.
+  claim every address: Address {
+    result.has(address)
+      == (address.street == @new_name(block.street)
+        and block.has(Address { ..address, street: block.street }))
+  }
+
   Block { ..block, street: @new_name(block.street) }
 }
 
@@ -77,6 +92,18 @@ fn parse_record(source: columns.Line) -> Record {
   })
 }
 
+// Whether the batch has each change that's among these records, and no other.
+spec fn Batch.has_just(self, records: [Record]) -> Bool {
+  (every insertion: Insertion {
+    @insertions.has(insertion) == records.has(:insertion(insertion))
+  })
+    and (every removal: Removal { @removals.has(removal) == records.has(:removal(removal)) })
+    and (every from, renaming in @renamings { renaming.from == from })
+    and every renaming: Renaming {
+      (@renamings.get(renaming.from) == renaming) == records.has(:renaming(renaming))
+    }
+}
+
 fn assemble(records: [Record]) -> Batch {
   // A batch is accepted only if its trailer is its own, and counts the changes that it ends up
   // with.
@@ -85,6 +112,10 @@ fn assemble(records: [Record]) -> Batch {
       and trailer.number == result.header.number
       and trailer.count == records.size - 2
       and trailer.count == result.insertions.size + result.removals.size + result.renamings.size
+  }
+
+  claim if succeeds {
+    records.first() == :header(result.header) and result.has_just(records)
   }
 
   some(:header(header)) = records.first()
@@ -97,6 +128,7 @@ fn assemble(records: [Record]) -> Batch {
   for at, change in changes {
     invariant batch.header == header
       and at == batch.insertions.size + batch.removals.size + batch.renamings.size
+    invariant batch.has_just(changes[..at])
 
     match change {
       :insertion(insertion) => batch.insertions.push(insertion)

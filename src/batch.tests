@@ -60,3 +60,9 @@ test "a street can be renamed only once" {
   expect rejections_of(fixed(["H|A|7", "N|ELM ST|OAK ST", "N|Elm Street|ASH ST", "T|7|2"]))
     == "E35 0000003 line 2 also renames ELM ST\n"
 }
+
+test "a street is renamed once, even if its new name is renamed too" {
+  batch = parse(fixed(["H|A|7", "N|ASH ST|ELM ST", "N|ELM ST|OAK ST", "T|7|2"]))
+  expect ["ASH ST", "ELM ST", "OAK ST"].map(street => batch.new_name(street))
+    == ["ELM ST", "OAK ST", "OAK ST"]
+}
