@@ -1,5 +1,6 @@
 // Checks that a batch was written for this guide, before its changes are tried.
-import ./batch { Batch }
+import ./addresses { Address, Block, Range, routes }
+import ./batch { Batch, Insertion, Removal }
 import ./faults { Rejected, Rejection }
 import ./guide { Guide }
 import ./index { Index }
@@ -22,8 +23,45 @@ pub fn check_turn(current: Guide, header: batch.Header) {
   }
 }
 
+pub spec fn fits(current: Guide, ranges: [Range], changes: Batch) -> Bool {
+  (every insertion in changes.insertions { may_insert(current, changes, insertion) })
+    and (every removal in changes.removals { is_listed(removal.range, ranges) })
+    and are_apart(changes.removals)
+    and every street, _ in changes.renamings { has_street(ranges, street) }
+}
+
+// Its zone has a center, and its street's name isn't one that the batch does away with.
+pub spec fn may_insert(current: Guide, changes: Batch, insertion: Insertion) -> Bool {
+  street = insertion.range.block.street
+  current.centers.has(insertion.range.zone)
+    and if changes.renamings.has(street) {
+      any _, renaming in changes.renamings { renaming.to == street }
+    }
+}
+
+pub spec fn is_listed(range: Range, ranges: [Range]) -> Bool {
+  every address: Address {
+    if range.block.has(address) { routes(ranges, address, range.zone) }
+  }
+}
+
+pub spec fn are_apart(removals: [Removal]) -> Bool {
+  every address: Address {
+    every i, a in removals {
+      every j, b in removals {
+        if a.range.block.has(address) and b.range.block.has(address) { i == j }
+      }
+    }
+  }
+}
+
+pub spec fn has_street(ranges: [Range], street: Str) -> Bool {
+  any range in ranges { range.block.street == street }
+}
+
 pub fn check_changes(current: Guide, changes: Batch) {
   require current.towns.has(changes.header.town)
+  claim succeeds == fits(current, current.towns[changes.header.town].routing.ranges, changes)
 
   town = current.towns[changes.header.town].routing
   faults.reject_if_any(
@@ -35,6 +73,9 @@ pub fn check_changes(current: Guide, changes: Batch) {
 }
 
 fn bad_insertions(current: Guide, changes: Batch) -> List<Rejection> {
+  claim result.is_empty()
+    == every insertion in changes.insertions { may_insert(current, changes, insertion) }
+
   new_names = Set.of(changes.renamings.map((_, renaming) => renaming.to))
   var found = List<Rejection>()
   for insertion in changes.insertions {
@@ -56,6 +97,9 @@ fn bad_insertions(current: Guide, changes: Batch) -> List<Rejection> {
 
 // Names the first fault of each removal.
 fn bad_removals(town: Routing, changes: Batch) -> List<Rejection> {
+  claim result.is_empty()
+    == every removal in changes.removals { is_listed(removal.range, town.ranges) }
+
   listed = Index.of(town.ranges)
   changes.removals.filter_map(removal => {
     zone = removal.range.zone
@@ -70,9 +114,16 @@ fn bad_removals(town: Routing, changes: Batch) -> List<Rejection> {
 }
 
 fn repeated_removals(changes: Batch) -> List<Rejection> {
+  claim result.is_empty() == are_apart(changes.removals)
+
   removed = Index.of(changes.removals.map(removal => removal.range))
   var found = List<Rejection>()
   for at, removal in changes.removals {
+    invariant if are_apart(changes.removals) { found.is_empty() }
+    invariant if found.is_empty() {
+      every done in 0..at { owns(removed, done, changes.removals[done].range.block) }
+    }
+
     for piece in removed.split(removal.range.block) {
       if piece.owner is some(owner) and owner != at {
         message = "line {changes.removals[owner].line} also removes {piece.block}"
@@ -85,7 +136,16 @@ fn repeated_removals(changes: Batch) -> List<Rejection> {
   found
 }
 
+spec fn owns(owners: Index, owner: Int, block: Block) -> Bool {
+  every address: Address {
+    if block.has(address) { owners.owner_of(address) == owner }
+  }
+}
+
 fn bad_renamings(town: Routing, changes: Batch) -> List<Rejection> {
+  claim result.is_empty()
+    == every street, _ in changes.renamings { has_street(town.ranges, street) }
+
   streets = Set.of(town.ranges.map(range => range.block.street))
   changes.renamings
     .filter((street, _) => not streets.has(street))
