@@ -1,5 +1,7 @@
 // Tries a batch on a copy of the guide. The order of its lines doesn't matter: the removals are
 // made first, then all the renamings at once, and then the insertions. Only the outcome is judged.
+part proofs/update
+
 import ./addresses { Address, Range, Zone, covers, routes }
 import ./batch { Batch }
 import ./faults { Rejected, Rejection }
@@ -9,21 +11,8 @@ import ./routing { Clash, Routing }
 import ./screening
 
 pub fn apply(current: Guide, changes: Batch) -> Guide {
-  spec name = changes.header.town
-  claim if succeeds {
-    current.towns.get(name) is some(before)
-      and result.towns.get(name) is some(after)
-      and before.last_batch + 1 == changes.header.number
-      and after.last_batch == changes.header.number
-      and keeps_coverage(before.routing.ranges, changes, after.routing.ranges)
-      and does_just_what_it_says(before.routing.ranges, changes, after.routing.ranges)
-  }
-
-  claim if succeeds {
-    identical(result.centers, current.centers) and every other: Text {
-      other == name or identical(result.towns.get(other), current.towns.get(other))
-    }
-  }
+  claim succeeds == is_sound(current, changes)
+  claim if succeeds { is_applied(current, changes, result) }
 
   screening.check_turn(current, changes.header)
   screening.check_changes(current, changes)
@@ -34,6 +23,56 @@ pub fn apply(current: Guide, changes: Batch) -> Guide {
   }
 
   updated
+}
+
+// The batch is its town's next, fits the guide, and would do no harm.
+pub spec fn is_sound(current: Guide, changes: Batch) -> Bool {
+  current.towns.get(changes.header.town) is some(town)
+    and changes.header.number == town.last_batch + 1
+    and screening.fits(current, town.routing.ranges, changes)
+    and would_give_one_zone_each(town.routing.ranges, changes)
+    and would_keep_coverage(town.routing.ranges, changes)
+}
+
+// The batch's town has taken its changes and its number, and nothing else has changed.
+pub spec fn is_applied(current: Guide, changes: Batch, updated: Guide) -> Bool {
+  name = changes.header.town
+  current.towns.get(name) is some(before)
+    and updated.towns.get(name) is some(after)
+    and before.last_batch + 1 == changes.header.number
+    and after.last_batch == changes.header.number
+    and keeps_coverage(before.routing.ranges, changes, after.routing.ranges)
+    and does_just_what_it_says(before.routing.ranges, changes, after.routing.ranges)
+    and identical(updated.centers, current.centers)
+    and every other: Text {
+      other == name or identical(updated.towns.get(other), current.towns.get(other))
+    }
+}
+
+pub spec fn would_route(before: [Range], changes: Batch, address: Address, zone: Zone) -> Bool {
+  changes.inserts(address, zone) or is_carried_over(before, changes, address, zone)
+}
+
+pub spec fn would_give_one_zone_each(before: [Range], changes: Batch) -> Bool {
+  every address: Address {
+    every a: Zone {
+      every b: Zone {
+        if would_route(before, changes, address, a) and would_route(before, changes, address, b) {
+          a == b
+        }
+      }
+    }
+  }
+}
+
+pub spec fn would_keep_coverage(before: [Range], changes: Batch) -> Bool {
+  every address: Address {
+    if covers(before, address) and not changes.retires(address) {
+      any zone: Zone {
+        would_route(before, changes, changes.new_address(address), zone)
+      }
+    }
+  }
 }
 
 pub spec fn keeps_coverage(before: [Range], changes: Batch, after: [Range]) -> Bool {
@@ -63,6 +102,14 @@ pub spec fn is_carried_over(before: [Range], changes: Batch, address: Address, z
 }
 
 fn reroute(before: Routing, changes: Batch) -> Routing {
+  proved require every removal in changes.removals {
+    screening.is_listed(removal.range, before.ranges)
+  }
+
+  proved require screening.are_apart(changes.removals)
+  claim succeeds
+    == (would_give_one_zone_each(before.ranges, changes)
+      and would_keep_coverage(before.ranges, changes))
   claim if succeeds { keeps_coverage(before.ranges, changes, result.ranges) }
   claim if succeeds {
     does_just_what_it_says(before.ranges, changes, result.ranges)
@@ -71,6 +118,15 @@ fn reroute(before: Routing, changes: Batch) -> Routing {
   proposals = propose(before.ranges, changes)
   ranges = proposals.map(proposal => proposal.range)
   losses = find_losses(ranges, changes)
+  prove if losses.is_empty() { keeps_coverage(before.ranges, changes, ranges) }
+  proof coverage_is_as_foretold(before.ranges, changes, ranges)
+  prove routing.gives_one_zone_each(ranges) == would_give_one_zone_each(before.ranges, changes)
+  prove if keeps_coverage(before.ranges, changes, ranges) { losses.is_empty() } by {
+    prove every removal in changes.removals { is_harmless(removal, changes, ranges) } by {
+      removal_is_harmless(before.ranges, changes, ranges, removal)
+    }
+  }
+
   after = Routing.of(ranges) catch clashes {
     fail Rejected.all(losses + clashes.list.map(clash => clash_rejection(clash, proposals)))
   }

@@ -1,0 +1,50 @@
+// Why the checks on the proposed ranges refuse only a batch that would do harm.
+part of update
+
+proof fn coverage_is_as_foretold(before: [Range], changes: Batch, after: [Range]) {
+  require does_just_what_it_says(before, changes, after)
+  claim keeps_coverage(before, changes, after) == would_keep_coverage(before, changes)
+
+  if keeps_coverage(before, changes, after) {
+    prove every address: Address {
+      if covers(before, address) and not changes.retires(address) {
+        any zone: Zone {
+          would_route(before, changes, changes.new_address(address), zone)
+        }
+      }
+    } by {
+      moved = changes.new_address(address)
+      prove covers(after, moved)
+      if after.first_where(range => range.block.has(moved)) is some(range) {
+        prove routes(after, moved, range.zone)
+        would_have_a_zone(before, changes, moved, range.zone)
+      }
+    }
+  }
+}
+
+proof fn would_have_a_zone(before: [Range], changes: Batch, address: Address, known: Zone) {
+  require would_route(before, changes, address, known)
+  claim any zone: Zone { would_route(before, changes, address, zone) }
+}
+
+proof fn removal_is_harmless(
+  before: [Range],
+  changes: Batch,
+  after: [Range],
+  removal: batch.Removal,
+) {
+  require changes.removals.has(removal), screening.are_apart(changes.removals)
+  require screening.is_listed(removal.range, before), keeps_coverage(before, changes, after)
+  claim is_harmless(removal, changes, after)
+
+  prove every address: Address {
+    if not removal.retires and changes.renamed(removal.range.block).has(address) {
+      covers(after, address)
+    }
+  } by {
+    former = Address { ..address, street: removal.range.block.street }
+    prove removal.range.block.has(former)
+    prove covers(before, former) and not changes.retires(former)
+  }
+}
