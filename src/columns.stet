@@ -1,6 +1,7 @@
 // Fixed-width records. Each is a letter, and then fields that have one blank before each.
 import ./addresses { Block, Range, Sides, side_of }
 import ./faults { Fault }
+import ./layout
 import ./names
 
 pub table Field | width: Size | label: Str {
@@ -32,12 +33,17 @@ pub fn range_fields(range: Range) -> Text {
     + Field.zone.with_number(range.zone)
 }
 
-pub type Line { pub readonly number: Size, bytes: [u8] } where not bytes.is_empty()
+pub type Line { pub readonly number: Size, pub readonly bytes: [u8] } where not bytes.is_empty()
 
 // A file's lines, without the blank ones.
 pub fn lines_of(file: [u8]) -> List<Line> {
+  claim result.map(line => line.bytes) == layout.lines_in(file)
+
   var lines = List<Line>(), number = 0
   for raw in (file.strip_prefix("\u{feff}") else file).split('\n') {
+    invariant lines.map(line => line.bytes) + layout.written_lines(_rest.remaining())
+      == layout.lines_in(file)
+
     number += 1
     bytes = raw.trim_end()
     if not bytes.is_empty() { lines.push(Line { number, bytes }) }
@@ -64,9 +70,17 @@ pub fn Line.parse<T: Owned>(self, parse: fn(edit Fields) -> T fails Fault) -> T 
 }
 
 pub type Fields { line: Str, used: Size }
+  claim layout.is_printable(@line)
 
 // A line's trailing blanks are optional, so this may be shorter than the field.
 fn Fields.next(edit self, field: Field) -> Text {
+  spec found = layout.field_at(old @line, old @used + 2, old @used + 1 + field.width)
+  claim if succeeds {
+    found == result.bytes and @used == old @used + 1 + field.width
+  } else {
+    found is none
+  }
+
   if @line.get(@used) is some(byte) and byte != ' ' {
     fail Fault(:misaligned, "column {@used + 1}, before the {field.label}, should be blank")
   }
@@ -78,6 +92,13 @@ fn Fields.next(edit self, field: Field) -> Text {
 
 // The digits have to reach the field's last column, so a line that's cut short can't be misread.
 pub fn Fields.number(edit self, field: Field) -> Size {
+  spec found = layout.number_at(old @line, old @used + 2, old @used + 1 + field.width)
+  claim if succeeds {
+    found == result and @used == old @used + 1 + field.width
+  } else {
+    found is none
+  }
+
   text = @next(field)
   if text.size == field.width and text.trim_start().parse_digits(10) is some(number) {
     return Int(number)
@@ -87,12 +108,22 @@ pub fn Fields.number(edit self, field: Field) -> Size {
 }
 
 pub fn Fields.name(edit self, field: Field) -> Text {
+  spec found = layout.name_at(old @line, old @used + 2, old @used + 1 + field.width)
+  claim if succeeds {
+    found == result and @used == old @used + 1 + field.width
+  } else {
+    found is none
+  }
+
   name = names.tidy(@next(field))
   if name.is_empty() { fail Fault(:bad_name, "the {field.label} is blank") }
   name
 }
 
 pub fn Fields.street(edit self) -> Text {
+  spec found = layout.street_at(old @line, old @used + 2)
+  claim if succeeds { found == result and @used == old @used + 49 } else { found is none }
+
   street = names.standard_street(@next(:street))
   if street.is_empty() { fail Fault(:bad_name, "the street is blank") }
   if street.size > Field.street.width {
@@ -103,6 +134,11 @@ pub fn Fields.street(edit self) -> Text {
 }
 
 pub fn Fields.range(edit self) -> Range {
+  spec found = layout.range_in(old @line)
+  claim if old @used == 1 {
+    if succeeds { found == result and @used == 72 } else { found is none }
+  }
+
   street = @street()
   low = @number(:low)
   high = @number(:high)

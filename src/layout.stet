@@ -1,0 +1,69 @@
+// What a file's bytes say, by the columns that README.md gives. The claims about reading and
+// writing are stated through this, so it shares no code with them but the spelling of names.
+import ./addresses { Block, Range, Sides, Zone }
+import ./names
+
+// A file's lines, without their trailing blanks, and without the blank ones.
+pub spec fn lines_in(file: [u8]) -> List<List<u8>> {
+  written_lines((file.strip_prefix("\u{feff}") else file).parts('\n'))
+}
+
+pub spec fn written_lines(parts: [List<u8>]) -> List<List<u8>> {
+  parts.map(part => part.trim_end()).filter(line => line.size > 0)
+}
+
+pub spec fn is_printable(bytes: [u8]) -> Bool {
+  every byte in bytes { ' ' <= byte <= '~' }
+}
+
+// The columns from `first` to `last`, or as many as the line has. The one before has to be blank.
+pub spec fn field_at(line: [u8], first: Int, last: Int) -> [u8]? {
+  if not (2 <= first <= last + 1) { return none }
+  if first - 1 <= line.size and line[first - 2] != ' ' { return none }
+  line[min(first - 1, line.size)..min(last, line.size)]
+}
+
+pub spec fn number_at(line: [u8], first: Int, last: Int) -> Int? {
+  digits = try field_at(line, first, last)
+  if line.size < last { return none }
+  digits.trim_start().parse_digits(10)
+}
+
+pub spec fn name_at(line: [u8], first: Int, last: Int) -> Text? {
+  written = try field_at(line, first, last)
+  if written.size > 48 { return none }
+  name = names.tidy(try written.utf8())
+  if name.size > 0 { name } else { none }
+}
+
+pub spec fn street_at(line: [u8], first: Int) -> Text? {
+  written = try field_at(line, first, first + 47)
+  street = names.standard_street(try written.utf8())
+  if 1 <= street.size <= 48 { street } else { none }
+}
+
+pub spec fn sides_in(line: [u8]) -> Sides? {
+  letter = try field_at(line, 66, 66)
+  if letter == "O" {
+    :odd
+  } else if letter == "E" {
+    :even
+  } else if letter == "B" {
+    :both
+  } else {
+    none
+  }
+}
+
+pub spec fn range_in(line: [u8]) -> Range? {
+  street = try street_at(line, 3)
+  low = try number_at(line, 52, 57)
+  high = try number_at(line, 59, 64)
+  sides = try sides_in(line)
+  zone = try number_at(line, 68, 72)
+  if not (0 <= low <= high <= 999_999 and 0 <= zone <= 99_999) { return none }
+  block = Block { street, low, high, sides }
+  if has_a_house(block) { Range { block, zone } } else { none }
+}
+
+pub spec fn has_a_house(block: Block) -> Bool { block.low < block.high or block.has(block.first()) }
