@@ -1,8 +1,11 @@
 // A town's numbered batch of changes: a header, the changes, and a trailer that counts them.
+part proofs/batch
+
 import ./addresses { Address, Block, Range }
 import ./columns
 import ./faults { Fault, Rejected, Rejection }
 import ./guide { BatchNumber }
+import ./layout { Entry }
 
 pub data Header { line: Size, town: Text, number: BatchNumber }
 pub data Insertion { line: Size, range: Range }
@@ -67,19 +70,81 @@ type Record =
   | renaming(Renaming)
   | trailer(Trailer)
 
+spec fn Record.entry(self) -> Entry {
+  match self {
+    :header(header) => :header(header.town, header.number)
+    :insertion(insertion) => :insertion(insertion.range)
+    :removal(removal) if removal.retires => :retirement(removal.range)
+    :removal(removal) => :deletion(removal.range)
+    :renaming(renaming) => :renaming(renaming.from, renaming.to)
+    :trailer(trailer) => :trailer(trailer.number, trailer.count)
+  }
+}
+
+// A header, then changes that rename no street twice, then its own trailer, which counts them.
+pub spec fn is_whole(entries: [Entry]) -> Bool {
+  entries.first() is some(:header(_, number))
+    and entries.last() == Entry.trailer(number, entries.size - 2)
+    and (every at in 1..entries.size - 1 {
+      entries[at] is :insertion(_) | :deletion(_) | :retirement(_) | :renaming(_, _)
+    })
+    and every later in 0..entries.size {
+      every earlier in 0..later {
+        if entries[earlier] is :renaming(a, _) and entries[later] is :renaming(b, _) { a != b }
+      }
+    }
+}
+
+// Whether the batch has these lines' header, each of their changes, and no other change.
+pub spec fn Batch.is_stated_by(self, entries: [Entry]) -> Bool {
+  entries.first() == Entry.header(@header.town, @header.number)
+    and (every range: Range {
+      entries.has(:insertion(range)) == any each in @insertions { each.range == range }
+    })
+    and (every range: Range {
+      entries.has(:deletion(range))
+        == any each in @removals { not each.retires and each.range == range }
+    })
+    and (every range: Range {
+      entries.has(:retirement(range))
+        == any each in @removals { each.retires and each.range == range }
+    })
+    and every from: Text {
+      every to: Text {
+        entries.has(:renaming(from, to)) == (@renamings.get(from)?.to == to)
+      }
+    }
+}
+
 pub fn parse(file: [u8]) -> Batch {
+  spec entries = layout.entries_in(file)
+  claim succeeds == is_whole(entries)
+  claim if succeeds { result.is_stated_by(entries) }
+
   var records = List<Record>(), rejections = List<Rejection>()
-  for line in columns.lines_of(file) {
+  for at, line in columns.lines_of(file) {
+    invariant if rejections.is_empty() { records.map(record => record.entry()) == entries[..at] }
+    invariant if is_whole(entries) { rejections.is_empty() }
+
     records.push(parse_record(line)) catch fault {
       rejections.push(Rejection { line: line.number, fault })
     }
   }
 
   faults.reject_if_any(rejections)
-  assemble(records)
+  batch = assemble(records)
+  proof is_stated_by_its_records(batch, records)
+  batch
 }
 
 fn parse_record(source: columns.Line) -> Record {
+  spec entry = layout.entry_in(source.bytes)
+  claim if succeeds {
+    result.entry() == entry
+  } else {
+    entry is :damaged | :zone(_, _) | :town(_, _) | :range(_)
+  }
+
   line = source.number
   source.parse((edit fields) => match source.letter() {
     'H' => Record.header(Header { line, town: fields.name(:town), number: fields.number(:batch) })
@@ -117,6 +182,9 @@ fn assemble(records: [Record]) -> Batch {
   claim if succeeds {
     records.first() == :header(result.header) and result.has_just(records)
   }
+
+  spec entries = records.map(record => record.entry())
+  claim succeeds == is_whole(entries)
 
   some(:header(header)) = records.first()
     else fail Rejected.only(faults.whole_file, :no_header, "the batch doesn't begin with a header")

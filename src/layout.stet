@@ -32,15 +32,19 @@ pub spec fn number_at(line: [u8], first: Int, last: Int) -> Int? {
 pub spec fn name_at(line: [u8], first: Int, last: Int) -> Text? {
   written = try field_at(line, first, last)
   if written.size > 48 { return none }
-  name = names.tidy(try written.utf8())
+  name = try tidied(written)
   if name.size > 0 { name } else { none }
 }
 
 pub spec fn street_at(line: [u8], first: Int) -> Text? {
   written = try field_at(line, first, first + 47)
-  street = names.standard_street(try written.utf8())
+  street = try standardized(written)
   if 1 <= street.size <= 48 { street } else { none }
 }
+
+// A proof can't tell that `names` always returns, so to it these are none if it doesn't.
+fn tidied(written: [u8]) -> Text? { names.tidy(try written.utf8()) }
+fn standardized(written: [u8]) -> Text? { names.standard_street(try written.utf8()) }
 
 pub spec fn sides_in(line: [u8]) -> Sides? {
   letter = try field_at(line, 66, 66)
@@ -67,3 +71,36 @@ pub spec fn range_in(line: [u8]) -> Range? {
 }
 
 pub spec fn has_a_house(block: Block) -> Bool { block.low < block.high or block.has(block.first()) }
+
+// What one line of either file says.
+pub spec type Entry =
+  | zone(Int, center: Text)
+  | town(Text, last_batch: Int)
+  | range(Range)
+  | header(town: Text, number: Int)
+  | insertion(Range)
+  | deletion(Range)
+  | retirement(Range)
+  | renaming(from: Text, to: Text)
+  | trailer(number: Int, count: Int)
+  | damaged
+
+pub spec fn entries_in(file: [u8]) -> List<Entry> { lines_in(file).map(line => entry_in(line)) }
+
+pub spec fn entry_in(line: [u8]) -> Entry { intact_entry_in(line) else :damaged }
+
+spec fn intact_entry_in(line: [u8]) -> Entry? {
+  if not is_printable(line) { return none }
+  match try line.first() {
+    'Z' if line.size <= 48 => Entry.zone(try number_at(line, 3, 7), try name_at(line, 9, 48))
+    'C' if line.size <= 37 => Entry.town(try name_at(line, 3, 30), try number_at(line, 32, 37))
+    'R' if line.size <= 72 => Entry.range(try range_in(line))
+    'H' if line.size <= 37 => Entry.header(try name_at(line, 3, 30), try number_at(line, 32, 37))
+    'I' if line.size <= 72 => Entry.insertion(try range_in(line))
+    'D' if line.size <= 72 => Entry.deletion(try range_in(line))
+    'X' if line.size <= 72 => Entry.retirement(try range_in(line))
+    'N' if line.size <= 99 => Entry.renaming(try street_at(line, 3), try street_at(line, 52))
+    'T' if line.size <= 15 => Entry.trailer(try number_at(line, 3, 8), try number_at(line, 10, 15))
+    else => none
+  }
+}
