@@ -1,8 +1,11 @@
 // The street guide, and the file that holds it.
-import ./addresses { Range, Zone }
+part proofs/guide_reading
+
+import ./addresses { Address, Range, Zone, routes }
 import ./columns { Field }
 import ./faults { Fault }
-import ./routing { Routing }
+import ./layout { Entry, ranges_of, town_after }
+import ./routing { Routing, gives_one_zone_each }
 
 pub type BatchNumber = Int where 0 <= it <= 999_999
 
@@ -11,15 +14,67 @@ pub data Town { last_batch: BatchNumber, routing: Routing }
 // `centers` names the answering center of each zone. Several zones may share one.
 pub data Guide { centers: Map<Zone, Text>, towns: Map<Text, Town> }
 
+// Whether these lines have just the guide's zones and towns, and route each address as it does.
+pub spec fn Guide.is_stated_by(self, entries: [Entry]) -> Bool {
+  has_just_centers(entries, @centers)
+    and (every name, town in @towns {
+      entries.has(:town(name, town.last_batch))
+        and route_alike(town.routing.ranges, ranges_of(entries, name))
+    })
+    and (every entry in entries {
+      if entry is :town(name, number) { @towns.get(name)?.last_batch == number }
+    })
+    and every name: Text { @towns.has(name) or ranges_of(entries, name).size == 0 }
+}
+
+pub spec fn has_just_centers(entries: [Entry], centers: Map<Zone, Text>) -> Bool {
+  (every zone, center in centers { entries.has(:zone(zone, center)) }) and every entry in entries {
+    if entry is :zone(zone, center) { centers.get(zone) == center }
+  }
+}
+
+pub spec fn route_alike(these: [Range], those: [Range]) -> Bool {
+  every address: Address {
+    every zone: Zone { routes(these, address, zone) == routes(those, address, zone) }
+  }
+}
+
+pub spec fn is_in_order(entries: [Entry]) -> Bool {
+  last = entries.last() else return true
+  earlier = entries[..entries.size - 1]
+  is_in_order(earlier) and may_follow(last, earlier)
+}
+
+// A guide lists each zone and each town once, and each range under a town. It has no other lines.
+pub spec fn may_follow(entry: Entry, earlier: [Entry]) -> Bool {
+  match entry {
+    :zone(zone, _) => every each in earlier { not (each is :zone(other, _) and other == zone) }
+    :town(name, _) => every each in earlier { not (each is :town(other, _) and other == name) }
+    :range(_) => town_after(earlier) is not none
+    else => false
+  }
+}
+
 pub data Flaw { line: Size, message: Text }
 pub data BadGuide { flaws: List<Flaw> }
 
 pub fn parse(file: [u8]) -> Guide {
+  spec entries = layout.entries_in(file)
+  claim if succeeds { is_in_order(entries) and result.is_stated_by(entries) }
+
   var draft = Draft {}, flaws = List<Flaw>()
-  for line in columns.lines_of(file) {
+  proof nothing_is_read_at_first(draft, entries[..0])
+  for at, line in columns.lines_of(file) {
+    invariant flaws.is_empty() == is_in_order(entries[..at])
+    invariant if flaws.is_empty() { draft.is_stated_by(entries[..at]) }
+
+    spec earlier = draft
+    prove entries[at] == layout.entry_in(line.bytes)
     draft.add(line) catch fault {
       flaws.push(Flaw { line: line.number, message: fault.message })
     }
+
+    proof each_line_is_added(earlier, draft, entries, at)
   }
 
   // After a damaged line, ranges may be under the wrong town, so any clashes would mislead.
@@ -31,19 +86,26 @@ type DraftTown { last_batch: BatchNumber, ranges: List<Range> = [], lines: List<
 type Draft { centers: Map<Zone, Text> = Map(), towns: Map<Text, DraftTown> = Map() }
 
 fn Draft.add(edit self, line: columns.Line) {
+  spec entry = layout.entry_in(line.bytes)
+  claim succeeds == (old self).has_room_for(entry)
+  claim if succeeds { @extends(old self, entry) }
+
   match line.letter() {
     'Z' => {
       (zone, center) = line.parse((edit fields) => (fields.number(:zone), fields.name(:center)))
+      prove entry == Entry.zone(zone, center)
       if @centers.has(zone) { fail Fault(:misplaced, "zone {zone} is listed twice") }
       @centers[zone] = center
     }
     'C' => {
       (name, last_batch) = line.parse((edit fields) => (fields.name(:town), fields.number(:batch)))
+      prove entry == Entry.town(name, last_batch)
       if @towns.has(name) { fail Fault(:misplaced, "{name} is listed twice") }
       @towns[name] = DraftTown { last_batch }
     }
     'R' => {
       range = line.parse((edit fields) => fields.range())
+      prove entry == Entry.range(range)
       if @towns.is_empty() {
         fail Fault(:misplaced, "a range has to follow its town's C record")
       }
@@ -57,8 +119,23 @@ fn Draft.add(edit self, line: columns.Line) {
 }
 
 fn Draft.into_guide(take self) -> Guide {
+  claim if succeeds {
+    identical(result.centers, @centers)
+      and every name: Text { is_kept(@towns.get(name), result.towns.get(name)) }
+  }
+
   var towns = Map<Text, Town>(), flaws = List<Flaw>()
   for name, town in @towns {
+    invariant if flaws.is_empty() {
+      every each: Text {
+        if _rest.has(each) {
+          not towns.has(each)
+        } else {
+          is_kept(@towns.get(each), towns.get(each))
+        }
+      }
+    }
+
     for at, range in town.ranges {
       if not @centers.has(range.zone) {
         flaws.push(Flaw { line: town.lines[at], message: "zone {range.zone} has no Z record" })

@@ -74,7 +74,7 @@ pub spec fn has_a_house(block: Block) -> Bool { block.low < block.high or block.
 
 // What one line of either file says.
 pub spec type Entry =
-  | zone(Int, center: Text)
+  | zone(Zone, center: Text)
   | town(Text, last_batch: Int)
   | range(Range)
   | header(town: Text, number: Int)
@@ -102,5 +102,21 @@ spec fn intact_entry_in(line: [u8]) -> Entry? {
     'N' if line.size <= 99 => Entry.renaming(try street_at(line, 3), try street_at(line, 52))
     'T' if line.size <= 15 => Entry.trailer(try number_at(line, 3, 8), try number_at(line, 10, 15))
     else => none
+  }
+}
+
+// The town that a range would belong to, if it came after these lines.
+pub spec fn town_after(entries: [Entry]) -> Text? {
+  last = try entries.last()
+  if last is :town(name, _) { name } else { town_after(entries[..entries.size - 1]) }
+}
+
+pub spec fn ranges_of(entries: [Entry], town: Text) -> List<Range> {
+  last = entries.last() else return []
+  earlier = entries[..entries.size - 1]
+  if last is :range(range) and town_after(earlier) == town {
+    ranges_of(earlier, town) + [range]
+  } else {
+    ranges_of(earlier, town)
   }
 }
