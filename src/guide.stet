@@ -39,6 +39,15 @@ pub spec fn route_alike(these: [Range], those: [Range]) -> Bool {
   }
 }
 
+// In no town does an address have two zones, or a zone that isn't listed.
+pub spec fn is_flawless(entries: [Entry]) -> Bool {
+  is_in_order(entries) and every name: Text {
+    gives_one_zone_each(ranges_of(entries, name)) and every range in ranges_of(entries, name) {
+      any entry in entries { entry is :zone(zone, _) and zone == range.zone }
+    }
+  }
+}
+
 pub spec fn is_in_order(entries: [Entry]) -> Bool {
   last = entries.last() else return true
   earlier = entries[..entries.size - 1]
@@ -60,7 +69,8 @@ pub data BadGuide { flaws: List<Flaw> }
 
 pub fn parse(file: [u8]) -> Guide {
   spec entries = layout.entries_in(file)
-  claim if succeeds { is_in_order(entries) and result.is_stated_by(entries) }
+  claim succeeds == is_flawless(entries)
+  claim if succeeds { result.is_stated_by(entries) }
 
   var draft = Draft {}, flaws = List<Flaw>()
   proof nothing_is_read_at_first(draft, entries[..0])
@@ -79,6 +89,7 @@ pub fn parse(file: [u8]) -> Guide {
 
   // After a damaged line, ranges may be under the wrong town, so any clashes would mislead.
   if not flaws.is_empty() { fail BadGuide { flaws } }
+  proof flawless_if_usable(draft, entries)
   draft.into_guide()
 }
 
@@ -119,6 +130,7 @@ fn Draft.add(edit self, line: columns.Line) {
 }
 
 fn Draft.into_guide(take self) -> Guide {
+  claim succeeds == every _, town in @towns { are_usable(town.ranges, @centers) }
   claim if succeeds {
     identical(result.centers, @centers)
       and every name: Text { is_kept(@towns.get(name), result.towns.get(name)) }
@@ -126,6 +138,8 @@ fn Draft.into_guide(take self) -> Guide {
 
   var towns = Map<Text, Town>(), flaws = List<Flaw>()
   for name, town in @towns {
+    invariant flaws.is_empty()
+      == every each, done in @towns { _rest.has(each) or are_usable(done.ranges, @centers) }
     invariant if flaws.is_empty() {
       every each: Text {
         if _rest.has(each) {
@@ -136,14 +150,20 @@ fn Draft.into_guide(take self) -> Guide {
       }
     }
 
+    spec had_no_flaws = flaws.is_empty()
     for at, range in town.ranges {
+      invariant flaws.is_empty()
+        == (had_no_flaws and every done in town.ranges[..at] { @centers.has(done.zone) })
+
       if not @centers.has(range.zone) {
         flaws.push(Flaw { line: town.lines[at], message: "zone {range.zone} has no Z record" })
       }
     }
 
     checked = Routing.of(town.ranges) catch clashes {
-      for clash in clashes.list {
+      for at, clash in clashes.list {
+        invariant at == 0 or not flaws.is_empty()
+
         message = "line {town.lines[clash.earlier]} puts {clash.block} in another zone"
         flaws.push(Flaw { line: town.lines[clash.later], message })
       }

@@ -17,7 +17,7 @@ pub type Routing { pub readonly ranges: List<Range> }
 
 // The ranges at these two positions put the block in different zones.
 pub data Clash { block: Block, earlier: Size, later: Size }
-pub data Clashes { list: List<Clash> }
+pub data Clashes { list: List<Clash> } where not list.is_empty()
 
 // Only this many are listed, since a few thousand ranges that all overlap have millions of clashes.
 const clashes_per_range = 20

@@ -52,6 +52,10 @@ spec fn Draft.changes_only(self, earlier: Draft, name: Text) -> Bool {
   }
 }
 
+spec fn are_usable(ranges: [Range], centers: Map<Zone, Text>) -> Bool {
+  gives_one_zone_each(ranges) and every range in ranges { centers.has(range.zone) }
+}
+
 spec fn is_kept(draft: DraftTown?, town: Town?) -> Bool {
   match draft {
     some(listed) => town is some(kept)
@@ -96,4 +100,10 @@ proof fn one_more_line(earlier: [Entry], entry: Entry) {
       ranges_of(earlier + [entry], name) == ranges_of(earlier, name)
     }
   }
+}
+
+proof fn flawless_if_usable(draft: Draft, entries: [Entry]) {
+  require is_in_order(entries), draft.is_stated_by(entries)
+  claim is_flawless(entries)
+    == every _, town in draft.towns { are_usable(town.ranges, draft.centers) }
 }
