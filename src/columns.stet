@@ -1,5 +1,7 @@
 // Fixed-width records. Each is a letter, and then fields that have one blank before each.
-import ./addresses { Block, Range, Sides, side_of }
+part proofs/columns
+
+import ./addresses { Block, Range, Sides, Zone, side_of }
 import ./faults { Fault }
 import ./layout
 import ./names
@@ -19,18 +21,58 @@ pub table Field | width: Size | label: Str {
 // The field's columns, with the blank before them.
 pub fn Field.with_text(self, text: Str) -> Text {
   require text.size <= @width
+  claim if layout.is_trim(text) {
+    @is_filled_by(result) and result.bytes[1..].trim_end() == text.bytes
+  }
 
+  proof if layout.is_trim(text) { padding_is_trimmed(text, @width) }
   " " + text.pad_end(@width)
 }
 
-pub fn Field.with_number(self, number: Size) -> Text { @with_text(number.zero_pad(@width)) }
+pub fn Field.with_number(self, number: Size) -> Text {
+  claim @is_filled_by(result) and layout.is_trim(result)
+  claim result.bytes[1..].trim_start().parse_digits(10) == number
 
-pub fn range_fields(range: Range) -> Text {
-  Field.street.with_text(range.block.street)
-    + Field.low.with_number(range.block.low)
-    + Field.high.with_number(range.block.high)
-    + Field.sides.with_text(range.block.sides.letter)
-    + Field.zone.with_number(range.zone)
+  proof number_reads_back(number, @width)
+  @with_text(number.zero_pad(@width))
+}
+
+pub spec fn Field.is_filled_by(self, bytes: [u8]) -> Bool {
+  bytes.size == 1 + @width and bytes[0] == ' ' and layout.is_printable(bytes)
+}
+
+pub fn zone_line(zone: Zone, center: Text) -> Text {
+  claim if layout.is_stable_name(center, 40) { layout.spells(result, :zone(zone, center)) }
+
+  "Z{Field.zone.with_number(zone)} {center}"
+}
+
+pub fn town_line(name: Text, last_batch: Size) -> Text {
+  claim if layout.is_stable_name(name, 28) { layout.spells(result, :town(name, last_batch)) }
+
+  "C{Field.town.with_text(name)}{Field.batch.with_number(last_batch)}"
+}
+
+pub fn range_line(range: Range) -> Text {
+  claim if layout.is_stable_street(range.block.street) and layout.has_a_house(range.block) {
+    layout.spells(result, :range(range))
+  }
+
+  street = Field.street.with_text(range.block.street)
+  low = Field.low.with_number(range.block.low)
+  high = Field.high.with_number(range.block.high)
+  sides = Field.sides.with_text(range.block.sides.letter)
+  zone = Field.zone.with_number(range.zone)
+  line = "R{street}{low}{high}{sides}{zone}"
+  prove if layout.is_trim(range.block.street) {
+    layout.field_at(line, 3, 50) == street.bytes[1..]
+      and layout.field_at(line, 52, 57) == low.bytes[1..]
+      and layout.field_at(line, 59, 64) == high.bytes[1..]
+      and layout.field_at(line, 66, 66) == sides.bytes[1..]
+      and layout.field_at(line, 68, 72) == zone.bytes[1..]
+  }
+
+  line
 }
 
 pub type Line { pub readonly number: Size, pub readonly bytes: [u8] } where not bytes.is_empty()
@@ -115,7 +157,7 @@ pub fn Fields.name(edit self, field: Field) -> Text {
     found is none
   }
 
-  name = names.tidy(@next(field))
+  name = names.tidy(@next(field).trim_end())
   if name.is_empty() { fail Fault(:bad_name, "the {field.label} is blank") }
   name
 }
@@ -124,7 +166,7 @@ pub fn Fields.street(edit self) -> Text {
   spec found = layout.street_at(old @line, old @used + 2)
   claim if succeeds { found == result and @used == old @used + 49 } else { found is none }
 
-  street = names.standard_street(@next(:street))
+  street = names.standard_street(@next(:street).trim_end())
   if street.is_empty() { fail Fault(:bad_name, "the street is blank") }
   if street.size > Field.street.width {
     fail Fault(:bad_name, "the standard name {street} is over {Field.street.width} characters")

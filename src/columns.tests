@@ -26,7 +26,7 @@ test "a range reads back as it was written" (
     zone,
   }
 
-  line = "I" + range_fields(range)
+  line = range_line(range)
   if a == b and not sides.has(side_of(a)) {
     expect read_range(line) fails Fault { reason: :empty_range, .. }
   } else {

@@ -2,7 +2,7 @@
 part proofs/guide_reading
 
 import ./addresses { Address, Range, Zone, routes }
-import ./columns { Field }
+import ./columns
 import ./faults { Fault }
 import ./layout { Entry, ranges_of, town_after }
 import ./routing { Routing, gives_one_zone_each }
@@ -181,14 +181,12 @@ fn Draft.into_guide(take self) -> Guide {
 // Zones and towns keep their order, and each town's ranges are sorted.
 pub fn Guide.file(self) -> Text {
   var file = ""
-  for zone, center in @centers {
-    file.add("Z{Field.zone.with_number(zone)}{Field.center.with_text(center).trim_end()}\n")
-  }
+  for zone, center in @centers { file.add("{columns.zone_line(zone, center)}\n") }
 
   for name, town in @towns {
-    file.add("C{Field.town.with_text(name)}{Field.batch.with_number(town.last_batch)}\n")
+    file.add("{columns.town_line(name, town.last_batch)}\n")
     for range in town.routing.ranges.sorted_by(each => (each.block.street[..], each.block.low)) {
-      file.add("R{columns.range_fields(range)}\n")
+      file.add("{columns.range_line(range)}\n")
     }
   }
 

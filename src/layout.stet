@@ -16,6 +16,10 @@ pub spec fn is_printable(bytes: [u8]) -> Bool {
   every byte in bytes { ' ' <= byte <= '~' }
 }
 
+pub spec fn is_trim(bytes: [u8]) -> Bool {
+  is_printable(bytes) and bytes.last() is some(byte) and byte != ' '
+}
+
 // The columns from `first` to `last`, or as many as the line has. The one before has to be blank.
 pub spec fn field_at(line: [u8], first: Int, last: Int) -> [u8]? {
   if not (2 <= first <= last + 1) { return none }
@@ -32,19 +36,28 @@ pub spec fn number_at(line: [u8], first: Int, last: Int) -> Int? {
 pub spec fn name_at(line: [u8], first: Int, last: Int) -> Text? {
   written = try field_at(line, first, last)
   if written.size > 48 { return none }
-  name = try tidied(written)
+  name = try tidied(written.trim_end())
   if name.size > 0 { name } else { none }
 }
 
 pub spec fn street_at(line: [u8], first: Int) -> Text? {
   written = try field_at(line, first, first + 47)
-  street = try standardized(written)
+  street = try standardized(written.trim_end())
   if 1 <= street.size <= 48 { street } else { none }
 }
 
 // A proof can't tell that `names` always returns, so to it these are none if it doesn't.
 fn tidied(written: [u8]) -> Text? { names.tidy(try written.utf8()) }
 fn standardized(written: [u8]) -> Text? { names.standard_street(try written.utf8()) }
+
+// Whether a name would read back unchanged from a field of this width.
+pub spec fn is_stable_name(name: Str, width: Int) -> Bool {
+  is_trim(name) and name.size <= width and tidied(name) == name
+}
+
+pub spec fn is_stable_street(street: Str) -> Bool {
+  is_trim(street) and street.size <= 48 and standardized(street) == street
+}
 
 pub spec fn sides_in(line: [u8]) -> Sides? {
   letter = try field_at(line, 66, 66)
@@ -88,6 +101,9 @@ pub spec type Entry =
 pub spec fn entries_in(file: [u8]) -> List<Entry> { lines_in(file).map(line => entry_in(line)) }
 
 pub spec fn entry_in(line: [u8]) -> Entry { intact_entry_in(line) else :damaged }
+
+// Whether a file that has this line has this entry in its place.
+pub spec fn spells(line: [u8], entry: Entry) -> Bool { is_trim(line) and entry_in(line) == entry }
 
 spec fn intact_entry_in(line: [u8]) -> Entry? {
   if not is_printable(line) { return none }
