@@ -1,11 +1,12 @@
 // The street guide, and the file that holds it.
-part proofs/guide_reading
+part proofs/guide_reading, proofs/guide_writing
 
 import ./addresses { Address, Range, Zone, routes }
 import ./columns
 import ./faults { Fault }
 import ./layout { Entry, ranges_of, town_after }
 import ./routing { Routing, gives_one_zone_each }
+import ./writer { Writer }
 
 pub type BatchNumber = Int where 0 <= it <= 999_999
 
@@ -180,15 +181,51 @@ fn Draft.into_guide(take self) -> Guide {
 
 // Zones and towns keep their order, and each town's ranges are sorted.
 pub fn Guide.file(self) -> Text {
-  var file = ""
-  for zone, center in @centers { file.add("{columns.zone_line(zone, center)}\n") }
+  claim is_in_order(layout.entries_in(result)) and @is_stated_by(layout.entries_in(result))
 
+  var file = write_centers(@centers)
   for name, town in @towns {
-    file.add("{columns.town_line(name, town.last_batch)}\n")
-    for range in town.routing.ranges.sorted_by(each => (each.block.street[..], each.block.low)) {
-      file.add("{columns.range_line(range)}\n")
+    invariant @is_begun_by(file.entries(), _rest)
+
+    add_town(edit file, name, town)
+  }
+
+  file.into_text()
+}
+
+fn write_centers(centers: Map<Zone, Text>) -> Writer {
+  claim has_only_zones(result.entries()) and has_just_centers(result.entries(), centers)
+
+  var file = Writer()
+  for zone, center in centers {
+    invariant has_only_zones(file.entries())
+    invariant every done, name in centers {
+      _rest.has(done) or file.entries().has(:zone(done, name))
     }
+
+    invariant every entry in file.entries() {
+      if entry is :zone(done, name) { centers.get(done) == name and not _rest.has(done) }
+    }
+
+    proof one_more_line(file.entries(), :zone(zone, center))
+    file.add_zone(zone, center)
   }
 
   file
+}
+
+fn add_town(edit file: Writer, name: Text, town: Town) {
+  claim adds_town(old file.entries(), file.entries(), name, town)
+
+  spec earlier = file.entries()
+  file.add_town(name, town.last_batch)
+  sorted = town.routing.ranges.sorted_by(each => (each.block.street[..], each.block.low))
+  for at, range in sorted {
+    invariant file.entries()
+      == earlier + [Entry.town(name, town.last_batch)] + range_entries(sorted[..at])
+
+    file.add_range(range)
+  }
+
+  proof town_is_added(earlier, name, town, sorted)
 }

@@ -29,3 +29,18 @@ test "a guide can't have an address in two zones, or a zone with no center" {
   expect flaws_of(["Z|1|A", "C|ASHBY|0", "R|ELM ST|1|9|B|1", "R|ELM STREET|5|15|O|2"])
     == ["4: zone 2 has no Z record", "4: line 3 puts ELM ST 5-9 odd in another zone"]
 }
+
+test "fields that are full, and towns with no ranges, are written as they were read" {
+  given = fixed([
+    "Z|99999|{"C".repeat(40)}",
+    "Z|0|C",
+    "C|EMPTY|0",
+    "C|{"T".repeat(28)}|999999",
+    "R|A|0|0|E|0",
+    "R|A|999999|999999|O|0",
+    "R|{"X".repeat(48)}|0|999999|B|99999",
+    "C|ALSO EMPTY|1",
+  ])
+  expect parse(given).file() == given
+  expect parse(given.trim_end()).file() == given
+}

@@ -3,13 +3,15 @@
 import ./addresses { Block, Range, Sides, Zone }
 import ./names
 
+const blanks = ascii_set(" \t\n\r\u{c}")
+
 // A file's lines, without their trailing blanks, and without the blank ones.
 pub spec fn lines_in(file: [u8]) -> List<List<u8>> {
   written_lines((file.strip_prefix("\u{feff}") else file).parts('\n'))
 }
 
 pub spec fn written_lines(parts: [List<u8>]) -> List<List<u8>> {
-  parts.map(part => part.trim_end()).filter(line => line.size > 0)
+  parts.map(part => part.trim_end_chars(blanks)).filter(line => line.size > 0)
 }
 
 pub spec fn is_printable(bytes: [u8]) -> Bool {
@@ -30,19 +32,19 @@ pub spec fn field_at(line: [u8], first: Int, last: Int) -> [u8]? {
 pub spec fn number_at(line: [u8], first: Int, last: Int) -> Int? {
   digits = try field_at(line, first, last)
   if line.size < last { return none }
-  digits.trim_start().parse_digits(10)
+  digits.trim_start_chars(blanks).parse_digits(10)
 }
 
 pub spec fn name_at(line: [u8], first: Int, last: Int) -> Text? {
   written = try field_at(line, first, last)
   if written.size > 48 { return none }
-  name = try tidied(written.trim_end())
+  name = try tidied(written.trim_end_chars(blanks))
   if name.size > 0 { name } else { none }
 }
 
 pub spec fn street_at(line: [u8], first: Int) -> Text? {
   written = try field_at(line, first, first + 47)
-  street = try standardized(written.trim_end())
+  street = try standardized(written.trim_end_chars(blanks))
   if 1 <= street.size <= 48 { street } else { none }
 }
 
@@ -100,7 +102,13 @@ pub spec type Entry =
 
 pub spec fn entries_in(file: [u8]) -> List<Entry> { lines_in(file).map(line => entry_in(line)) }
 
-pub spec fn entry_in(line: [u8]) -> Entry { intact_entry_in(line) else :damaged }
+pub spec fn entry_in(line: [u8]) -> Entry {
+  opaque
+
+  claim result is :damaged or 1 <= line.size <= 99
+
+  intact_entry_in(line) else :damaged
+}
 
 // Whether a file that has this line has this entry in its place.
 pub spec fn spells(line: [u8], entry: Entry) -> Bool { is_trim(line) and entry_in(line) == entry }

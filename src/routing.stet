@@ -14,6 +14,7 @@ pub spec fn gives_one_zone_each(ranges: [Range]) -> Bool {
 
 pub type Routing { pub readonly ranges: List<Range> }
   claim gives_one_zone_each(@ranges)
+  claim every range in @ranges { range.block.has(range.block.first()) }
 
 // The ranges at these two positions put the block in different zones.
 pub data Clash { block: Block, earlier: Size, later: Size }
