@@ -1,38 +1,69 @@
 // Puts an account into plain words, with the changes that matter most at the top.
+part wording
+
 import ./account { Account, Change }
 import ./addresses { Block, Range, Zone }
 import ./batch { Header }
 
-table Effect | heading: Str {
-  loss       | "Lose their answering center"
-  new_center | "Change answering center"
-  gain       | "Gain an answering center"
-  new_zone   | "Change zone, with the same answering center"
-  new_name   | "Change street name only"
+pub table Effect | heading: Str {
+  loss           | "Lose their answering center"
+  new_center     | "Change answering center"
+  gain           | "Gain an answering center"
+  new_zone       | "Change zone, with the same answering center"
+  new_name       | "Change street name only"
 }
 
-data Entry { effect: Effect, block: Block, text: Text }
+pub data Entry { effect: Effect, block: Block, text: Text }
+
+// The text has a line for each change and each gain, under its effect's heading, and no other.
+pub spec fn tells(text: [u8], header: Header, found: Account, centers: Map<Zone, Text>) -> Bool {
+  any entries: List<Entry> {
+    are_entries_for(entries, found, centers)
+      and text == opening(header, entries) + sections(Effect.all, entries)
+  }
+}
 
 pub fn file(header: Header, found: Account, centers: Map<Zone, Text>) -> Text {
-  var entries = found.changes.map(change => change_entry(change, centers))
-    + found.gains.map(gain => gain_entry(gain, centers))
-  entries.sort_by(entry => (entry.block.street[..], entry.block.low))
+  claim tells(result, header, found, centers)
 
+  entries = entries_for(found, centers)
   var text = "{header.town}, batch {header.number}\n"
   if entries.is_empty() { text.add("\nNo address's routing changes.\n") }
-  for effect in Effect.all {
-    section = entries.filter(entry => entry.effect == effect)
-    if section.is_empty() { continue }
+  for at, effect in Effect.all {
+    invariant text.bytes == opening(header, entries) + sections(Effect.all[..at], entries)
 
-    count = section.sum(entry => entry.block.address_count())
-    text.add("\n{effect.heading}: {count.with_noun("address", "addresses")}\n")
-    for entry in section { text.add("  {entry.block}: {entry.text}\n") }
+    add_section(edit text, effect, entries.filter(entry => entry.effect == effect))
   }
 
   text
 }
 
+fn entries_for(found: Account, centers: Map<Zone, Text>) -> List<Entry> {
+  claim are_entries_for(result, found, centers)
+
+  var entries = found.changes.map(change => change_entry(change, centers))
+    + found.gains.map(gain => gain_entry(gain, centers))
+  entries.sort_by(entry => (entry.block.street[..], entry.block.low))
+  entries
+}
+
+fn add_section(edit text: Text, effect: Effect, entries: [Entry]) {
+  claim text.bytes == old text.bytes + section(effect, entries)
+
+  if entries.is_empty() { return }
+  count = entries.sum(entry => entry.block.address_count())
+  text.add("\n{effect.heading}: {count.with_noun("address", "addresses")}\n")
+  spec headed = text.bytes
+  for at, entry in entries {
+    invariant text.bytes == headed + entries[..at].flat_map(line_for)
+
+    text.add("  {entry.block}: {entry.text}\n")
+  }
+}
+
 fn change_entry(change: Change, centers: Map<Zone, Text>) -> Entry {
+  claim result.tells_change(change, centers)
+
   before = destination(change.was.zone, centers)
   renaming = if change.street == change.was.block.street { "" } else { "renamed {change.street}, " }
   routing = if change.zone == change.was.zone {
@@ -45,6 +76,8 @@ fn change_entry(change: Change, centers: Map<Zone, Text>) -> Entry {
 }
 
 fn gain_entry(gain: Range, centers: Map<Zone, Text>) -> Entry {
+  claim result.tells_gain(gain, centers)
+
   Entry {
     effect: :gain,
     block: gain.block,
@@ -62,5 +95,7 @@ fn effect_of(change: Change, centers: Map<Zone, Text>) -> Effect {
 }
 
 fn destination(zone: Zone?, centers: Map<Zone, Text>) -> Text {
+  claim result.bytes == place(zone, centers)
+
   if zone is some(known) { "{centers[known]} (zone {known})" } else { "no zone" }
 }

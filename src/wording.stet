@@ -1,0 +1,87 @@
+// What an account has to say, for the claims in report.stet.
+part of report
+
+spec fn are_entries_for(entries: [Entry], found: Account, centers: Map<Zone, Text>) -> Bool {
+  entries.size == found.changes.size + found.gains.size
+    and (every change in found.changes {
+      any entry in entries { entry.tells_change(change, centers) }
+    })
+    and (every gain in found.gains {
+      any entry in entries { entry.tells_gain(gain, centers) }
+    })
+    and every entry in entries {
+      (any change in found.changes { entry.tells_change(change, centers) })
+        or any gain in found.gains { entry.tells_gain(gain, centers) }
+    }
+}
+
+spec fn Entry.tells_change(self, change: Change, centers: Map<Zone, Text>) -> Bool {
+  opaque
+
+  was = place(change.was.zone, centers)
+  renaming = if change.street == change.was.block.street {
+    "".bytes
+  } else {
+    "renamed {change.street}, ".bytes
+  }
+
+  routing = if change.zone == change.was.zone {
+    "stays in ".bytes + was
+  } else {
+    "from ".bytes + was + " to ".bytes + place(change.zone, centers)
+  }
+
+  @block == change.was.block
+    and @effect.is_true_of(change.was.zone, change.zone, centers)
+    and @text.bytes == renaming + routing
+}
+
+spec fn Entry.tells_gain(self, gain: Range, centers: Map<Zone, Text>) -> Bool {
+  opaque
+
+  @block == gain.block
+    and @effect == :gain
+    and @text.bytes == "from no zone to ".bytes + place(gain.zone, centers)
+}
+
+// Whether this heading is true of an address that had a zone.
+spec fn Effect.is_true_of(self, was: Zone, now: Zone?, centers: Map<Zone, Text>) -> Bool {
+  match self {
+    :loss => now is none
+    :new_center => now is some(zone) and centers.get(zone) != centers.get(was)
+    :gain => false
+    :new_zone => now is some(zone) and zone != was and centers.get(zone) == centers.get(was)
+    :new_name => now == was
+  }
+}
+
+spec fn place(zone: Zone?, centers: Map<Zone, Text>) -> [u8] {
+  known = zone else return "no zone"
+  "{centers.get(known) else ""} (zone {known})".bytes
+}
+
+spec fn opening(header: Header, entries: [Entry]) -> [u8] {
+  title = "{header.town}, batch {header.number}\n".bytes
+  if entries.size == 0 { title + "\nNo address's routing changes.\n".bytes } else { title }
+}
+
+spec fn sections(effects: [Effect], entries: [Entry]) -> [u8] {
+  effects.flat_map(effect => section(effect, entries.filter(entry => entry.effect == effect)))
+}
+
+spec fn section(effect: Effect, entries: [Entry]) -> [u8] {
+  opaque
+
+  if entries.size == 0 { return [] }
+  count = entries.sum(entry => entry.block.address_count())
+  noun = if count == 1 { " address\n" } else { " addresses\n" }
+  "\n{effect.heading}: ".bytes
+    + decimal_with_commas(count)
+    + noun.bytes
+    + entries.flat_map(line_for)
+}
+
+spec fn line_for(entry: Entry) -> [u8] {
+  block = entry.block
+  "  {block.street} {block.low}-{block.high} {block.sides.name}: {entry.text}\n".bytes
+}
