@@ -10,34 +10,7 @@ pub data Change { was: Range, street: Text, zone: Zone? }
 pub data Account { changes: List<Change>, gains: List<Range> }
 
 pub fn Account.of(before: Routing, applied: Batch, after: Routing) -> Account {
-  // Each change is true of all its addresses, and is a real change.
-  claim every change in result.changes {
-    change.is_real() and every address: Address {
-      if change.was.block.has(address) {
-        routes(before.ranges, address, change.was.zone)
-          and successor(applied, address).street == change.street
-          and has_zone(after.ranges, successor(applied, address), change.zone)
-      }
-    }
-  }
-
-  // An address that isn't among the changes has the name and the zone that it had.
-  claim every address: Address {
-    every zone: Zone {
-      if routes(before.ranges, address, zone) and not lists(result.changes, address) {
-        successor(applied, address) == address and routes(after.ranges, address, zone)
-      }
-    }
-  }
-
-  // The gains are exactly the addresses that weren't there before, under any name.
-  claim every address: Address {
-    every zone: Zone {
-      routes(result.gains, address, zone)
-        == (routes(after.ranges, address, zone)
-          and not is_successor(before.ranges, applied, address))
-    }
-  }
+  claim result.is_true_of(before.ranges, applied, after.ranges)
 
   moves = follow(before.ranges, applied)
   targets = moves.map(move => move.target())
@@ -55,6 +28,38 @@ pub fn Account.of(before: Routing, applied: Batch, after: Routing) -> Account {
     changes: changes_in(moves, Index.of(after.ranges)),
     gains: Index.of(targets).subtract_from(after.ranges),
   }
+}
+
+pub spec fn Account.is_true_of(self, before: [Range], applied: Batch, after: [Range]) -> Bool {
+  // Each change is true of all its addresses, and is a real change.
+  changes_are_true = every change in @changes {
+    change.is_real() and every address: Address {
+      if change.was.block.has(address) {
+        routes(before, address, change.was.zone)
+          and successor(applied, address).street == change.street
+          and has_zone(after, successor(applied, address), change.zone)
+      }
+    }
+  }
+
+  // An address that isn't among the changes has the name and the zone that it had.
+  none_is_missed = every address: Address {
+    every zone: Zone {
+      if routes(before, address, zone) and not lists(@changes, address) {
+        successor(applied, address) == address and routes(after, address, zone)
+      }
+    }
+  }
+
+  // The gains are exactly the addresses that weren't there before, under any name.
+  gains_are_exact = every address: Address {
+    every zone: Zone {
+      routes(@gains, address, zone)
+        == (routes(after, address, zone) and not is_successor(before, applied, address))
+    }
+  }
+
+  changes_are_true and none_is_missed and gains_are_exact
 }
 
 // What an address is called after the batch. A retired one doesn't take its street's new name.

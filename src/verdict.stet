@@ -3,6 +3,7 @@ import ./account { Account }
 import ./batch
 import ./faults { Rejected }
 import ./guide { Guide }
+import ./layout { entries_in }
 import ./report
 import ./update
 
@@ -10,6 +11,10 @@ pub data Accepted { guide: Text, account: Text }
 pub type Verdict = accepted(Accepted) | rejected(Rejected)
 
 pub fn judge(current: Guide, batch_file: [u8]) -> Verdict {
+  claim (result is :accepted(_))
+    == (batch.parse(batch_file) returns given and update.is_sound(current, given))
+  claim if result is :accepted(files) { files.answer(current, batch.parse(batch_file)) }
+
   changes = batch.parse(batch_file) catch rejected { return :rejected(rejected) }
   updated = update.apply(current, changes) catch rejected { return :rejected(rejected) }
   town = changes.header.town
@@ -18,4 +23,23 @@ pub fn judge(current: Guide, batch_file: [u8]) -> Verdict {
     guide: updated.file(),
     account: report.file(changes.header, found, current.centers),
   })
+}
+
+// The new guide's text has the batch applied, and the account's text is true of that same guide.
+pub spec fn Accepted.answer(self, current: Guide, changes: batch.Batch) -> Bool {
+  any updated: Guide {
+    update.is_applied(current, changes, updated)
+      and guide.is_in_order(entries_in(@guide))
+      and updated.is_stated_by(entries_in(@guide))
+      and accounts_for(@account, current, changes, updated)
+  }
+}
+
+pub spec fn accounts_for(text: [u8], current: Guide, changes: batch.Batch, updated: Guide) -> Bool {
+  current.towns.get(changes.header.town) is some(before)
+    and updated.towns.get(changes.header.town) is some(after)
+    and any found: Account {
+      found.is_true_of(before.routing.ranges, changes, after.routing.ranges)
+        and report.tells(text, changes.header, found, updated.centers)
+    }
 }
