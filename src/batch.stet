@@ -84,7 +84,9 @@ spec fn Record.entry(self) -> Entry {
 // A header, then changes that rename no street twice, then its own trailer, which counts them.
 pub spec fn is_whole(entries: [Entry]) -> Bool {
   entries.first() is some(:header(_, number))
-    and entries.last() == Entry.trailer(number, entries.size - 2)
+    and entries.last() is some(:trailer(repeated, count))
+    and repeated == number
+    and count == entries.size - 2
     and (every at in 1..entries.size - 1 {
       entries[at] is :insertion(_) | :deletion(_) | :retirement(_) | :renaming(_, _)
     })

@@ -88,7 +88,7 @@ pub spec fn range_in(line: [u8]) -> Range? {
 pub spec fn has_a_house(block: Block) -> Bool { block.low < block.high or block.has(block.first()) }
 
 // What one line of either file says.
-pub spec type Entry =
+pub type Entry =
   | zone(Zone, center: Text)
   | town(Text, last_batch: Int)
   | range(Range)
@@ -105,7 +105,7 @@ pub spec fn entries_in(file: [u8]) -> List<Entry> { lines_in(file).map(line => e
 pub spec fn entry_in(line: [u8]) -> Entry {
   opaque
 
-  claim result is :damaged or 1 <= line.size <= 99
+  claim if result is :range(range) { has_a_house(range.block) }
 
   intact_entry_in(line) else :damaged
 }
@@ -136,6 +136,8 @@ pub spec fn town_after(entries: [Entry]) -> Text? {
 }
 
 pub spec fn ranges_of(entries: [Entry], town: Text) -> List<Range> {
+  claim every range in result { entries.has(:range(range)) }
+
   last = entries.last() else return []
   earlier = entries[..entries.size - 1]
   if last is :range(range) and town_after(earlier) == town {

@@ -4,6 +4,8 @@ import file_trees
 import io
 import system
 import ./guide
+import ./harm
+import ./layout { entries_in }
 import ./verdict { Verdict }
 
 // Tries a town's batch of changes on a copy of the street guide. It makes the folder OUT, with
@@ -19,6 +21,24 @@ Options is cli.Cli { guide as "GUIDE", batch as "BATCH", out as "OUT" }
 const exit_rejected: u8 = 1
 const exit_bad_input: u8 = 2
 const exit_not_saved: u8 = 3
+
+// What's saved is the verdict on the two files that were named, and it does no harm.
+claim before save(folder, outcome) {
+  any cli.read<Options>(_, _, _, _, _) returned options {
+    any io.read(guide_path, _) returned guide_file {
+      any io.read(batch_path, _) returned batch_file {
+        guide_path == options.guide.path()
+          and batch_path == options.batch.path()
+          and folder == options.out.path()
+          and guide.parse(guide_file) returns current
+          and outcome == verdict.judge(current, batch_file)
+          and if outcome is :accepted(files) {
+            harm.is_avoided(entries_in(guide_file), entries_in(batch_file), entries_in(files.guide))
+          }
+      }
+    }
+  }
+}
 
 fn main() -> u8 {
   options = cli.read<Options>("rangecheck") catch e { return cli.report(e) }
@@ -38,6 +58,7 @@ fn main() -> u8 {
   }
 
   outcome = verdict.judge(current, batch_file)
+  proof if outcome is :accepted(files) { harm.none_is_done(guide_file, batch_file, current, files) }
   save(options.out.path(), outcome) catch e { return io.report(exit_not_saved, "rangecheck: {e}") }
   match outcome {
     :accepted(_) => {
