@@ -40,7 +40,16 @@ claim before save(folder, outcome) {
   }
 }
 
+claim never uses files except [io.read, save]
+claim never uses file_trees.TreeWriter.add_file except [add_file]
+
 fn main() -> u8 {
+  claim save.calls.size <= 1
+  claim if save failed _ { result == exit_not_saved }
+  claim every save(_, outcome) returned _ {
+    result == if outcome is :accepted(_) { 0 } else { 1 }
+  }
+
   options = cli.read<Options>("rangecheck") catch e { return cli.report(e) }
   (guide_file, batch_file) = (
     io.read(options.guide.path()),
@@ -77,12 +86,34 @@ fn main() -> u8 {
 // The folder is new, and appears whole or not at all. So a guide is never without its account, and
 // an earlier run's guide can't be taken for this one's.
 fn save(folder: Path, outcome: Verdict) {
+  // The folder gets each of the verdict's files, under its own name, and no other.
+  claim before file_trees.save_tree_with(to, _, _) { to == folder }
+  claim before add_file(_, name, contents) {
+    match outcome {
+      :accepted(files) => (name == "guide.txt" and contents == files.guide)
+        or (name == "account.txt" and contents == files.account)
+      :rejected(rejected) => name == "rejections.txt" and contents == rejected.file()
+    }
+  }
+
+  claim if succeeds {
+    match outcome {
+      :accepted(_) =>
+        add_file(name: "guide.txt") returned _ and add_file(name: "account.txt") returned _
+      :rejected(_) => add_file(name: "rejections.txt") returned _
+    }
+  }
+
   options = system.TreeOptions { max_total_bytes: Size.largest(), mode: 0o666 }
   file_trees.save_tree_with(folder, options, (edit tree) => match outcome {
     :accepted(files) => {
-      tree.add_file("guide.txt", add => add(files.guide))
-      tree.add_file("account.txt", add => add(files.account))
+      add_file(edit tree, "guide.txt", files.guide)
+      add_file(edit tree, "account.txt", files.account)
     }
-    :rejected(rejected) => tree.add_file("rejections.txt", add => add(rejected.file()))
+    :rejected(rejected) => add_file(edit tree, "rejections.txt", rejected.file())
   })
+}
+
+fn add_file(edit tree: file_trees.TreeWriter, name: Str, contents: Str) {
+  tree.add_file(name, add => add(contents))
 }
