@@ -49,12 +49,34 @@ pub fn Block.has(self, address: Address) -> Bool {
 pub fn Block.first(self) -> Address { Address { street: @street, number: @low } }
 
 pub fn Block.address_count(self) -> Int {
+  claim result == @count_below(@high + 1)
+
+  proof every_other_number_is_odd(self, @high + 1)
   all = @high - @low + 1
   odd = (@high + 1) / 2 - @low / 2
   match @sides {
     :odd => odd
     :even => all - odd
     :both => all
+  }
+}
+
+// Counts a block's houses one at a time.
+pub spec fn Block.count_below(self, limit: Int) -> Int {
+  decreases limit
+
+  if limit <= @low or limit > @high + 1 { return 0 }
+  @count_below(limit - 1) + Int(@has(Address { street: @street, number: limit - 1 }))
+}
+
+proof fn every_other_number_is_odd(block: Block, limit: Int) {
+  require block.low <= limit <= block.high + 1
+
+  spec odd = limit / 2 - block.low / 2
+  claim block.count_below(limit) == match block.sides {
+    :odd => odd
+    :even => limit - block.low - odd
+    :both => limit - block.low
   }
 }
 
