@@ -1,3 +1,5 @@
+import random
+
 expect tidy("  St. Mary's,  Upper ") == "ST MARY'S UPPER"
 
 test "each spelling of a street has the same standard form" {
@@ -75,6 +77,35 @@ test "a standard name is its own standard form" {
   for street in odd_names() {
     standard = standard_street(street)
     expect standard_street(standard) == standard
+  }
+}
+
+// These make words as well as part them, as in N.E. and S.T.
+const scraps = [
+  "n", "E", "s", "t", "U", "Dr", "av", "Saint", "1", "'", "~", " ", " ", ".", ".", ",",
+]
+
+test "so is one with any punctuation, and a tidy name is its own tidy form" {
+  var rng = random.new(1)
+  for _ in 0..30_000 {
+    given = List.filled_by(rng.below(12), _ => scraps[rng.below(scraps.size)]).join("")
+    expect standard_street(standard_street(given)) == standard_street(given)
+    expect tidy(tidy(given)) == tidy(given)
+  }
+}
+
+test "so is one with any direction, title or type, wherever that stands" {
+  words = street_types.keys()
+    + Direction.all.flat_map(each => ["{each.name}", "{each.short}"])
+    + Title.all.flat_map(each => ["{each.name}", "{each.short}"])
+  neighbors = ["", "Elm", "North", "St", "U S", "First", "5", "West Elm", "Elm West", "St West"]
+  for word in words {
+    for before in neighbors {
+      for after in neighbors {
+        standard = standard_street("{before} {word} {after}")
+        expect standard_street(standard) == standard
+      }
+    }
   }
 }
 

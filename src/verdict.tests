@@ -187,3 +187,48 @@ test "the verdict, the new guide and the account agree with the model" {
   // Both verdicts have to be common, or the comparison would show little.
   expect rounds / 5 < accepted < rounds * 4 / 5
 }
+
+const town_names: List<Text> = ["CAREY", "ASHBY", "BOLTON"]
+
+// One town's part of the files.
+fn files_of(town: Size, files: Accepted) -> Accepted {
+  Accepted { ..files, guide: files.guide.split_text("\nC ").list()[town + 1] }
+}
+
+test "towns that share street names keep their own ranges, batch after batch" {
+  var rng = random.new(each(1..=4)), accepted = 0
+  var file =
+    fixed(["Z|0|CITY", "Z|1|COUNTY", "Z|2|COUNTY"]) + fixed(town_names.map(name => "C|{name}|0"))
+  var towns = town_names.map(_ => Map<House, Int>()), last_batches = town_names.map(_ => 0)
+  rounds = 300
+  for _ in 0..rounds {
+    sender = rng.below(towns.size)
+    steps = if rng.below(3) == 0 {
+      [Step.insert(random_span(edit rng))]
+    } else {
+      random_steps(edit rng, towns[sender])
+    }
+
+    next = last_batches[sender] + 1
+    sent = fixed(["H|{town_names[sender]}|{next}"])
+      + fixed(steps.map(step => step.row()))
+      + fixed(["T|{next}|{steps.size}"])
+    expected = model(towns[sender], steps)
+    :accepted(files) = judge(guide.parse(file), sent) else {
+      expect expected is none
+      continue
+    }
+
+    found = read_back(files_of(sender, files))
+    expect expected == found
+    towns[sender] = found.zones
+    for at, town in towns { expect read_back(files_of(at, files)).zones == town }
+    expect judge(guide.parse(files.guide), sent) is :rejected(_)
+
+    file = files.guide
+    last_batches[sender] = next
+    accepted += 1
+  }
+
+  expect accepted > rounds / 10
+}
