@@ -144,7 +144,6 @@ fn Move.changes(self, now: Index) -> List<Change> {
     if @was.block.has(address) { lists(outcomes, address) }
   } by {
     moved = Address { ..address, street: @street }
-    prove @target().block.has(moved)
     if pieces.find_where(piece => piece.block.has(moved)) is some(at) {
       prove outcomes[at].was.block.has(address)
     }

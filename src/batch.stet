@@ -198,6 +198,8 @@ fn assemble(records: [Record]) -> Batch {
   for at, change in changes {
     invariant batch.header == header
       and at == batch.insertions.size + batch.removals.size + batch.renamings.size
+
+    // No renaming has replaced another, since a second one for a street ends the loop.
     invariant batch.has_just(changes[..at])
 
     match change {

@@ -74,7 +74,6 @@ pub fn parse(file: [u8]) -> Guide {
   claim if succeeds { result.is_stated_by(entries) }
 
   var draft = Draft {}, flaws = List<Flaw>()
-  proof nothing_is_read_at_first(draft, entries[..0])
   for at, line in columns.lines_of(file) {
     invariant flaws.is_empty() == is_in_order(entries[..at])
     invariant if flaws.is_empty() { draft.is_stated_by(entries[..at]) }
@@ -105,19 +104,16 @@ fn Draft.add(edit self, line: columns.Line) {
   match line.letter() {
     'Z' => {
       (zone, center) = line.parse((edit fields) => (fields.number(:zone), fields.name(:center)))
-      prove entry == Entry.zone(zone, center)
       if @centers.has(zone) { fail Fault(:misplaced, "zone {zone} is listed twice") }
       @centers[zone] = center
     }
     'C' => {
       (name, last_batch) = line.parse((edit fields) => (fields.name(:town), fields.number(:batch)))
-      prove entry == Entry.town(name, last_batch)
       if @towns.has(name) { fail Fault(:misplaced, "{name} is listed twice") }
       @towns[name] = DraftTown { last_batch }
     }
     'R' => {
       range = line.parse((edit fields) => fields.range())
-      prove entry == Entry.range(range)
       if @towns.is_empty() {
         fail Fault(:misplaced, "a range has to follow its town's C record")
       }
@@ -162,9 +158,7 @@ fn Draft.into_guide(take self) -> Guide {
     }
 
     checked = Routing.of(town.ranges) catch clashes {
-      for at, clash in clashes.list {
-        invariant at == 0 or not flaws.is_empty()
-
+      for clash in clashes.list {
         message = "line {town.lines[clash.earlier]} puts {clash.block} in another zone"
         flaws.push(Flaw { line: town.lines[clash.later], message })
       }
@@ -198,7 +192,6 @@ fn write_centers(centers: Map<Zone, Text>) -> Writer {
 
   var file = Writer()
   for zone, center in centers {
-    invariant has_only_zones(file.entries())
     invariant every done, name in centers {
       _rest.has(done) or file.entries().has(:zone(done, name))
     }
@@ -207,7 +200,6 @@ fn write_centers(centers: Map<Zone, Text>) -> Writer {
       if entry is :zone(done, name) { centers.get(done) == name and not _rest.has(done) }
     }
 
-    proof one_more_line(file.entries(), :zone(zone, center))
     file.add_zone(zone, center)
   }
 

@@ -179,6 +179,8 @@ fn Index.split_side(self, block: Block, side: Side) -> List<Piece> {
   var low: Int = if side_of(block.low) == side { block.low } else { block.low + 1 }
   while low <= block.high {
     invariant block.low <= low and side_of(low) == side
+
+    // The pieces so far hold every house of this side that's below `low`.
     invariant every address: Address {
       if block.has(address) and side_of(address.number) == side and address.number < low {
         any piece in pieces { piece.block.has(address) }

@@ -179,11 +179,6 @@ proof fn renaming_moves_routes(
   claim routes(renamed, address, zone) == any former: Address {
     routes(ranges, former, zone) and changes.new_address(former) == address
   }
-
-  if renamed.find_where(range => range.block.has(address) and range.zone == zone) is some(at) {
-    former = Address { ..address, street: ranges[at].block.street }
-    prove routes(ranges, former, zone) and changes.new_address(former) == address
-  }
 }
 
 fn without_removals(ranges: [Range], changes: Batch) -> List<Range> {

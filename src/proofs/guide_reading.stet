@@ -65,11 +65,6 @@ spec fn is_kept(draft: DraftTown?, town: Town?) -> Bool {
   }
 }
 
-proof fn nothing_is_read_at_first(draft: Draft, entries: [Entry]) {
-  require draft.centers.is_empty(), draft.towns.is_empty(), entries.size == 0
-  claim is_in_order(entries) and draft.is_stated_by(entries)
-}
-
 proof fn each_line_is_added(earlier: Draft, draft: Draft, entries: [Entry], at: Int) {
   require 0 <= at < entries.size
   claim is_in_order(entries[..at + 1])

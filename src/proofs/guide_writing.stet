@@ -48,7 +48,6 @@ proof fn town_is_added(earlier: [Entry], name: Text, town: Town, sorted: [Range]
   spec heading = Entry.town(name, town.last_batch)
   claim adds_town(earlier, earlier + [heading] + range_entries(sorted), name, town)
 
-  one_more_line(earlier, heading)
   ranges_are_added(earlier + [heading], name, sorted)
 }
 
@@ -65,9 +64,5 @@ proof fn ranges_are_added(earlier: [Entry], name: Text, ranges: [Range]) {
   if ranges.last() is some(last) {
     others = ranges[..ranges.size - 1]
     ranges_are_added(earlier, name, others)
-    prove entries == earlier + range_entries(others) + [Entry.range(last)]
-    one_more_line(earlier + range_entries(others), :range(last))
-  } else {
-    prove entries == earlier
   }
 }

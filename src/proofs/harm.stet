@@ -46,11 +46,9 @@ proof fn address_is_safe(run: Run, town: Text, address: Address, zone: Zone) {
   claim is_safe(town, address, zone, run.lines, ranges_of(run.after, town))
 
   lines_say_the_same(run.changes, run.lines, address)
-  prove run.current.towns.has(town) and run.updated.towns.has(town)
   was = run.current.towns[town].routing.ranges
   now = run.updated.towns[town].routing.ranges
   house = run.changes.new_address(address)
-  prove routes(was, address, zone)
   cover_alike(now, ranges_of(run.after, town), house)
   prove if town == run.changes.header.town and not run.changes.removes(address) {
     update.is_carried_over(was, run.changes, house, zone) and routes(now, house, zone)
@@ -68,18 +66,9 @@ proof fn lines_say_the_same(changes: Batch, lines: [Entry], address: Address) {
     any line in lines { line is :deletion(range) and range.block.has(address) }
   }
 
-  prove every removal in changes.removals {
-    if removal.retires {
-      lines.has(:retirement(removal.range))
-    } else {
-      lines.has(:deletion(removal.range))
-    }
-  }
-
   if lines.first_where(line => line is :renaming(from, _) and from == address.street)
       is some(:renaming(_, to)) {
     prove lines.has(:renaming(address.street, to))
-    prove changes.renamings.get(address.street)?.to == to
   }
 
   prove if changes.renamings.get(address.street) is some(renaming) {
@@ -116,14 +105,6 @@ proof fn new_guide_is_flawless(run: Run) {
 proof fn one_zone_alike(these: [Range], those: [Range]) {
   require guide.route_alike(these, those), routing.gives_one_zone_each(these)
   claim routing.gives_one_zone_each(those)
-
-  prove every address: Address {
-    every range in those {
-      if range.block.has(address) {
-        routes(those, address, range.zone) and routes(these, address, range.zone)
-      }
-    }
-  }
 }
 
 spec fn a_house_in(block: addresses.Block) -> Address {

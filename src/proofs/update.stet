@@ -37,14 +37,4 @@ proof fn removal_is_harmless(
   require changes.removals.has(removal), screening.are_apart(changes.removals)
   require screening.is_listed(removal.range, before), keeps_coverage(before, changes, after)
   claim is_harmless(removal, changes, after)
-
-  prove every address: Address {
-    if not removal.retires and changes.renamed(removal.range.block).has(address) {
-      covers(after, address)
-    }
-  } by {
-    former = Address { ..address, street: removal.range.block.street }
-    prove removal.range.block.has(former)
-    prove covers(before, former) and not changes.retires(former)
-  }
 }

@@ -14,19 +14,12 @@ proof fn line_is_added(file: [u8], line: [u8]) {
   claim layout.entries_in(longer) == layout.entries_in(file) + [layout.entry_in(line)]
 
   has_no_mark(file)
-  has_no_mark(longer)
   one_line(line)
   if file.size > 0 {
     head = file[..file.size - 1]
-    prove file == head + ['\n'] + []
-    prove longer == head + ['\n'] + (line + ['\n'])
     lines_join(head, [])
     lines_join(head, line + ['\n'])
-  } else {
-    prove longer == line + ['\n']
   }
-
-  prove layout.lines_in(longer) == layout.lines_in(file) + [line]
 }
 
 spec fn lines_of_text(text: [u8]) -> List<List<u8>> { layout.written_lines(text.parts('\n')) }
@@ -47,7 +40,6 @@ proof fn one_line(line: [u8]) {
   claim lines_of_text([]).size == 0 and lines_of_text(line + ['\n']) == [line]
 
   parts_one(line, '\n')
-  parts_one([], '\n')
   prove lines_of_text(line) == [line]
   lines_join(line, [])
 }
