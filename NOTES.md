@@ -4,6 +4,12 @@
 - **Should `Old Ft Rd` be OLD FORT RD, and `Rocky Mt Rd` be ROCKY MOUNT RD?** A title isn't recognized
   as the last word of a longer name, so each pair is two streets, and may be in two zones. We leave
   them so, since MT may mean MOUNTAIN there, and joining them would respell guides that are in use.
+- **Should a guide end with a trailer, as a batch does?** It has none, so a guide that has lost its last
+  lines reads as a smaller guide. Their addresses are then missing from the new one, and the account
+  can't say so. We leave it, since requiring a trailer would refuse every guide that's in use.
+- **Should the account list a retired address whose name another street takes?** If a batch retires
+  ELM ST 1-9 and renames OAK ST 1-9, in the same zone, to ELM ST, the account lists only the renaming.
+  We count that as retired and covered again, since calls from 1 ELM ST go where they did.
 
 ## Rules that must always hold
 1. No address is ever in two zones. A batch that would put one in two is rejected.

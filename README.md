@@ -110,24 +110,48 @@ range.
 | E41 | An address would lose coverage without being retired. |
 
 ## What's proved
-These hold for the records as they were read, with their names standardized:
-- No address in a town's routing has two zones, and that check passes any ranges that give each
-  address one. A range holds just the houses between its ends, on its own side or sides.
-- After an accepted batch, every address that it didn't retire still has a zone, under its street's
-  new name if it has one.
-- An address is then in a zone exactly if the batch inserted it there, or it was there and wasn't
-  removed. Other towns, and the zones' centers, don't change.
-- An accepted batch is its town's next one, and its trailer has its number and counts its changes.
-- The account's ranges hold every address whose zone or name changed, and no other, each with its
-  true old and new zone.
+The proofs run from the bytes that are read to the bytes that are saved. What a file's bytes mean is
+defined in [src/layout.stet](src/layout.stet), by the columns above. A street is whatever its name is
+standardized to: that the standardizing is right is only tested.
 
-These are only tested: reading and writing the files, standardizing names, looking up a street's new
-name, the account's wording, centers and totals, the other checks, what each rejection says, that a
-sound batch is accepted, and that OUT is whole after a crash. Whole runs are compared with a model
-that keeps each address by itself. That only OUT is written is enforced at run time.
+**No harm.** Whenever a new guide is saved ([src/harm.stet](src/harm.stet)):
+- It gives no address two zones, or a zone with no center, in any town. The next run can read it.
+- Every address of the old guide still has a zone, under its street's new name if it has one, unless
+  an `X` line from its own town retires it. It has the same zone, unless a `D` or an `X` line from its
+  own town names it. A range holds just the houses between its ends, on its own side or sides.
+- The batch is its town's next, its trailer has its number and counts its changes, and the new guide
+  has that number.
 
-So it's only tested that a street's recognized spellings are one street, on streets drawn from the
-lists above. That a written name reads back unchanged, and that spellings which the first release took
-for one street still are one, are tested on every name that four of 19 awkward words can make.
+**The exact result.**
+- A guide is refused exactly if a line is damaged or out of place, a town or a zone is listed twice,
+  an address has two zones or a zone has no center. Otherwise it's read with just its zones, its towns
+  and each town's addresses. A batch is read with just the changes on its lines.
+- A batch is accepted exactly if it has none of the faults in the table of rejections.
+- A renamed street takes the name on its own `N` line, and no other street's name changes.
+- An address is in a zone of the new guide exactly if the batch inserted it there, or it was there and
+  wasn't removed. Other towns, and the zones' centers, don't change.
+- The account's lines hold every address whose zone or name changed, and no other. Each has the true
+  old and new zone and center, and is under the right heading. A heading's total is the sum of the
+  houses on its lines.
+- What's saved in OUT is the verdict on GUIDE and BATCH, with each file's text under its own name. The
+  exit code is then 0 for an accepted batch and 1 for a rejected one, or 3 if the save failed.
+
+**Checked at run time.** That only OUT is written is enforced as the program runs. Every name in a new
+guide is checked to read back unchanged, and the proofs about that guide rest on the check. If it ever
+failed, the program would panic, with exit code 101, before it saved anything.
+
+**Only tested.**
+- That a run finishes without a panic. The proofs say nothing of one that doesn't.
+- Standardizing names. That a street's recognized spellings are one street is tested on streets drawn
+  from the lists above. That spellings which the first release took for one street still are one is
+  tested on every name that four of 19 awkward words can make. That the check on names never fails is
+  tested on those too, on random punctuation, and on each direction, title and type.
+- Which code, line number and words a rejection has, and what's said of a flawed guide.
+- The order of the lines in the new guide and under each heading of the account, and that neither
+  lists an address twice.
+- That the files' text reaches the disk, and that OUT is whole or absent after a crash.
+
+Whole runs are also compared with a model that keeps each address by itself, both for single batches
+and for three towns over hundreds of batches.
 
 The largest batch, 999,999 changes, takes about 7 seconds and 1.2 GB on a guide of a million ranges.
