@@ -45,6 +45,7 @@ claim never uses file_trees.TreeWriter.add_file except [add_file]
 
 fn main() -> u8 {
   claim save.calls.size <= 1
+  claim save called or cli.read failed _ or io.read failed _ or guide.parse failed _
   claim result >= exit_bad_input or save returned _ or cli.read failed _
   claim if save failed _ { result == exit_not_saved }
   claim every save(_, outcome) returned _ {
