@@ -103,6 +103,17 @@ test "an everyday spelling can't put a street's houses in a second zone" with sc
   })
 }
 
+test "nor can the short spelling of a street's extension" with scenarios {
+  with_tool(() => {
+    write_file("guide", ashby_guide(6, ["R|West Street Extension|1|99|B|1"]))
+    write_file("batch", next_batch(["I|West St Ext|51|99|O|2"]))
+    expect run_command("guide batch out")
+      == CommandResult { exit_code: 1, stdout: "rejected: wrote 1 reason to rejections.txt\n" }
+    expect read_file("out/rejections.txt")
+      == "E40 0000002 W ST EXT 51-99 odd would be in zone 1 (the guide) and zone 2 (line 2)\n"
+  })
+}
+
 test "a guide is refused if two spellings put an address in two zones" with scenarios {
   with_tool(() => {
     write_file("guide", ashby_guide(6, ["R|MOUNTAIN VIEW WAY|1|99|B|1", "R|Mtn Vw Wy|1|99|O|2"]))
