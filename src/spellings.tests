@@ -1,6 +1,7 @@
 // Draws streets, and spells them in the recognized ways, without the program's own tables.
 import random { Rng }
 import ./guide
+import ./names { standard_street }
 import ./samples { fixed, next_batch }
 import ./verdict
 
@@ -128,5 +129,21 @@ test "every field takes any spelling, and a respelling isn't a renaming" {
     unchanged = guide_file(7, [written]) + "ASHBY, batch 7\n\nNo address's routing changes.\n"
     expect run(["R|{street.spelled(edit rng)}|1|9|B|1"], changes) == unchanged
     expect run([written], []) == unchanged
+  }
+}
+
+// As in MAIN ST EXT, but the name may also look like a direction, a title or a type.
+test "a street that ends in two types is one street, however they're spelled" {
+  name = each("Main", "West", "E", "North West", "North Main", "First", "Fort", "Court", "St John")
+  ending = each("", "North")
+  for first in types.split_text(", ") {
+    for second in types.split_text(", ") {
+      var streets = Set<Text>()
+      for a in first.split('|') {
+        for b in second.split('|') { streets.add(standard_street("{name} {a} {b} {ending}")) }
+      }
+
+      expect streets.keys() is [_]
+    }
   }
 }
