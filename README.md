@@ -64,7 +64,9 @@ standard form has its other spellings in parentheses.
   spelled out: `County Rd 5` is `COUNTY ROAD 5`.
 - **Titles,** in the name: DR (DOCTOR), FT (FORT), MT (MOUNT), ST (SAINT). The last word of a name
   of several words isn't a title, so `OLD FORT RD` and `OLD FT RD` are different streets. That's
-  also the only place in a name where ST and DR mean STREET and DRIVE.
+  where ST and DR mean STREET and DRIVE, so `Main St Ext` is `MAIN STREET EXT`. Alone between a
+  direction and a type they mean either, and are written short: `West Street Extension` is `W ST EXT`.
+  Elsewhere in a name they're only titles, so `Market St Bridge` isn't `MARKET STREET BRIDGE`.
 - **US** (`U.S.`, `U. S.`, `U S`), when the next word is a spelling of HIGHWAY or ROUTE, or begins
   with a digit. `U.S. Hwy 1` is `US HIGHWAY 1`, and `AVENUE U S` stays.
 - **Ordinals,** 1ST (FIRST) to 20TH (TWENTIETH), as the name's first word. `North Second Avenue` is

@@ -28,6 +28,12 @@ pub fn standard_street(street: Str) -> Text {
   if name.size > 1 and direction(name[0]) is some(found) {
     before.push(found.short)
     name = name[1..]
+
+    // In W ST EXT, the ST may be a title or a type, and the short form is right for both.
+    if name is [word] and street_type(word) is some(kind) and title(kind.short) is not none {
+      after.insert(0, kind.short)
+      name = name[1..]
+    }
   }
 
   for at, word in name {

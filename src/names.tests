@@ -16,6 +16,10 @@ test "each spelling of a street has the same standard form" {
     ("County Rd 5", "COUNTY ROAD 5"),
     ("Hwy 12 West", "HIGHWAY 12 W"),
     ("Main St Extension", "MAIN STREET EXT"),
+    ("West Street Extension", "W ST EXT"),
+    ("North Drv Circle South", "N DR CIR S"),
+    ("West Ave Ext", "W AVENUE EXT"),
+    ("Street Road", "STREET RD"),
     ("Ave N", "AVENUE N"),
     ("U.S.Hwy 1", "US HIGHWAY 1"),
     ("Old U. S. Rte 20", "OLD US ROUTE 20"),
