@@ -29,6 +29,16 @@ diff -r "$examples/rejected" rejected
 expect_exit 3 "$PROGRAM" "$examples/guide.txt" "$examples/bad-batch.txt" accepted
 diff -r "$examples/accepted" accepted
 
+# The exit code tells what was saved, even if the summary goes to a log on a full disk.
+with_full_output() { "$@" > /dev/full; }
+
+expect_exit 0 with_full_output "$PROGRAM" "$examples/guide.txt" "$examples/good-batch.txt" unlogged-good
+diff -r "$examples/accepted" unlogged-good
+expect_text err "couldn't print"
+
+expect_exit 1 with_full_output "$PROGRAM" "$examples/guide.txt" "$examples/bad-batch.txt" unlogged-bad
+diff -r "$examples/rejected" unlogged-bad
+
 expect_exit 2 "$PROGRAM" missing "$examples/good-batch.txt" unused
 expect_text err 'no such file or folder'
 
