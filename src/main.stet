@@ -73,15 +73,22 @@ fn main() -> u8 {
   save(options.out.path(), outcome) catch e { return io.report(exit_not_saved, "rangecheck: {e}") }
   match outcome {
     :accepted(_) => {
-      Console.print("accepted: wrote guide.txt and account.txt")
+      print_summary("accepted: wrote guide.txt and account.txt")
       0
     }
     :rejected(rejected) => {
-      Console.print(
+      print_summary(
         "rejected: wrote {rejected.rejections.size.with_noun("reason", "reasons")} to rejections.txt"
       )
       exit_rejected
     }
+  }
+}
+
+// Unlike Console.print, this leaves the exit code alone if the line can't be written.
+fn print_summary(line: Str) {
+  io.write_stdout("{line}\n") catch e {
+    Log.line("rangecheck: saved the result, but couldn't print its summary: {e}")
   }
 }
 
