@@ -81,8 +81,8 @@ standard form has its other spellings in parentheses.
 ## Rejections
 Each line of `rejections.txt` has a code in columns 1-3, the batch's line number in 5-11 (0 for the
 file as a whole), and an explanation from column 13. Checks run in stages, and stop after the first
-stage that finds a fault, so a mended batch may meet new ones. At most 20 clashes are listed for a
-range.
+stage that finds a fault, so a mended batch may meet new ones. Where three or more ranges overlap,
+not every clash among them is listed.
 
 | Code | Reason |
 |-|-|
@@ -112,9 +112,9 @@ range.
 | E41 | An address would lose coverage without being retired. |
 
 ## What's proved
-The proofs run from the bytes that are read to the bytes that are saved. What a file's bytes mean is
-defined in [src/layout.stet](src/layout.stet), by the columns above. A street is whatever its name is
-standardized to: that the standardizing is right is only tested.
+The proofs run from the bytes that are read to the text that's handed over to be saved. What a file's
+bytes mean is defined in [src/layout.stet](src/layout.stet), by the columns above. A street, a town or
+a center is whatever its name is standardized to: that the standardizing is right is only tested.
 
 **No harm.** Whenever a new guide is saved ([src/harm.stet](src/harm.stet)):
 - It gives no address two zones, or a zone with no center, in any town. The next run can read it.
@@ -133,10 +133,11 @@ standardized to: that the standardizing is right is only tested.
 - An address is in a zone of the new guide exactly if the batch inserted it there, or it was there and
   wasn't removed. Other towns, and the zones' centers, don't change.
 - The account's lines hold every address whose zone or name changed, and no other. Each has the true
-  old and new zone and center, and is under the right heading. A heading's total is the sum of the
-  houses on its lines.
-- What's saved in OUT is the verdict on GUIDE and BATCH, with each file's text under its own name. The
-  exit code is then 0 for an accepted batch and 1 for a rejected one, or 3 if the save failed.
+  old and new zone and center, and is grouped with its own kind of change. A heading's total is the sum
+  of the houses on its lines. A renamed house is followed to its new name. A retired one is looked up
+  under its old name, so it isn't listed as lost if another street's house takes that address.
+- What's saved in OUT is the verdict on GUIDE and BATCH. The exit code is then 0 for an accepted batch
+  and 1 for a rejected one, or 3 if the save failed.
 
 **Checked at run time.** That only OUT is written is enforced as the program runs. Every name in a new
 guide is checked to read back unchanged, and the proofs about that guide rest on the check. If it ever
@@ -149,11 +150,14 @@ failed, the program would panic, with exit code 101, before it saved anything.
   tested on every name that four of 19 awkward words can make. That the check on names never fails is
   tested on those too, on random punctuation, and on each direction, title and type.
 - Which code, line number and words a rejection has, and what's said of a flawed guide.
+- The words of the account's headings, and of `odd`, `even` and `both` on its lines.
 - The order of the lines in the new guide and under each heading of the account, and that neither
   lists an address twice.
-- That the files' text reaches the disk, and that OUT is whole or absent after a crash.
+- That each file's text reaches the disk under its own name, that an existing OUT is left alone, and
+  that OUT is whole or absent after a crash.
 
 Whole runs are also compared with a model that keeps each address by itself, both for single batches
 and for three towns over hundreds of batches.
 
 The largest batch, 999,999 changes, takes about 7 seconds and 1.2 GB on a guide of a million ranges.
+Ranges that all overlap each other are much slower: 16,000 nested on one street take about 30 seconds.

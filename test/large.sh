@@ -1,6 +1,7 @@
 #!/bin/sh
 # Runs a guide of half a million ranges, half of them on one street, through a batch that changes
 # every one. A step that compared each range with each other would never finish.
+# Run it by `stet test --thorough --scripts`, since an unoptimized build takes over ten minutes.
 set -e
 
 awk 'function range(file, letter, street, low, high, zone) {
