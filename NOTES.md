@@ -4,12 +4,26 @@
 - **Should `Old Ft Rd` be OLD FORT RD, and `Rocky Mt Rd` be ROCKY MOUNT RD?** A title isn't recognized
   as the last word of a longer name, so each pair is two streets, and may be in two zones. We leave
   them so, since MT may mean MOUNTAIN there, and joining them would respell guides that are in use.
+- **Should `N.W.5th Ave` be NW 5TH AVE?** `N.W.` is NW only if blanks or commas set it apart. Otherwise
+  it's read as `N W`, so the two may be in two zones, against rule 7. Mending just that would break
+  rule 8. Reading every `N W` as NW would keep both, but misread a name such as North W C Owens Ave.
+- **Should `Market St Bridge` be MARKET STREET BRIDGE, and `Hwy 12 W Byp` be HIGHWAY 12 WEST BYP?**
+  Inside a name, ST and DR are titles and a direction is left as it's written, so each pair may be in two
+  zones. So may `East Avenue S` and `E Avenue S`. Abbreviating those words everywhere would join them, but
+  would respell guides that are in use, and make EAST ST and E ST one street.
 - **Should a guide end with a trailer, as a batch does?** It has none, so a guide that has lost its last
   lines reads as a smaller guide. Their addresses are then missing from the new one, and the account
   can't say so. We leave it, since requiring a trailer would refuse every guide that's in use.
 - **Should the account list a retired address whose name another street takes?** If a batch retires
   ELM ST 1-9 and renames OAK ST 1-9, in the same zone, to ELM ST, the account lists only the renaming.
-  We count that as retired and covered again, since calls from 1 ELM ST go where they did.
+  We count that as retired and covered again, since calls from 1 ELM ST go where they did. If
+  OAK ST is in another zone, the retired houses are listed as moving to it, and not as losing theirs.
+- **Should streets that swap names be listed as changing center?** If ELM ST and OAK ST have different
+  centers and swap names, calls from "1 ELM ST" go to another center. The account follows the houses, so
+  it lists both under "Change street name only".
+- **Should an `N` line that's laid out as a range be rejected?** If a town types `N` for `I`, the whole
+  street is renamed to the rest of the line, such as `000001 000009 B 00001`. The batch is accepted, and
+  only the account's last section shows it. We leave it, since no rule says what a name may be.
 
 ## Rules that must always hold
 1. No address is ever in two zones. A batch that would put one in two is rejected.
@@ -41,6 +55,9 @@
   merged.
 - A respelling isn't a renaming, so the account doesn't list it. That goes for a guide that was written
   before a spelling was recognized, too: its FOX RDG becomes FOX RIDGE, once.
+- A run that has saved OUT but can't print its summary warns, and still exits with 0 or 1.
+- A run that's killed as it saves leaves a folder `.partial-tree-of-OUT` beside OUT. The next run to that
+  OUT removes it.
 - A street whose standard name is over 48 characters is refused, in a guide as in a batch.
 - Names of towns and centers are put in capitals, without periods, commas or repeated blanks. They
   aren't abbreviated.
