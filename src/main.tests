@@ -187,3 +187,21 @@ test "streets that only look alike can be in different zones" with scenarios {
     ])
   })
 }
+
+test "a new guide that loses its last line is refused" with scenarios {
+  with_tool(() => {
+    write_file("guide", ashby_guide(6, ["R|ELM ST|1|99|B|1", "R|MILL RD|1|99|B|1"]))
+    write_file("batch", next_batch(["I|Oak Street|1|99|B|2"]))
+    expect run_command("guide batch out").exit_code == 0
+
+    written = read_file("out/guide.txt") else panic("an accepted batch gives a guide")
+    write_file("copy", written.trim_suffix(fixed(["R|OAK ST|1|99|B|2"])))
+    write_file("next", fixed(["H|Ashby|8", "T|8|0"]))
+    expect run_command("copy next out2") == CommandResult {
+      exit_code: 2,
+      stderr: "rangecheck: guide line 1: the guide should have 3 ranges, but has 2\n",
+    }
+
+    expect read_file("out2/guide.txt") is none and read_file("out2/rejections.txt") is none
+  })
+}
