@@ -4,7 +4,7 @@ part proofs/guide_reading, proofs/guide_writing
 import ./addresses { Address, Range, Zone, routes }
 import ./columns
 import ./faults { Fault }
-import ./layout { Entry, ranges_of, town_after }
+import ./layout { Entry, range_count, ranges_of, town_after }
 import ./routing { Routing, gives_one_zone_each }
 import ./writer { Writer }
 
@@ -40,13 +40,21 @@ pub spec fn route_alike(these: [Range], those: [Range]) -> Bool {
   }
 }
 
-// In no town does an address have two zones, or a zone that isn't listed.
+// Any count is true, and in no town does an address have two zones, or a zone that isn't listed.
 pub spec fn is_flawless(entries: [Entry]) -> Bool {
-  is_in_order(entries) and every name: Text {
+  is_in_order(entries) and not is_miscounted(entries) and every name: Text {
     gives_one_zone_each(ranges_of(entries, name)) and every range in ranges_of(entries, name) {
       any entry in entries { entry is :zone(zone, _) and zone == range.zone }
     }
   }
+}
+
+pub spec fn is_miscounted(entries: [Entry]) -> Bool {
+  entries.first() is some(:count(stated)) and stated != range_count(entries)
+}
+
+pub spec fn begins_with_its_count(entries: [Entry]) -> Bool {
+  entries.first() is some(:count(stated)) and stated == range_count(entries)
 }
 
 pub spec fn is_in_order(entries: [Entry]) -> Bool {
@@ -55,9 +63,11 @@ pub spec fn is_in_order(entries: [Entry]) -> Bool {
   is_in_order(earlier) and may_follow(last, earlier)
 }
 
-// A guide lists each zone and each town once, and each range under a town. It has no other lines.
+// A guide may begin with a count. It lists each zone and each town once, and each range under a
+// town. It has no other lines.
 pub spec fn may_follow(entry: Entry, earlier: [Entry]) -> Bool {
   match entry {
+    :count(_) => earlier.size == 0
     :zone(zone, _) => every each in earlier { not (each is :zone(other, _) and other == zone) }
     :town(name, _) => every each in earlier { not (each is :town(other, _) and other == name) }
     :range(_) => town_after(earlier) is not none
@@ -176,6 +186,7 @@ fn Draft.into_guide(take self) -> Guide {
 // Zones and towns keep their order, and each town's ranges are sorted.
 pub fn Guide.file(self) -> Text {
   claim is_in_order(layout.entries_in(result)) and @is_stated_by(layout.entries_in(result))
+  claim begins_with_its_count(layout.entries_in(result))
 
   var file = write_centers(@centers)
   for name, town in @towns {

@@ -44,3 +44,36 @@ test "fields that are full, and towns with no ranges, are written as they were r
   expect parse(given).file() == given
   expect parse(given.trim_end()).file() == given
 }
+
+// The program's own guide for three towns, which have these numbers of ranges.
+fn written_guide(sizes: [Int]) -> Text {
+  var rows: List<Text> = ["Z|1|CITY", "Z|2|COUNTY"]
+  for town, size in sizes {
+    rows.push("C|TOWN {town}|{town}")
+    for at in 0..size { rows.push("R|ELM ST|{at * 10}|{at * 10 + 9}|B|{at % 2 + 1}") }
+  }
+
+  parse(fixed(rows)).file()
+}
+
+test "a new guide is refused if it's cut off anywhere before the end of its last range" {
+  written = written_guide([each(0..3), each(0..3), each(0..3)])
+  last_range = written.find_last('R') else return
+  for size in 1..last_range + 72 { expect parse(written[..size]) fails BadGuide { .. } }
+
+  // With nothing left, there's no town that a batch could be for.
+  expect parse(written[..0]).towns.is_empty()
+}
+
+test "a new guide is refused if it loses or repeats any run of lines that has a range" {
+  lines = written_guide([each(0..3), each(0..3), each(0..3)]).lines()
+  for start in 1..lines.size {
+    for end in start + 1..=lines.size {
+      if not lines[start..end].any(line => line.starts_with("R")) { continue }
+      for (head, tail) in [(start, end), (end, start)] {
+        damaged = lines[..head].join("\n") + "\n" + lines[tail..].join("\n")
+        expect parse(damaged) fails BadGuide { .. }
+      }
+    }
+  }
+}

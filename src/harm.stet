@@ -37,12 +37,14 @@ pub proof fn none_is_done(
 }
 
 // The batch is whole and is its town's next, the new guide gives no address two zones or a zone
-// with no center, and every address of the old one is safe.
+// with no center, every address of the old one is safe, and neither can lose a range unnoticed.
 pub spec fn is_avoided(before: [Entry], lines: [Entry], after: [Entry]) -> Bool {
   batch.is_whole(lines)
     and takes_its_turn(before, lines, after)
     and guide.is_flawless(after)
     and keeps_addresses_safe(before, lines, after)
+    and not guide.is_miscounted(before)
+    and guide.begins_with_its_count(after)
 }
 
 pub spec fn takes_its_turn(before: [Entry], lines: [Entry], after: [Entry]) -> Bool {

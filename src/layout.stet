@@ -89,6 +89,7 @@ pub spec fn has_a_house(block: Block) -> Bool { block.low < block.high or block.
 
 // What one line of either file says.
 pub type Entry =
+  | count(ranges: Int)
   | zone(Zone, center: Text)
   | town(Text, last_batch: Int)
   | range(Range)
@@ -116,6 +117,7 @@ pub spec fn spells(line: [u8], entry: Entry) -> Bool { is_trim(line) and entry_i
 spec fn intact_entry_in(line: [u8]) -> Entry? {
   if not is_printable(line) { return none }
   match try line.first() {
+    'G' if line.size <= 11 => Entry.count(try number_at(line, 3, 11))
     'Z' if line.size <= 48 => Entry.zone(try number_at(line, 3, 7), try name_at(line, 9, 48))
     'C' if line.size <= 37 => Entry.town(try name_at(line, 3, 30), try number_at(line, 32, 37))
     'R' if line.size <= 72 => Entry.range(try range_in(line))
@@ -128,6 +130,8 @@ spec fn intact_entry_in(line: [u8]) -> Entry? {
     else => none
   }
 }
+
+pub spec fn range_count(entries: [Entry]) -> Int { entries.count(entry => entry is :range(_)) }
 
 // The town that a range would belong to, if it came after these lines.
 pub spec fn town_after(entries: [Entry]) -> Text? {
