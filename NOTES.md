@@ -11,9 +11,6 @@
   Inside a name, ST and DR are titles and a direction is left as it's written, so each pair may be in two
   zones. So may `East Avenue S` and `E Avenue S`. Abbreviating those words everywhere would join them, but
   would respell guides that are in use, and make EAST ST and E ST one street.
-- **Should a guide end with a trailer, as a batch does?** It has none, so a guide that has lost its last
-  lines reads as a smaller guide. Their addresses are then missing from the new one, and the account
-  can't say so. We leave it, since requiring a trailer would refuse every guide that's in use.
 - **Should the account list a retired address whose name another street takes?** If a batch retires
   ELM ST 1-9 and renames OAK ST 1-9, in the same zone, to ELM ST, the account lists only the renaming.
   We count that as retired and covered again, since calls from 1 ELM ST go where they did. If
@@ -36,6 +33,8 @@
 7. No recognized spelling of a street lets an address have two zones. README.md lists them.
 8. Two spellings that are one street today stay one street.
 9. A street's name, once written in a guide, doesn't change when that guide is read again.
+10. A newly written guide that has lost a range, wherever it's cut, never yields another guide.
+11. The next run can read every guide that the program writes, or wrote before.
 
 ## Other rules
 - The columns and the rejection codes are this program's own. There's no other layout to match.
@@ -48,6 +47,9 @@
 - A batch can't add a town or a zone, or change a zone's center. The team edits the guide for that.
 - Two zones clash even if they share an answering center.
 - A guide that already gives an address two zones, in any town, is refused. A batch can't mend it.
+- A wrong count is reported at the `G` record's line, along with any clashes, unless a line is damaged
+  or out of place. Its words are always "should have N ranges, but has M", even if N is 1.
+- An empty file is a guide with no towns, so any batch for it is rejected, with E20.
 - A batch may retire an address and cover it again. The account then tells only the net change.
 - A retired address doesn't take its street's new name, so the account lists it under the old one.
 - A range's ends needn't be on its side: 0-100 odd means 1-99, and is written that way.

@@ -25,6 +25,7 @@ Trailing blanks, blank lines and CR LF are all allowed.
 
 | File | Letter | Record | Columns |
 |-|-|-|-|
+| Guide | `G` | The count, which comes first | 3-11 number of `R` records, over all towns |
 | Guide | `Z` | A zone | 3-7 zone, 9-48 answering center |
 | Guide | `C` | A town, whose ranges follow | 3-30 town, 32-37 last batch applied, or 0 |
 | Guide | `R` | A range | 3-50 street, 52-57 low, 59-64 high, 66 side, 68-72 zone |
@@ -34,6 +35,10 @@ Trailing blanks, blank lines and CR LF are all allowed.
 | Batch | `X` | Retire a range, which may be left with no zone | as `R`, with its present zone |
 | Batch | `N` | Rename a street | 3-50 old name, 52-99 new name |
 | Batch | `T` | The trailer, which comes last | 3-8 batch number, 10-15 number of changes |
+
+Every new guide begins with a `G` record, and a guide that has fewer or more ranges than that says is
+refused. So **whoever adds or removes ranges by hand must correct the count.** Adding a town or a zone
+doesn't change it. A guide with no `G` record is still read, but **it can't be checked for lost lines.**
 
 The order of the changes doesn't matter. Deletions and retirements are made first, and use the old
 street names. They may take part of a range, or span several. Then all the renamings happen at once,
@@ -123,11 +128,13 @@ a center is whatever its name is standardized to: that the standardizing is righ
   own town names it. A range holds just the houses between its ends, on its own side or sides.
 - The batch is its town's next, its trailer has its number and counts its changes, and the new guide
   has that number.
+- It begins with a `G` record that counts its ranges. If the old guide had one, that count was true too.
 
 **The exact result.**
 - A guide is refused exactly if a line is damaged or out of place, a town or a zone is listed twice,
-  an address has two zones or a zone has no center. Otherwise it's read with just its zones, its towns
-  and each town's addresses. A batch is read with just the changes on its lines.
+  its `G` record's count is wrong, an address has two zones or a zone has no center. Otherwise it's read
+  with just its zones, its towns and each town's addresses. A batch is read with just the changes on
+  its lines.
 - A batch is accepted exactly if it has none of the faults in the table of rejections.
 - A renamed street takes the name on its own `N` line, and no other street's name changes.
 - An address is in a zone of the new guide exactly if the batch inserted it there, or it was there and
@@ -149,6 +156,8 @@ failed, the program would panic, with exit code 101, before it saved anything.
   from the lists above. That spellings which the first release took for one street still are one is
   tested on every name that four of 19 awkward words can make. That the check on names never fails is
   tested on those too, on random punctuation, and on each direction, title and type.
+- That a new guide which is cut off at any byte, and so loses a range, yields no other guide. The proofs
+  cover any loss that leaves the `G` line whole.
 - Which code, line number and words a rejection has, and what's said of a flawed guide.
 - The words of the account's headings, and of `odd`, `even` and `both` on its lines.
 - The order of the lines in the new guide and under each heading of the account, and that neither

@@ -56,6 +56,11 @@ test "every damaged line is reported" {
   ]
 }
 
+test "a guide's count has no place in a batch" {
+  expect rejections_of(fixed(["G|0", "H|A|7", "T|7|0"]))
+    == "E02 0000001 a batch's records begin with H, I, D, X, N or T\n"
+}
+
 test "a street can be renamed only once" {
   expect rejections_of(fixed(["H|A|7", "N|ELM ST|OAK ST", "N|Elm Street|ASH ST", "T|7|2"]))
     == "E35 0000003 line 2 also renames ELM ST\n"

@@ -16,6 +16,7 @@ pub table Field | width: Size | label: Str {
   zone          | 5           | "zone"
   batch         | 6           | "batch number"
   count         | 6           | "count"
+  range_count   | 9           | "number of ranges"
 }
 
 // The field's columns, with the blank before them.
@@ -39,6 +40,12 @@ pub fn Field.with_number(self, number: Size) -> Text {
 
 pub spec fn Field.is_filled_by(self, bytes: [u8]) -> Bool {
   bytes.size == 1 + @width and bytes[0] == ' ' and layout.is_printable(bytes)
+}
+
+pub fn count_line(ranges: Size) -> Text {
+  claim layout.spells(result, :count(ranges))
+
+  "G{Field.range_count.with_number(ranges)}"
 }
 
 pub fn zone_line(zone: Zone, center: Text) -> Text {

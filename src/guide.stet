@@ -90,7 +90,7 @@ pub fn parse(file: [u8]) -> Guide {
 
     spec earlier = draft
     prove entries[at] == layout.entry_in(line.bytes)
-    draft.add(line) catch fault {
+    draft.add(line, is_first: at == 0) catch fault {
       flaws.push(Flaw { line: line.number, message: fault.message })
     }
 
@@ -104,14 +104,29 @@ pub fn parse(file: [u8]) -> Guide {
 }
 
 type DraftTown { last_batch: BatchNumber, ranges: List<Range> = [], lines: List<Size> = [] }
-type Draft { centers: Map<Zone, Text> = Map(), towns: Map<Text, DraftTown> = Map() }
+type StatedCount { line: Size, ranges: Size }
 
-fn Draft.add(edit self, line: columns.Line) {
+type Draft {
+  stated: StatedCount? = none,  // A guide needn't have a G record.
+  range_count: Size = 0,
+  centers: Map<Zone, Text> = Map(),
+  towns: Map<Text, DraftTown> = Map(),
+}
+
+fn Draft.add(edit self, line: columns.Line, is_first: Bool) {
   spec entry = layout.entry_in(line.bytes)
-  claim succeeds == (old self).has_room_for(entry)
+  claim succeeds == (old self).has_room_for(entry, is_first)
   claim if succeeds { @extends(old self, entry) }
 
   match line.letter() {
+    'G' => {
+      ranges = line.parse((edit fields) => fields.number(:range_count))
+      if not is_first {
+        fail Fault(:misplaced, "a G record has to be the guide's first")
+      }
+
+      @stated = StatedCount { line: line.number, ranges }
+    }
     'Z' => {
       (zone, center) = line.parse((edit fields) => (fields.number(:zone), fields.name(:center)))
       if @centers.has(zone) { fail Fault(:misplaced, "zone {zone} is listed twice") }
@@ -131,13 +146,15 @@ fn Draft.add(edit self, line: columns.Line) {
       edit town = @towns.value_at(@towns.size - 1)
       town.ranges.push(range)
       town.lines.push(line.number)
+      @range_count += 1
     }
-    else => fail Fault(:unknown_record, "a guide's records begin with Z, C or R")
+    else => fail Fault(:unknown_record, "a guide's records begin with G, Z, C or R")
   }
 }
 
 fn Draft.into_guide(take self) -> Guide {
-  claim succeeds == every _, town in @towns { are_usable(town.ranges, @centers) }
+  claim succeeds
+    == (not @is_miscounted() and every _, town in @towns { are_usable(town.ranges, @centers) })
   claim if succeeds {
     identical(result.centers, @centers)
       and every name: Text { is_kept(@towns.get(name), result.towns.get(name)) }
@@ -179,6 +196,11 @@ fn Draft.into_guide(take self) -> Guide {
     towns[name] = Town { last_batch: town.last_batch, routing: checked }
   }
 
+  if @stated is some(stated) and stated.ranges != @range_count {
+    message = "the guide should have {stated.ranges} ranges, but has {@range_count}"
+    flaws.push(Flaw { line: stated.line, message })
+  }
+
   if not flaws.is_empty() { fail BadGuide { flaws: flaws.sorted_by(flaw => flaw.line) } }
   Guide { centers: @centers, towns }
 }
@@ -188,9 +210,12 @@ pub fn Guide.file(self) -> Text {
   claim is_in_order(layout.entries_in(result)) and @is_stated_by(layout.entries_in(result))
   claim begins_with_its_count(layout.entries_in(result))
 
-  var file = write_centers(@centers)
+  total = @towns.map((_, town) => town.routing.ranges.size).sum()
+  var file = write_opening(total, @centers)
   for name, town in @towns {
     invariant @is_begun_by(file.entries(), _rest)
+    invariant file.entries().first() == Entry.count(total)
+    invariant range_count(file.entries()) + ranges_in(_rest) == total
 
     add_town(edit file, name, town)
   }
@@ -198,10 +223,11 @@ pub fn Guide.file(self) -> Text {
   file.into_text()
 }
 
-fn write_centers(centers: Map<Zone, Text>) -> Writer {
-  claim has_only_zones(result.entries()) and has_just_centers(result.entries(), centers)
+fn write_opening(total: Size, centers: Map<Zone, Text>) -> Writer {
+  claim is_opening(result.entries(), total) and has_just_centers(result.entries(), centers)
 
   var file = Writer()
+  file.add_count(total)
   for zone, center in centers {
     invariant every done, name in centers {
       _rest.has(done) or file.entries().has(:zone(done, name))

@@ -5,14 +5,15 @@ fn flaws_of(rows: [Text]) -> List<Text> {
   []
 }
 
-test "a guide in standard form is written as it was read" {
-  expect parse(sample_guide()).file() == sample_guide()
+test "a guide in standard form is written as it was read, with a count if it had none" {
+  written = "G 000000004\n" + sample_guide()
+  expect parse(each(sample_guide(), written)).file() == written
 }
 
 test "any other guide is standardized and sorted" {
   given = fixed(["C|Ashby|0", "R|Oak Avenue|0|100|O|1", "R|elm street|1|9|B|1", "Z|1|City"])
   expect parse(given).file()
-    == fixed(["Z|1|CITY", "C|ASHBY|0", "R|ELM ST|1|9|B|1", "R|OAK AVE|1|99|O|1"])
+    == fixed(["G|2", "Z|1|CITY", "C|ASHBY|0", "R|ELM ST|1|9|B|1", "R|OAK AVE|1|99|O|1"])
 }
 
 test "each damaged line is named" {
@@ -21,7 +22,7 @@ test "each damaged line is named" {
       "1: a range has to follow its town's C record",
       "3: zone 1 is listed twice",
       "5: ASHBY is listed twice",
-      "6: a guide's records begin with Z, C or R",
+      "6: a guide's records begin with G, Z, C or R",
     ]
 }
 
@@ -32,6 +33,7 @@ test "a guide can't have an address in two zones, or a zone with no center" {
 
 test "fields that are full, and towns with no ranges, are written as they were read" {
   given = fixed([
+    "G|3",
     "Z|99999|{"C".repeat(40)}",
     "Z|0|C",
     "C|EMPTY|0",
@@ -43,6 +45,38 @@ test "fields that are full, and towns with no ranges, are written as they were r
   ])
   expect parse(given).file() == given
   expect parse(given.trim_end()).file() == given
+}
+
+test "the count is of every town's range lines, even one that repeats another" {
+  rows: List<Text> = [
+    "Z|1|A", "C|ASHBY|0", "R|ELM ST|1|9|B|1", "R|ELM ST|1|9|B|1", "C|BROOK|0", "R|OAK ST|1|9|B|1",
+  ]
+  expect flaws_of(["G|3"] + rows).is_empty()
+  expect parse(fixed(["G|3"] + rows)).file().starts_with("G 000000002\n")
+
+  wrong = each(0, 1, 2, 4, 999_999_999)
+  expect flaws_of(["G|{wrong}"] + rows) == ["1: the guide should have {wrong} ranges, but has 3"]
+}
+
+test "a wrong count is reported along with clashes, but not with a damaged line" {
+  rows: List<Text> = ["", "G|3", "Z|1|A", "Z|2|B", "C|ASHBY|0", "R|ELM ST|1|9|B|1"]
+  expect flaws_of(rows + ["R|ELM ST|9|9|O|2"]) == [
+    "2: the guide should have 3 ranges, but has 2",
+    "7: line 6 puts ELM ST 9-9 odd in another zone",
+  ]
+  expect flaws_of(rows + ["R|ELM ST|9|9|X|2"]) == ["7: the side in column 66 should be O, E or B"]
+}
+
+test "the count is read like any other number" {
+  expect flaws_of([each("G         0", "G 000000000  \r", "\u{feff}G 000000000")]).is_empty()
+  expect flaws_of([each("G", "G 0", "G 00000000", "G -00000000")])
+    == ["1: the number of ranges should be digits that end at column 11"]
+  expect flaws_of(["G 0000000000"]) == ["1: the record should end at column 11"]
+}
+
+test "a count has to be the first record" {
+  expect flaws_of([each("Z|1|A", "C|ASHBY|0", "G|0"), "G|0"])
+    == ["2: a G record has to be the guide's first"]
 }
 
 // The program's own guide for three towns, which have these numbers of ranges.

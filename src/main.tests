@@ -2,7 +2,7 @@
 import server/scenarios {
   CommandResult, check_all_or_nothing, check_concurrent, read_file, run_command, write_file,
 }
-import ./samples { fixed, next_batch, sample_guide }
+import ./samples { counted, fixed, next_batch, sample_guide }
 
 fn with_tool(scene: fn()) {
   current = sample_guide()
@@ -22,7 +22,7 @@ test "an accepted batch gives a new guide and an account, and can't be applied a
     expect run_command("guide good out")
       == CommandResult { stdout: "accepted: wrote guide.txt and account.txt\n" }
     expect read_file("out/guide.txt")
-      == sample_guide()
+      == counted(sample_guide())
         .replace(fixed(["C|ASHBY|6"]), fixed(["C|ASHBY|7"]))
         .replace(fixed(["R|OAK AVE|1|99|O|1"]), fixed(["R|OAK AVE|1|99|O|2"]))
     expect read_file("out/account.txt")
@@ -174,17 +174,18 @@ test "streets that only look alike can be in different zones" with scenarios {
     ]))
     expect run_command("guide batch out")
       == CommandResult { stdout: "accepted: wrote guide.txt and account.txt\n" }
-    expect read_file("out/guide.txt") == ashby_guide(7, [
-      "R|1ST ST|1|99|B|1",
-      "R|AVENUE U S|1|99|B|2",
-      "R|AVENUE US|1|99|B|1",
-      "R|E ST|1|99|B|2",
-      "R|EAST ST|1|99|B|1",
-      "R|FOX RIDGE|1|99|O|1",
-      "R|FOX RIDGE|2|98|E|2",
-      "R|FOX RIDGE RD|1|99|B|1",
-      "R|TWENTY FIRST ST|1|99|B|2",
-    ])
+    expect read_file("out/guide.txt")
+      == fixed(["G|9"]) + ashby_guide(7, [
+        "R|1ST ST|1|99|B|1",
+        "R|AVENUE U S|1|99|B|2",
+        "R|AVENUE US|1|99|B|1",
+        "R|E ST|1|99|B|2",
+        "R|EAST ST|1|99|B|1",
+        "R|FOX RIDGE|1|99|O|1",
+        "R|FOX RIDGE|2|98|E|2",
+        "R|FOX RIDGE RD|1|99|B|1",
+        "R|TWENTY FIRST ST|1|99|B|2",
+      ])
   })
 }
 
@@ -203,5 +204,30 @@ test "a new guide that loses its last line is refused" with scenarios {
     }
 
     expect read_file("out2/guide.txt") is none and read_file("out2/rejections.txt") is none
+  })
+}
+
+test "a guide's count follows its ranges from batch to batch" with scenarios {
+  with_tool(() => {
+    write_file(
+      "guide",
+      "G         2\n" + ashby_guide(6, [
+        "R|ELM ST|1|99|B|1",
+        "C|BROOK|0",
+        "R|MILL RD|1|99|B|2",
+      ]),
+    )
+    write_file("batch", next_batch(["X|Elm Street|41|59|B|1", "I|Oak Street|1|99|O|2"]))
+    expect run_command("guide batch out").exit_code == 0
+
+    write_file("next", fixed(["H|Brook|1", "X|Mill Road|1|99|B|2", "T|1|1"]))
+    expect run_command("out/guide.txt next out2").exit_code == 0
+    expect read_file("out2/guide.txt")
+      == fixed(["G|3"]) + ashby_guide(7, [
+        "R|ELM ST|1|40|B|1",
+        "R|ELM ST|60|99|B|1",
+        "R|OAK ST|1|99|O|2",
+        "C|BROOK|1",
+      ])
   })
 }

@@ -5,6 +5,7 @@ pub fn fixed(rows: [Text]) -> Text {
   var file = ""
   for row in rows {
     file.add(match row.split('|').list() {
+      ["G", count] => "G {digits(count, 9)}"
       ["Z", zone, center] => "Z {digits(zone, 5)} {center}"
       ["T", number, count] => "T {digits(number, 6)} {digits(count, 6)}"
       ["N", from, to] => "N {from.pad_end(48)} {to}"
@@ -21,6 +22,11 @@ pub fn fixed(rows: [Text]) -> Text {
 }
 
 fn digits(number: Str, width: Size) -> Text { number.pad_start(width, '0') }
+
+// The guide with the G record that the program would give it.
+pub fn counted(guide: Str) -> Text {
+  fixed(["G|{guide.lines().count(line => line.starts_with("R"))}"]) + guide
+}
 
 pub fn sample_guide() -> Text {
   fixed([

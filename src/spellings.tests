@@ -2,7 +2,7 @@
 import random { Rng }
 import ./guide
 import ./names { standard_street }
-import ./samples { fixed, next_batch }
+import ./samples { counted, fixed, next_batch }
 import ./verdict
 
 // A word is its spellings, with | between them and the standard one first. Commas separate words.
@@ -126,7 +126,8 @@ test "every field takes any spelling, and a respelling isn't a renaming" {
     ]
 
     written = "R|{street.standard()}|1|9|B|1"
-    unchanged = guide_file(7, [written]) + "ASHBY, batch 7\n\nNo address's routing changes.\n"
+    unchanged =
+      counted(guide_file(7, [written])) + "ASHBY, batch 7\n\nNo address's routing changes.\n"
     expect run(["R|{street.spelled(edit rng)}|1|9|B|1"], changes) == unchanged
     expect run([written], []) == unchanged
   }

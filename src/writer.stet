@@ -19,6 +19,12 @@ pub fn Writer.new() -> Writer {
 
 pub spec fn Writer.entries(self) -> List<Entry> { layout.entries_in(@text) }
 
+pub fn Writer.add_count(edit self, ranges: Size) {
+  claim @entries() == (old self).entries() + [Entry.count(ranges)]
+
+  @add_line(columns.count_line(ranges))
+}
+
 pub fn Writer.add_zone(edit self, zone: Zone, center: Text) {
   claim @entries() == (old self).entries() + [Entry.zone(zone, center)]
 

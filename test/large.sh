@@ -23,6 +23,7 @@ BEGIN {
 }'
 
 "$PROGRAM" guide batch accepted
+test "$(head -n 1 accepted/guide.txt)" = 'G 000500000'
 test "$(grep -c '^R LONG RD .* B 00002$' accepted/guide.txt)" = 250000
 test "$(grep -c '^R NEW.* B 00001$' accepted/guide.txt)" = 250000
 grep -qx 'Change answering center: 1,000,000 addresses' accepted/account.txt

@@ -2,7 +2,9 @@
 part of guide
 
 spec fn Draft.is_stated_by(self, entries: [Entry]) -> Bool {
-  has_just_centers(entries, @centers)
+  @stated?.ranges == (if entries.first() is some(:count(ranges)) { some(ranges) } else { none })
+    and @range_count == range_count(entries)
+    and has_just_centers(entries, @centers)
     and town_after(entries) == @last_town()
     and (every name, town in @towns {
       entries.has(:town(name, town.last_batch)) and town.ranges == ranges_of(entries, name)
@@ -15,8 +17,13 @@ spec fn Draft.is_stated_by(self, entries: [Entry]) -> Bool {
 
 spec fn Draft.last_town(self) -> Text? { @towns.entry_list().last()?.key }
 
-spec fn Draft.has_room_for(self, entry: Entry) -> Bool {
+spec fn Draft.is_miscounted(self) -> Bool {
+  @stated is some(stated) and stated.ranges != @range_count
+}
+
+spec fn Draft.has_room_for(self, entry: Entry, is_first: Bool) -> Bool {
   match entry {
+    :count(_) => is_first
     :zone(zone, _) => not @centers.has(zone)
     :town(name, _) => not @towns.has(name)
     :range(_) => @last_town() is not none
@@ -26,7 +33,12 @@ spec fn Draft.has_room_for(self, entry: Entry) -> Bool {
 
 // Whether this is the earlier draft with one more line in it.
 spec fn Draft.extends(self, earlier: Draft, entry: Entry) -> Bool {
+  if entry is not :count(_) and @stated != earlier.stated { return false }
+  if @range_count != earlier.range_count + range_count([entry]) { return false }
   match entry {
+    :count(ranges) => @stated?.ranges == ranges
+      and identical(@centers, earlier.centers)
+      and identical(@towns, earlier.towns)
     :zone(zone, center) => identical(@towns, earlier.towns)
       and @centers.get(zone) == center
       and every other: Zone {
@@ -70,11 +82,11 @@ proof fn each_line_is_added(earlier: Draft, draft: Draft, entries: [Entry], at: 
   claim is_in_order(entries[..at + 1])
     == (is_in_order(entries[..at]) and may_follow(entries[at], entries[..at]))
   claim if earlier.is_stated_by(entries[..at]) {
-    earlier.has_room_for(entries[at]) == may_follow(entries[at], entries[..at])
+    earlier.has_room_for(entries[at], at == 0) == may_follow(entries[at], entries[..at])
   }
 
   claim if earlier.is_stated_by(entries[..at])
-      and earlier.has_room_for(entries[at])
+      and earlier.has_room_for(entries[at], at == 0)
       and draft.extends(earlier, entries[at]) {
     draft.is_stated_by(entries[..at + 1])
   }
@@ -100,5 +112,6 @@ proof fn one_more_line(earlier: [Entry], entry: Entry) {
 proof fn flawless_if_usable(draft: Draft, entries: [Entry]) {
   require is_in_order(entries), draft.is_stated_by(entries)
   claim is_flawless(entries)
-    == every _, town in draft.towns { are_usable(town.ranges, draft.centers) }
+    == (not draft.is_miscounted()
+      and every _, town in draft.towns { are_usable(town.ranges, draft.centers) })
 }

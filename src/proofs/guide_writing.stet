@@ -1,9 +1,12 @@
 // Why a file that's written a town at a time ends up with just what the guide holds.
 part of guide
 
-spec fn has_only_zones(entries: [Entry]) -> Bool {
+spec fn is_opening(entries: [Entry], total: Int) -> Bool {
   is_in_order(entries)
-    and (every entry in entries { entry is :zone(_, _) })
+    and entries.first() is some(:count(stated))
+    and stated == total
+    and (every entry in entries { entry is :count(_) | :zone(_, _) })
+    and range_count(entries) == 0
     and every name: Text { ranges_of(entries, name).size == 0 }
 }
 
@@ -26,12 +29,18 @@ spec fn Guide.is_begun_by(self, entries: [Entry], to_come: SpecMap<Text, Town>) 
     }
 }
 
+spec fn ranges_in(towns: SpecMap<Text, Town>) -> Int {
+  towns.entry_list().sum(town => town.value.routing.ranges.size)
+}
+
 spec fn range_entries(ranges: [Range]) -> List<Entry> { ranges.map(range => Entry.range(range)) }
 
 spec fn adds_town(earlier: [Entry], entries: [Entry], name: Text, town: Town) -> Bool {
   heading = Entry.town(name, town.last_batch)
   (if is_in_order(earlier) and may_follow(heading, earlier) { is_in_order(entries) })
     and entries.has(heading)
+    and (earlier.size == 0 or entries.first() == earlier.first())
+    and range_count(entries) == range_count(earlier) + town.routing.ranges.size
     and (every entry in earlier { entries.has(entry) })
     and (every entry in entries { entry is :range(_) or entry == heading or earlier.has(entry) })
     and (if ranges_of(earlier, name).size == 0 {
@@ -43,7 +52,7 @@ spec fn adds_town(earlier: [Entry], entries: [Entry], name: Text, town: Town) ->
 }
 
 proof fn town_is_added(earlier: [Entry], name: Text, town: Town, sorted: [Range]) {
-  require route_alike(town.routing.ranges, sorted)
+  require route_alike(town.routing.ranges, sorted), sorted.size == town.routing.ranges.size
 
   spec heading = Entry.town(name, town.last_batch)
   claim adds_town(earlier, earlier + [heading] + range_entries(sorted), name, town)
