@@ -231,3 +231,17 @@ test "a guide's count follows its ranges from batch to batch" with scenarios {
       ])
   })
 }
+
+test "a range that's typed with N for I doesn't rename its street" with scenarios {
+  with_tool(() => {
+    write_file("guide", ashby_guide(6, ["R|ELM ST|1|99|B|1", "R|MILL RD|1|99|B|1"]))
+    write_file("batch", next_batch([
+      "N|Elm Street|101|109|B|1",
+      "N|Mill Road|     2     10 E     1",
+    ]))
+    expect run_command("guide batch out")
+      == CommandResult { exit_code: 1, stdout: "rejected: wrote 2 reasons to rejections.txt\n" }
+    reason = "the line looks like a range, which should begin with I, D or X"
+    expect read_file("out/rejections.txt") == "E09 0000002 {reason}\nE09 0000003 {reason}\n"
+  })
+}
