@@ -1,3 +1,4 @@
+import ./addresses { HouseNumber, Sides, Zone }
 import ./samples { fixed }
 
 fn rejections_of(file: Str) -> Text {
@@ -70,4 +71,36 @@ test "a street is renamed once, even if its new name is renamed too" {
   batch = parse(fixed(["H|A|7", "N|ASH ST|ELM ST", "N|ELM ST|OAK ST", "T|7|2"]))
   expect ["ASH ST", "ELM ST", "OAK ST"].map(street => batch.new_name(street))
     == ["ELM ST", "OAK ST", "OAK ST"]
+}
+
+fn padded(number: Int, width: Size, with_zeros: Bool) -> Text {
+  "{number}".pad_start(width, if with_zeros { '0' } else { ' ' })
+}
+
+// I, D and X share their columns, so nothing can tell one of those that's typed for another.
+test "a line is read only under a letter whose columns it was written for" (
+  a: HouseNumber,
+  b: HouseNumber,
+  sides: Sides,
+  zone: Zone,
+  zeros: [Bool; 3],
+) {
+  (low, high) = (padded(min(a, b), 6, zeros[0]), padded(max(a, b), 6, zeros[1]))
+  side = if a == b { "B" } else { sides.letter }
+  rows: List<(Text, Text)> = [
+    ("DIX", "I|Elm Street|{low}|{high}|{side}|{padded(zone, 5, zeros[2])}"),
+    ("N", "N|Elm Street|{a} {side} {b} St"),
+    ("H", "H|Ashby|{low}"),
+    ("T", "T|{low}|{high}"),
+  ]
+  for (letters, row) in rows {
+    fields = fixed([row])[1..]
+    var read_as = ""
+    for letter in "ABCDEFGHIJKLMNOPQRSTUVWXYZ".chars {
+      _ = parse_record(columns.lines_of("{letter}{fields}")[0]) catch _ { continue }
+      read_as.push_char(letter)
+    }
+
+    expect read_as == letters
+  }
 }
