@@ -18,9 +18,6 @@
 - **Should streets that swap names be listed as changing center?** If ELM ST and OAK ST have different
   centers and swap names, calls from "1 ELM ST" go to another center. The account follows the houses, so
   it lists both under "Change street name only".
-- **Should an `N` line that's laid out as a range be rejected?** If a town types `N` for `I`, the whole
-  street is renamed to the rest of the line, such as `000001 000009 B 00001`. The batch is accepted, and
-  only the account's last section shows it. We leave it, since no rule says what a name may be.
 
 ## Rules that must always hold
 1. No address is ever in two zones. A batch that would put one in two is rejected.
@@ -50,6 +47,8 @@
 - A wrong count is reported at the `G` record's line, along with any clashes, unless a line is damaged
   or out of place. Its words are always "should have N ranges, but has M", even if N is 1.
 - An empty file is a guide with no towns, so any batch for it is rejected, with E20.
+- E09 is listed with the batch's E01 to E07, and only for a line that has none of those. A second header
+  or trailer, E08, is looked for once no line has any of them.
 - A batch may retire an address and cover it again. The account then tells only the net change.
 - A retired address doesn't take its street's new name, so the account lists it under the old one.
 - A range's ends needn't be on its side: 0-100 odd means 1-99, and is written that way.

@@ -99,6 +99,7 @@ not every clash among them is listed.
 | E06 | The side isn't O, E or B. |
 | E07 | The range holds no house number. |
 | E08 | There's a second header or trailer. |
+| E09 | An `N` line looks like a range: its new name, once standardized, is digits, digits, O, E or B, and digits. Such a name is allowed in any other field. |
 | E10 | The batch doesn't begin with a header. |
 | E11 | The batch doesn't end with a trailer. |
 | E12 | The trailer has another batch's number. |

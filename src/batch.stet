@@ -6,6 +6,7 @@ import ./columns
 import ./faults { Fault, Rejected, Rejection }
 import ./guide { BatchNumber }
 import ./layout { Entry }
+import ./names
 
 pub data Header { line: Size, town: Text, number: BatchNumber }
 pub data Insertion { line: Size, range: Range }
@@ -148,7 +149,7 @@ fn parse_record(source: columns.Line) -> Record {
   }
 
   line = source.number
-  source.parse((edit fields) => match source.letter() {
+  record = source.parse((edit fields) => match source.letter() {
     'H' => Record.header(Header { line, town: fields.name(:town), number: fields.number(:batch) })
     'I' => :insertion(Insertion { line, range: fields.range() })
     'D' => :removal(Removal { line, range: fields.range(), retires: false })
@@ -157,6 +158,13 @@ fn parse_record(source: columns.Line) -> Record {
     'T' => :trailer(Trailer { line, number: fields.number(:batch), count: fields.number(:count) })
     else => fail Fault(:unknown_record, "a batch's records begin with H, I, D, X, N or T")
   })
+
+  // This comes last, so that a line's other faults keep their codes.
+  if record is :renaming(renaming) and names.looks_like_range(renaming.to) {
+    fail Fault(:range_as_name, "the line looks like a range, which should begin with I, D or X")
+  }
+
+  record
 }
 
 // Whether the batch has each change that's among these records, and no other.

@@ -62,6 +62,41 @@ test "a guide's count has no place in a batch" {
     == "E02 0000001 a batch's records begin with H, I, D, X, N or T\n"
 }
 
+fn renaming_to(name: Str) -> Text { rejections_of(fixed(["H|A|7", "N|ELM ST|{name}", "T|7|1"])) }
+
+test "a new name is refused if it's a range once it's standardized" {
+  expect renaming_to(each("1 9 O 1", "9 1 e 1", " 1, 9.b  1.", "1234567 0 B 12345678901234567890"))
+    == "E09 0000002 the line looks like a range, which should begin with I, D or X\n"
+}
+
+test "a new name that's only near to a range is allowed" {
+  name = each(
+    "100 E 200 S",
+    "1 9 B",
+    "1 9 B 1 RD",
+    "N 1 9 B 1",
+    "1 9 W 1",
+    "1 9 East 1",
+    "1 9 OE 1",
+    "1A 9 B 1",
+    "1 -9 B 1",
+    "1 9 B 1ST",
+  )
+  expect renaming_to(name) == ""
+}
+
+test "a line's other faults come before E09, and other lines' are listed with it" {
+  rows: List<Text> = [
+    "H|A|7",
+    "N||1 9 B 1",
+    "N|ELM ST|{"1 9 B 1".pad_end(48)}X",
+    "N|OAK ST|1 9 B 1",
+    "I|ELM ST|9|1|B|1",
+  ]
+  expect rejections_of(fixed(rows)).lines().map(line => "{line[..11]}")
+    == ["E05 0000002", "E03 0000003", "E09 0000004", "E07 0000005"]
+}
+
 test "a street can be renamed only once" {
   expect rejections_of(fixed(["H|A|7", "N|ELM ST|OAK ST", "N|Elm Street|ASH ST", "T|7|2"]))
     == "E35 0000003 line 2 also renames ELM ST\n"

@@ -9,6 +9,7 @@ pub table Reason  | code: Str {
   bad_sides       | "E06"
   empty_range     | "E07"
   misplaced       | "E08"
+  range_as_name   | "E09"
   no_header       | "E10"
   no_trailer      | "E11"
   wrong_trailer   | "E12"

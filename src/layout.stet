@@ -48,9 +48,15 @@ pub spec fn street_at(line: [u8], first: Int) -> Text? {
   if 1 <= street.size <= 48 { street } else { none }
 }
 
+spec fn new_street_in(line: [u8]) -> Text? { unless_a_range(try street_at(line, 52)) }
+
 // A proof can't tell that `names` always returns, so to it these are none if it doesn't.
 fn tidied(written: [u8]) -> Text? { names.tidy(try written.utf8()) }
 fn standardized(written: [u8]) -> Text? { names.standard_street(try written.utf8()) }
+
+fn unless_a_range(street: Text) -> Text? {
+  if names.looks_like_range(street) { none } else { street }
+}
 
 // Whether a name would read back unchanged from a field of this width.
 pub spec fn is_stable_name(name: Str, width: Int) -> Bool {
@@ -125,7 +131,7 @@ spec fn intact_entry_in(line: [u8]) -> Entry? {
     'I' if line.size <= 72 => Entry.insertion(try range_in(line))
     'D' if line.size <= 72 => Entry.deletion(try range_in(line))
     'X' if line.size <= 72 => Entry.retirement(try range_in(line))
-    'N' if line.size <= 99 => Entry.renaming(try street_at(line, 3), try street_at(line, 52))
+    'N' if line.size <= 99 => Entry.renaming(try street_at(line, 3), try new_street_in(line))
     'T' if line.size <= 15 => Entry.trailer(try number_at(line, 3, 8), try number_at(line, 10, 15))
     else => none
   }

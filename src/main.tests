@@ -245,3 +245,18 @@ test "a range that's typed with N for I doesn't rename its street" with scenario
     expect read_file("out/rejections.txt") == "E09 0000002 {reason}\nE09 0000003 {reason}\n"
   })
 }
+
+test "a street that was renamed to a range can be changed, and renamed back" with scenarios {
+  with_tool(() => {
+    name = "000101 000109 B 00001"
+    write_file("guide", ashby_guide(6, ["R|{name}|1|99|B|1"]))
+    write_file("batch", next_batch([
+      "X|{name}|1|9|B|1",
+      "N|{name}|Elm Street",
+      "I|1 9 B 1|1|9|B|2",
+    ]))
+    expect run_command("guide batch out").exit_code == 0
+    expect read_file("out/guide.txt")
+      == counted(ashby_guide(7, ["R|1 9 B 1|1|9|B|2", "R|ELM ST|10|99|B|1"]))
+  })
+}

@@ -43,6 +43,12 @@ pub fn standard_street(street: Str) -> Text {
   (before + after).join(" ")
 }
 
+// Whether a standard name is just a range's numbers, side and zone, as in 101 109 B 1.
+pub fn looks_like_range(street: Str) -> Bool {
+  street.words().list() is [low, high, "O" | "E" | "B", zone]
+    and [low, high, zone].all(word => word.bytes.all(byte => byte.is_digit()))
+}
+
 // Inside a name, a street type is spelled out, as in COUNTY ROAD 5, and a title is abbreviated. ST
 // and DR could be either, and are taken for titles unless they end a name of several words.
 fn name_word(word: Str, begins_name: Bool, ends_name: Bool) -> Text {
