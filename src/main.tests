@@ -260,3 +260,26 @@ test "a street that was renamed to a range can be changed, and renamed back" wit
       == counted(ashby_guide(7, ["R|1 9 B 1|1|9|B|2", "R|ELM ST|10|99|B|1"]))
   })
 }
+
+test "a direction that touches the next word can't put its street in a second zone" with scenarios {
+  with_tool(() => {
+    write_file("guide", ashby_guide(6, ["R|NW 5TH AVE|1|99|B|1"]))
+    write_file("batch", next_batch(["I|N.W.5th Ave|51|99|O|2", "I|5th Ave.s.e.|1|9|B|1"]))
+    expect run_command("guide batch out")
+      == CommandResult { exit_code: 1, stdout: "rejected: wrote 2 reasons to rejections.txt\n" }
+    expect read_file("out/rejections.txt")
+      == "E05 0000002 set the direction in N.W.5th Ave apart with a blank\n"
+        + "E05 0000003 set the direction in 5th Ave.s.e. apart with a blank\n"
+  })
+}
+
+test "a guide is refused if a direction touches the next word" with scenarios {
+  with_tool(() => {
+    write_file("guide", ashby_guide(6, ["R|S.E.Main St|1|99|B|1"]))
+    write_file("batch", next_batch([]))
+    expect run_command("guide batch out") == CommandResult {
+      exit_code: 2,
+      stderr: "rangecheck: guide line 4: set the direction in S.E.Main St apart with a blank\n",
+    }
+  })
+}
