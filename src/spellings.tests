@@ -70,12 +70,12 @@ fn random_street(edit rng: Rng) -> Street {
 
 fn Street.standard(self) -> Text { @words.map(word => word.cut('|').0).join(" ") }
 
-// Any spelling that fits in a street's field.
-fn Street.spelled(self, edit rng: Rng) -> Text {
+// Any spelling that fits in a street's field, with one of `gaps` after each word.
+fn Street.spelled(self, edit rng: Rng, gaps: Str = " | |  |. |,") -> Text {
   loop {
     var text = ""
     for word in @words {
-      text.add(pick(edit rng, word, "|") + pick(edit rng, " | |  |. |,", "|"))
+      text.add(pick(edit rng, word, "|") + pick(edit rng, gaps, "|"))
     }
 
     if text.size <= 48 {
@@ -112,6 +112,32 @@ test "no recognized spelling of a street lets an address have two zones" {
       == "E40 0000002 {clash} would be in zone 1 (the guide) and zone 2 (line 2)\n"
     expect run([listed, "R|{other}|5|9|O|2"], []) fails guide.BadGuide { .. }
   }
+}
+
+test "nor does one whose words only periods part, which is the same street or is refused" {
+  var rng = random.new(3), refused = 0
+  for _ in 0..rounds {
+    street = random_street(edit rng)
+    listed = "R|{street.standard()}|1|9|B|1"
+    spelling = street.spelled(edit rng, gaps: ".|.|..| |,")
+    other = spelling.trim_end()
+    clash = "{street.standard()} 5-9 odd would be in zone 1 (the guide) and zone 2 (line 2)"
+
+    expect run([listed, "R|{other}|5|9|O|2"], []) fails guide.BadGuide { .. }
+    answer = run([listed], ["I|{other}|5|9|O|2"])
+    if answer == "E40 0000002 {clash}\n" { continue }
+
+    // Only a direction that's written with periods is ever in doubt.
+    expect ["N.E.", "N.W.", "S.E.", "S.W."].any(dotted => other.upper_ascii().contains(dotted))
+    expect answer == "E05 0000002 set the direction in {other} apart with a blank\n"
+    for change in ["D|{other}|1|9|B|1", "X|{other}|1|9|B|1", "N|{other}|ASH", "N|ASH|{other}"] {
+      expect run([listed, "R|ASH|5|9|O|2"], [change]) == answer
+    }
+
+    refused += 1
+  }
+
+  expect refused > rounds / 50
 }
 
 test "every field takes any spelling, and a respelling isn't a renaming" {
