@@ -4,9 +4,6 @@
 - **Should `Old Ft Rd` be OLD FORT RD, and `Rocky Mt Rd` be ROCKY MOUNT RD?** A title isn't recognized
   as the last word of a longer name, so each pair is two streets, and may be in two zones. We leave
   them so, since MT may mean MOUNTAIN there, and joining them would respell guides that are in use.
-- **Should `N.W.5th Ave` be NW 5TH AVE?** `N.W.` is NW only if blanks or commas set it apart. Otherwise
-  it's read as `N W`, so the two may be in two zones, against rule 7. Mending just that would break
-  rule 8. Reading every `N W` as NW would keep both, but misread a name such as North W C Owens Ave.
 - **Should `Market St Bridge` be MARKET STREET BRIDGE, and `Hwy 12 W Byp` be HIGHWAY 12 WEST BYP?**
   Inside a name, ST and DR are titles and a direction is left as it's written, so each pair may be in two
   zones. So may `East Avenue S` and `E Avenue S`. Abbreviating those words everywhere would join them, but
@@ -32,6 +29,7 @@
 9. A street's name, once written in a guide, doesn't change when that guide is read again.
 10. A newly written guide that has lost a range, wherever it's cut, never yields another guide.
 11. The next run can read every guide that the program writes, or wrote before.
+12. No street that is still accepted changes its standard name.
 
 ## Other rules
 - The columns and the rejection codes are this program's own. There's no other layout to match.

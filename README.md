@@ -60,6 +60,9 @@ standard form has its other spellings in parentheses.
   `North West` aren't. One in the name isn't abbreviated, so `EAST ST` and `E ST` are different
   streets. Nor is one that follows only a spelling of a type: `AVENUE NORTH` isn't `AVENUE N`, and
   `DR WEST` isn't `Doctor West`, which is `DR W`.
+- **A direction that touches another word is refused,** in a guide as in a batch, as in `N.W.5th Ave`
+  or `5th Ave.N.W.`. That's any stretch with no blank or comma whose periods split it into three words or
+  more, with N or S directly before E or W. Set the direction apart with a blank.
 - **Types,** after the name: ALY (ALLEY), AVE (AVENUE, AV, AVEN, AVN), BLVD (BOULEVARD, BOUL, BLV),
   BYP (BYPASS), CIR (CIRCLE, CIRC, CRCL), CT (COURT, CRT), CV (COVE), CRES (CRESCENT),
   XING (CROSSING), DR (DRIVE, DRV), EXPY (EXPRESSWAY, EXPWY), EXT (EXTENSION, EXTN),
@@ -95,7 +98,7 @@ not every clash among them is listed.
 | E02 | The record's letter is unknown. |
 | E03 | There's text between the fields, or after the last. |
 | E04 | A number is missing, isn't digits or isn't right-aligned. |
-| E05 | A name is blank, or is too long once it's standardized. |
+| E05 | A name is blank or is too long once it's standardized, or a street has a direction that touches another word. |
 | E06 | The side isn't O, E or B. |
 | E07 | The range holds no house number. |
 | E08 | There's a second header or trailer. |

@@ -173,7 +173,12 @@ pub fn Fields.street(edit self) -> Text {
   spec found = layout.street_at(old @line, old @used + 2)
   claim if succeeds { found == result and @used == old @used + 49 } else { found is none }
 
-  street = names.standard_street(@next(:street).trim_end())
+  written = @next(:street).trim_end()
+  if names.has_touching_direction(written) {
+    fail Fault(:bad_name, "set the direction in {written.trim_start()} apart with a blank")
+  }
+
+  street = names.standard_street(written)
   if street.is_empty() { fail Fault(:bad_name, "the street is blank") }
   if street.size > Field.street.width {
     fail Fault(:bad_name, "the standard name {street} is over {Field.street.width} characters")

@@ -79,6 +79,11 @@ test "a count has to be the first record" {
     == ["2: a G record has to be the guide's first"]
 }
 
+test "a town or a center may have a direction that touches another word" {
+  expect parse(fixed(["Z|1|N.W.County", "C|S.E.Ashby|0"])).file()
+    == fixed(["G|0", "Z|1|N W COUNTY", "C|S E ASHBY|0"])
+}
+
 // The program's own guide for three towns, which have these numbers of ranges.
 fn written_guide(sizes: [Int]) -> Text {
   var rows: List<Text> = ["Z|1|CITY", "Z|2|COUNTY"]

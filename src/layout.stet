@@ -52,7 +52,11 @@ spec fn new_street_in(line: [u8]) -> Text? { unless_a_range(try street_at(line, 
 
 // A proof can't tell that `names` always returns, so to it these are none if it doesn't.
 fn tidied(written: [u8]) -> Text? { names.tidy(try written.utf8()) }
-fn standardized(written: [u8]) -> Text? { names.standard_street(try written.utf8()) }
+
+fn standardized(written: [u8]) -> Text? {
+  street = try written.utf8()
+  if names.has_touching_direction(street) { none } else { names.standard_street(street) }
+}
 
 fn unless_a_range(street: Text) -> Text? {
   if names.looks_like_range(street) { none } else { street }

@@ -283,3 +283,33 @@ test "a guide is refused if a direction touches the next word" with scenarios {
     }
   })
 }
+
+test "directions that are set apart still find their streets" with scenarios {
+  with_tool(() => {
+    write_file("guide", ashby_guide(6, [
+      "R|000101 000109 B 00001|1|99|B|1",
+      "R|MILL RD|1|99|B|1",
+      "R|NW 5TH AVE|1|99|B|1",
+      "R|PARK AVE NW|1|99|B|1",
+      "R|N WEST ST|1|99|B|1",
+      "R|N W 6TH AVE|1|99|B|1",
+    ]))
+    write_file("batch", next_batch([
+      "N|000101 000109 B 00001|Elm Street",
+      "N|Mill Road|100 E 200 S",
+      "X|N.W. 5th Ave|1|9|B|1",
+      "X|Park Ave.,N.W.|1|9|B|1",
+      "X|N.West St|1|9|B|1",
+      "X|N. W. 6th Ave|1|9|B|1",
+    ]))
+    expect run_command("guide batch out").exit_code == 0
+    expect read_file("out/guide.txt") == counted(ashby_guide(7, [
+      "R|100 E 200 S|1|99|B|1",
+      "R|ELM ST|1|99|B|1",
+      "R|N W 6TH AVE|10|99|B|1",
+      "R|N WEST ST|10|99|B|1",
+      "R|NW 5TH AVE|10|99|B|1",
+      "R|PARK AVE NW|10|99|B|1",
+    ]))
+  })
+}

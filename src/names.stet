@@ -81,6 +81,21 @@ fn undotted(word: Str) -> Text {
   if direction(joined) is none { word } else { joined }
 }
 
+// Whether only a period parts a direction such as N.W. from another word. N.W.5TH AVE may be meant
+// as NW 5TH AVE, or as the N W 5TH AVE that an earlier release made of it.
+pub fn has_touching_direction(street: Str) -> Bool {
+  if not street.has('.') { return false }
+  for stretch in street.upper_ascii().replace(",", " ").words() {
+    words = stretch.replace(".", " ").words().list()
+    if words.size < 3 { continue }
+    for at in 1..words.size {
+      if words[at - 1] is "N" | "S" and words[at] is "E" | "W" { return true }
+    }
+  }
+
+  false
+}
+
 table Direction | short: Str {
   north         | "N"
   south         | "S"

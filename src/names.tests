@@ -62,6 +62,39 @@ test "U S, an ordinal or part of a word is kept where no rule applies" {
   expect standard_street(street) == street
 }
 
+test "a direction can't touch another word" {
+  expect has_touching_direction(
+    each(
+      "N.W.5th Ave",
+      "5th Ave.N.W.",
+      "5th Ave.n.E",
+      "s.w.Elm",
+      "S..E..Elm",
+      "Old Elm,Hill.S.E.Fox Rd",
+      "N.W.N.W.",
+      "U.S.W",
+    )
+  )
+}
+
+test "a direction that's set apart, or isn't two letters in one stretch, is read as it was" {
+  (given, standard) = each(
+    ("N.W. 5th Ave", "NW 5TH AVE"),
+    (".N..W.. 5th Ave", "NW 5TH AVE"),
+    ("N.W.,5th Ave", "NW 5TH AVE"),
+    ("NW.5th.Ave", "NW 5TH AVE"),
+    ("Park Ave.,N.W.", "PARK AVE NW"),
+    ("N.West St", "N WEST ST"),
+    ("N.West.St", "N WEST ST"),
+    ("North.W.Elm", "N W ELM"),
+    ("N. W. 5th Ave", "N W 5TH AVE"),
+    ("Elm.N. W.5th", "ELM N W 5TH"),
+    ("W.N.Elm", "W N ELM"),
+    ("N.Elm.W", "N ELM W"),
+  )
+  expect not has_touching_direction(given) and standard_street(given) == standard
+}
+
 // Every name that four of these make, however odd. The rules are likeliest to collide in them.
 fn odd_names() -> List<Text> {
   words = [
@@ -94,6 +127,7 @@ test "so is one with any punctuation, and a tidy name is its own tidy form" {
   for _ in 0..30_000 {
     given = List.filled_by(rng.below(12), _ => scraps[rng.below(scraps.size)]).join("")
     expect standard_street(standard_street(given)) == standard_street(given)
+    expect not has_touching_direction(standard_street(given))
     expect tidy(tidy(given)) == tidy(given)
   }
 }

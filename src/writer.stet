@@ -73,7 +73,9 @@ fn check_name(field: Field, name: Str) {
 fn check_street(street: Str) {
   claim layout.is_stable_street(street)
 
-  if not (fits(street, :street) and names.standard_street(street) == street) {
+  if not fits(street, :street)
+      or names.has_touching_direction(street)
+      or names.standard_street(street) != street {
     panic("a standard street name reads back unchanged")
   }
 }
