@@ -1,20 +1,7 @@
 # Notes
 
 ## Open questions
-- **Should `Old Ft Rd` be OLD FORT RD, and `Rocky Mt Rd` be ROCKY MOUNT RD?** A title isn't recognized
-  as the last word of a longer name, so each pair is two streets, and may be in two zones. We leave
-  them so, since MT may mean MOUNTAIN there, and joining them would respell guides that are in use.
-- **Should `Market St Bridge` be MARKET STREET BRIDGE, and `Hwy 12 W Byp` be HIGHWAY 12 WEST BYP?**
-  Inside a name, ST and DR are titles and a direction is left as it's written, so each pair may be in two
-  zones. So may `East Avenue S` and `E Avenue S`. Abbreviating those words everywhere would join them, but
-  would respell guides that are in use, and make EAST ST and E ST one street.
-- **Should the account list a retired address whose name another street takes?** If a batch retires
-  ELM ST 1-9 and renames OAK ST 1-9, in the same zone, to ELM ST, the account lists only the renaming.
-  We count that as retired and covered again, since calls from 1 ELM ST go where they did. If
-  OAK ST is in another zone, the retired houses are listed as moving to it, and not as losing theirs.
-- **Should streets that swap names be listed as changing center?** If ELM ST and OAK ST have different
-  centers and swap names, calls from "1 ELM ST" go to another center. The account follows the houses, so
-  it lists both under "Change street name only".
+None.
 
 ## Rules that must always hold
 1. No address is ever in two zones. A batch that would put one in two is rejected.
@@ -49,6 +36,13 @@
   or trailer, E08, is looked for once no line has any of them.
 - A batch may retire an address and cover it again. The account then tells only the net change.
 - A retired address doesn't take its street's new name, so the account lists it under the old one.
+- A retired address that another street takes isn't listed as lost. If the batch retires ELM ST 1-9 and
+  renames OAK ST 1-9 to ELM ST, the account lists the renaming, and if OAK ST is in another zone, it lists
+  the retired houses as moving there.
+- The account follows the houses, so streets that swap names are under "Change street name only", even
+  if their centers differ.
+- `Old Ft Rd`, `Rocky Mt Rd`, `Market St Bridge`, `Hwy 12 W Byp` and `East Avenue S` keep the readings that
+  README.md gives, so each may be in another zone than its look-alike.
 - A range's ends needn't be on its side: 0-100 odd means 1-99, and is written that way.
 - The new guide has every town's names standardized and its ranges sorted. Neighboring ranges aren't
   merged.

@@ -59,7 +59,8 @@ standard form has its other spellings in parentheses.
   `n. oak av` are `N OAK AVE`. A direction is one word, so `N.W.` is NW, but `N. W.` and
   `North West` aren't. One in the name isn't abbreviated, so `EAST ST` and `E ST` are different
   streets. Nor is one that follows only a spelling of a type: `AVENUE NORTH` isn't `AVENUE N`, and
-  `DR WEST` isn't `Doctor West`, which is `DR W`.
+  `DR WEST` isn't `Doctor West`, which is `DR W`. Since their directions are in the name,
+  `Hwy 12 W Byp` isn't `HIGHWAY 12 WEST BYP`, and `East Avenue S` isn't `E Avenue S`.
 - **A direction that touches another word is refused,** in a guide as in a batch, as in `N.W.5th Ave`
   or `5th Ave.N.W.`. That's any stretch with no blank or comma whose periods split it into three words or
   more, with N or S directly before E or W. Set the direction apart with a blank.
@@ -71,10 +72,11 @@ standard form has its other spellings in parentheses.
   ST (STREET, STR), TER (TERRACE, TERR), TRL (TRAIL), TPKE (TURNPIKE, TRNPK). In the name they're
   spelled out: `County Rd 5` is `COUNTY ROAD 5`.
 - **Titles,** in the name: DR (DOCTOR), FT (FORT), MT (MOUNT), ST (SAINT). The last word of a name
-  of several words isn't a title, so `OLD FORT RD` and `OLD FT RD` are different streets. That's
-  where ST and DR mean STREET and DRIVE, so `Main St Ext` is `MAIN STREET EXT`. Alone between a
-  direction and a type they mean either, and are written short: `West Street Extension` is `W ST EXT`.
-  Elsewhere in a name they're only titles, so `Market St Bridge` isn't `MARKET STREET BRIDGE`.
+  of several words isn't a title, so `Old Ft Rd` isn't `OLD FORT RD`, and `Rocky Mt Rd` isn't
+  `ROCKY MOUNT RD`. That's where ST and DR mean STREET and DRIVE, so `Main St Ext` is
+  `MAIN STREET EXT`. Alone between a direction and a type they mean either, and are written short:
+  `West Street Extension` is `W ST EXT`. Elsewhere in a name they're only titles, so `Market St Bridge`
+  isn't `MARKET STREET BRIDGE`.
 - **US** (`U.S.`, `U. S.`, `U S`), when the next word is a spelling of HIGHWAY or ROUTE, or begins
   with a digit. `U.S. Hwy 1` is `US HIGHWAY 1`, and `AVENUE U S` stays.
 - **Ordinals,** 1ST (FIRST) to 20TH (TWENTIETH), as the name's first word. `North Second Avenue` is

@@ -313,3 +313,23 @@ test "directions that are set apart still find their streets" with scenarios {
     ]))
   })
 }
+
+test "the account follows the houses when streets swap names, or take a retired one"
+    with scenarios {
+  with_tool(() => {
+    write_file("guide", ashby_guide(6, ["R|ELM ST|1|9|B|1", "R|OAK ST|1|9|B|2"]))
+    write_file("swap", next_batch(["N|ELM ST|OAK ST", "N|OAK ST|ELM ST"]))
+    expect run_command("guide swap swapped").exit_code == 0
+    oak = "  OAK ST 1-9 both: renamed ELM ST, stays in COUNTY SHERIFF (zone 2)\n"
+    expect read_file("swapped/account.txt")
+      == "ASHBY, batch 7\n\nChange street name only: 18 addresses\n"
+        + "  ELM ST 1-9 both: renamed OAK ST, stays in CITY POLICE (zone 1)\n{oak}"
+
+    write_file("take", next_batch(["X|ELM ST|1|9|B|1", "N|OAK ST|ELM ST"]))
+    expect run_command("guide take taken").exit_code == 0
+    expect read_file("taken/account.txt")
+      == "ASHBY, batch 7\n\nChange answering center: 9 addresses\n"
+        + "  ELM ST 1-9 both: from CITY POLICE (zone 1) to COUNTY SHERIFF (zone 2)\n"
+        + "\nChange street name only: 9 addresses\n{oak}"
+  })
+}

@@ -62,6 +62,17 @@ test "U S, an ordinal or part of a word is kept where no rule applies" {
   expect standard_street(street) == street
 }
 
+test "the look-alikes that README.md lists are different streets" {
+  (given, standard, other) = each(
+    ("Old Ft Rd", "OLD FT RD", "OLD FORT RD"),
+    ("Rocky Mt Rd", "ROCKY MT RD", "ROCKY MOUNT RD"),
+    ("Market St Bridge", "MARKET ST BRIDGE", "MARKET STREET BRIDGE"),
+    ("Hwy 12 W Byp", "HIGHWAY 12 W BYP", "HIGHWAY 12 WEST BYP"),
+    ("East Avenue S", "EAST AVE S", "E AVE S"),
+  )
+  expect standard_street(given) == standard and standard_street(other) == other
+}
+
 test "a direction can't touch another word" {
   expect has_touching_direction(
     each(
