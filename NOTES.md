@@ -1,7 +1,13 @@
 # Notes
 
 ## Open questions
-None.
+- **Should a guide with no `G` record be refused one day?** Rule 10 rests on that record. A copy that loses
+  it as well as a range reads as an older guide, which has to be accepted. One that has lost its whole
+  start is still refused for its missing zones, unless all that's left is towns with no ranges. A batch
+  with no changes for such a town then yields a guide.
+- **Does rule 11 cover a guide from before a spelling was recognized?** We take it not to. Such a guide is
+  refused if it has FOX RDG and FOX RIDGE in clashing zones, since rule 1 comes first, or if spelling out a
+  word such as MTN takes a name over 48 characters. The team has to mend those lines by hand.
 
 ## Rules that must always hold
 1. No address is ever in two zones. A batch that would put one in two is rejected.

@@ -162,8 +162,10 @@ failed, the program would panic, with exit code 101, before it saved anything.
   from the lists above. That spellings which the first release took for one street still are one is
   tested on every name that four of 19 awkward words can make. That the check on names never fails is
   tested on those too, on random punctuation, and on each direction, title and type.
-- That a new guide which is cut off at any byte, and so loses a range, yields no other guide. The proofs
-  cover any loss that leaves the `G` line whole.
+- That a new guide which loses its end, at any byte, and a range with it, yields no other guide. The
+  proofs cover only a loss that leaves the `G` line whole. NOTES.md says what can get by without it.
+- Which new names look like a range, and which directions touch another word. It's proved that a line
+  is refused once one is found on it.
 - Which code, line number and words a rejection has, and what's said of a flawed guide.
 - The words of the account's headings, and of `odd`, `even` and `both` on its lines.
 - The order of the lines in the new guide and under each heading of the account, and that neither

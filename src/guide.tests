@@ -104,6 +104,15 @@ test "a new guide is refused if it's cut off anywhere before the end of its last
   expect parse(written[..0]).towns.is_empty()
 }
 
+test "a new guide that has lost its start and a range is refused, unless no range is left" {
+  written = written_guide([each(0..3), each(0..3), each(0..3)])
+  first_range = written.find('R') else return
+  for start in first_range + 1..=written.size {
+    left = parse(written[start..]) catch _ { continue }
+    expect left.centers.is_empty() and left.towns.all((_, town) => town.routing.ranges.is_empty())
+  }
+}
+
 test "a new guide is refused if it loses or repeats any run of lines that has a range" {
   lines = written_guide([each(0..3), each(0..3), each(0..3)]).lines()
   for start in 1..lines.size {
