@@ -134,7 +134,7 @@ a center is whatever its name is standardized to: that the standardizing is righ
   own town names it. A range holds just the houses between its ends, on its own side or sides.
 - The batch is its town's next, its trailer has its number and counts its changes, and the new guide
   has that number.
-- It begins with a `G` record that counts its ranges. If the old guide had one, that count was true too.
+- The new guide begins with a `G` record that counts its ranges. If the old one had a count, it was true.
 
 **The exact result.**
 - A guide is refused exactly if a line is damaged or out of place, a town or a zone is listed twice,

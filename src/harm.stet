@@ -37,7 +37,8 @@ pub proof fn none_is_done(
 }
 
 // The batch is whole and is its town's next, the new guide gives no address two zones or a zone
-// with no center, every address of the old one is safe, and neither can lose a range unnoticed.
+// with no center, every address of the old one is safe, and the new one counts its ranges. If the
+// old one did too, it had lost none.
 pub spec fn is_avoided(before: [Entry], lines: [Entry], after: [Entry]) -> Bool {
   batch.is_whole(lines)
     and takes_its_turn(before, lines, after)
