@@ -1,17 +1,12 @@
 # Notes
 
 ## Open questions
-- **Should a guide with no `G` record be refused one day?** Rule 10 rests on that record. A copy that loses
-  it as well as a range reads as an older guide, which has to be accepted. One that has lost its whole
-  start is still refused for its missing zones, unless all that's left is towns with no ranges. A batch
-  with no changes for such a town then yields a guide.
-- **Does rule 11 cover a guide from before a spelling was recognized?** We take it not to. Such a guide is
-  refused if it has FOX RDG and FOX RIDGE in clashing zones, since rule 1 comes first, or if spelling out a
-  word such as MTN takes a name over 48 characters. The team has to mend those lines by hand.
+None.
 
 ## Rules that must always hold
 1. No address is ever in two zones. A batch that would put one in two is rejected.
-2. An address never loses coverage unless the batch explicitly retires it.
+2. An address never loses coverage unless the batch explicitly retires it. A house that's renamed or
+   moved is covered at its new address.
 3. The odd and even sides of a street are judged separately, and an address that a batch doesn't
    name keeps its zone.
 4. A batch is applied whole or not at all, and never if it's cut short, repeated or out of turn.
@@ -20,9 +15,14 @@
 7. No recognized spelling of a street lets an address have two zones. README.md lists them.
 8. Two spellings that are one street today stay one street.
 9. A street's name, once written in a guide, doesn't change when that guide is read again.
-10. A newly written guide that has lost a range, wherever it's cut, never yields another guide.
-11. The next run can read every guide that the program writes, or wrote before.
+10. A newly written guide that has lost a range, wherever it's cut, never yields another guide, so long
+    as it still has its `G` record.
+11. The next run can read every guide that the program writes, or wrote before, unless spellings that
+    have been recognized since then clash or grow too long.
 12. No street that is still accepted changes its standard name.
+13. Every moved house has exactly one new address, in the zone asked for, and shares it with no other house.
+14. A batch never changes the name, number or zone of a house that another town already has.
+15. The account gives every moved house's true old and new address and center, if any of them changed.
 
 ## Other rules
 - The columns and the rejection codes are this program's own. There's no other layout to match.
@@ -37,6 +37,11 @@
 - A guide that already gives an address two zones, in any town, is refused. A batch can't mend it.
 - A wrong count is reported at the `G` record's line, along with any clashes, unless a line is damaged
   or out of place. Its words are always "should have N ranges, but has M", even if N is 1.
+- A guide with no `G` record stays readable, so a copy that loses that as well as a range reads as an older
+  guide. One that has lost its whole start is still refused for its missing zones, unless all that's left
+  is towns with no ranges.
+- An old guide is refused if FOX RDG and FOX RIDGE now clash, or if spelling out a word such as MTN takes a
+  name over 48 characters. The team mends those lines by hand.
 - An empty file is a guide with no towns, so any batch for it is rejected, with E20.
 - E09 is listed with the batch's E01 to E07, and only for a line that has none of those. A second header
   or trailer, E08, is looked for once no line has any of them.
@@ -47,9 +52,21 @@
   the retired houses as moving there.
 - The account follows the houses, so streets that swap names are under "Change street name only", even
   if their centers differ.
+- A move shifts every house by the same amount, counted from the lowest on the range's side. Houses leave
+  with the deletions and arrive with the insertions. The receiving town's batch number doesn't change.
+- A moved house may take a retired or an emptied address, and an insertion may overlap it in the same zone.
+  Any other house of the old guide that would be at that address is E42, at each `M` line at fault.
+- An `M` line's new town is the sender's own if it names the sender, or is blank once it's standardized, as
+  a lone period is.
+- E37 goes by the last house and not by the range's end, so 90-100 odd may move to 999991.
+- A move that changes addresses has one line in the account, even if it spans several ranges, and is neither
+  a loss nor a gain. One that keeps its town, street and numbers is told as a change of zone, if any.
+- An address that a move empties and only an insertion fills is a gain. A retired address that a moved
+  house takes is told as when a renamed street takes it.
 - `Old Ft Rd`, `Rocky Mt Rd`, `Market St Bridge`, `Hwy 12 W Byp` and `East Avenue S` keep the readings that
   README.md gives, so each may be in another zone than its look-alike.
-- A range's ends needn't be on its side: 0-100 odd means 1-99, and is written that way.
+- A range's ends needn't be on its side: 0-100 odd means 1-99, and is written that way. So is 5-5 both,
+  as 5-5 odd.
 - The new guide has every town's names standardized and its ranges sorted. Neighboring ranges aren't
   merged.
 - A respelling isn't a renaming, so the account doesn't list it. That goes for a guide that was written
