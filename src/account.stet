@@ -12,20 +12,20 @@ pub data Account { changes: List<Change>, gains: List<Range> }
 pub fn Account.of(before: Routing, applied: Batch, after: Routing) -> Account {
   claim result.is_true_of(before.ranges, applied, after.ranges)
 
-  moves = follow(before.ranges, applied)
-  targets = moves.map(move => move.target())
+  lookups = follow(before.ranges, applied)
+  targets = lookups.map(lookup => lookup.target())
   prove every address: Address {
     covers(targets, address) == is_successor(before.ranges, applied, address)
   } by {
     if targets.find_where(target => target.block.has(address)) is some(at) {
-      former = Address { ..address, street: moves[at].was.block.street }
-      prove moves[at].was.block.has(former)
+      former = Address { ..address, street: lookups[at].was.block.street }
+      prove lookups[at].was.block.has(former)
       prove covers(before.ranges, former) and successor(applied, former) == address
     }
   }
 
   Account {
-    changes: changes_in(moves, Index.of(after.ranges)),
+    changes: changes_in(lookups, Index.of(after.ranges)),
     gains: Index.of(targets).subtract_from(after.ranges),
   }
 }
@@ -87,28 +87,30 @@ pub spec fn lists(changes: [Change], address: Address) -> Bool {
 pub spec fn Change.is_real(self) -> Bool { @street != @was.block.street or @zone != @was.zone }
 
 // A range of the old guide, and the street on which to look for it in the new one.
-data Move { was: Range, street: Text }
+data Lookup { was: Range, street: Text }
 
-fn Move.target(self) -> Range {
+fn Lookup.target(self) -> Range {
   Range { ..@was, block: Block { ..@was.block, street: @street } }
 }
 
-fn follow(before: [Range], applied: Batch) -> List<Move> {
-  claim every move in result {
+fn follow(before: [Range], applied: Batch) -> List<Lookup> {
+  claim every lookup in result {
     every address: Address {
-      if move.was.block.has(address) {
-        routes(before, address, move.was.zone) and successor(applied, address).street == move.street
+      if lookup.was.block.has(address) {
+        routes(before, address, lookup.was.zone)
+          and successor(applied, address).street == lookup.street
       }
     }
   }
 
   claim every address: Address {
     if covers(before, address) {
-      any move in result { move.was.block.has(address) }
+      any lookup in result { lookup.was.block.has(address) }
     }
   }
 
-  retirements = applied.removals.filter(removal => removal.retires).map(removal => removal.range)
+  retirements =
+    applied.removals.filter(removal => removal.fate is :retired).map(removal => removal.range)
   staying = Index.of(retirements).subtract_from(before)
   retired = Index.of(staying).subtract_from(before)
   prove every address: Address { covers(retirements, address) == applied.retires(address) }
@@ -120,21 +122,21 @@ fn follow(before: [Range], applied: Batch) -> List<Move> {
     }
   }
 
-  staying.map(was => Move { was, street: applied.new_name(was.block.street) })
-    + retired.map(was => Move { was, street: was.block.street })
+  staying.map(was => Lookup { was, street: applied.new_name(was.block.street) })
+    + retired.map(was => Lookup { was, street: was.block.street })
 }
 
-fn changes_in(moves: [Move], now: Index) -> List<Change> {
+fn changes_in(lookups: [Lookup], now: Index) -> List<Change> {
   claim every change in result {
-    change.is_real() and any move in moves { move.explains(change, now.ranges) }
+    change.is_real() and any lookup in lookups { lookup.explains(change, now.ranges) }
   }
 
-  claim every move in moves { move.is_accounted_for(result, now.ranges) }
+  claim every lookup in lookups { lookup.is_accounted_for(result, now.ranges) }
 
-  moves.flat_map(move => move.changes(now))
+  lookups.flat_map(lookup => lookup.changes(now))
 }
 
-fn Move.changes(self, now: Index) -> List<Change> {
+fn Lookup.changes(self, now: Index) -> List<Change> {
   claim every change in result { change.is_real() and @explains(change, now.ranges) }
   claim @is_accounted_for(result, now.ranges)
 
@@ -143,8 +145,8 @@ fn Move.changes(self, now: Index) -> List<Change> {
   prove every address: Address {
     if @was.block.has(address) { lists(outcomes, address) }
   } by {
-    moved = Address { ..address, street: @street }
-    if pieces.find_where(piece => piece.block.has(moved)) is some(at) {
+    renamed = Address { ..address, street: @street }
+    if pieces.find_where(piece => piece.block.has(renamed)) is some(at) {
       prove outcomes[at].was.block.has(address)
     }
   }
@@ -152,7 +154,7 @@ fn Move.changes(self, now: Index) -> List<Change> {
   outcomes.filter(change => change.street != @was.block.street or change.zone != @was.zone)
 }
 
-fn Move.outcome(self, piece: Piece, now: Index) -> Change {
+fn Lookup.outcome(self, piece: Piece, now: Index) -> Change {
   proved require now.is_piece_of(piece, @target().block)
   claim @explains(result, now.ranges)
 
@@ -164,7 +166,7 @@ fn Move.outcome(self, piece: Piece, now: Index) -> Change {
   Change { was: Range { ..@was, block }, street: @street, zone: now.zone_of(piece) }
 }
 
-spec fn Move.explains(self, change: Change, after: [Range]) -> Bool {
+spec fn Lookup.explains(self, change: Change, after: [Range]) -> Bool {
   change.street == @street and change.was.zone == @was.zone and every address: Address {
     if change.was.block.has(address) {
       @was.block.has(address)
@@ -173,7 +175,7 @@ spec fn Move.explains(self, change: Change, after: [Range]) -> Bool {
   }
 }
 
-spec fn Move.is_accounted_for(self, changes: [Change], after: [Range]) -> Bool {
+spec fn Lookup.is_accounted_for(self, changes: [Change], after: [Range]) -> Bool {
   every address: Address {
     if @was.block.has(address) and not lists(changes, address) {
       @street == address.street and routes(after, address, @was.zone)

@@ -11,8 +11,10 @@ import ./names
 pub data Header { line: Size, town: Text, number: BatchNumber }
 pub data Insertion { line: Size, range: Range }
 
-// A deletion or a retirement. Only a retirement may leave its addresses with no zone.
-pub data Removal { line: Size, range: Range, retires: Bool }
+// What becomes of a removed range. Only a retired one may be left with no zone.
+pub type Fate = deleted | retired
+
+pub data Removal { line: Size, range: Range, fate: Fate }
 pub data Renaming { line: Size, from: Text, to: Text }
 data Trailer { line: Size, number: BatchNumber, count: Size }
 
@@ -61,7 +63,9 @@ pub spec fn Batch.removes(self, address: Address) -> Bool {
 }
 
 pub spec fn Batch.retires(self, address: Address) -> Bool {
-  any removal in @removals { removal.retires and removal.range.block.has(address) }
+  any removal in @removals {
+    removal.fate is :retired and removal.range.block.has(address)
+  }
 }
 
 type Record =
@@ -75,8 +79,10 @@ spec fn Record.entry(self) -> Entry {
   match self {
     :header(header) => :header(header.town, header.number)
     :insertion(insertion) => :insertion(insertion.range)
-    :removal(removal) if removal.retires => :retirement(removal.range)
-    :removal(removal) => :deletion(removal.range)
+    :removal(removal) => match removal.fate {
+      :deleted => :deletion(removal.range)
+      :retired => :retirement(removal.range)
+    }
     :renaming(renaming) => :renaming(renaming.from, renaming.to)
     :trailer(trailer) => :trailer(trailer.number, trailer.count)
   }
@@ -106,11 +112,11 @@ pub spec fn Batch.is_stated_by(self, entries: [Entry]) -> Bool {
     })
     and (every range: Range {
       entries.has(:deletion(range))
-        == any each in @removals { not each.retires and each.range == range }
+        == any each in @removals { each.fate is :deleted and each.range == range }
     })
     and (every range: Range {
       entries.has(:retirement(range))
-        == any each in @removals { each.retires and each.range == range }
+        == any each in @removals { each.fate is :retired and each.range == range }
     })
     and every from: Text {
       every to: Text {
@@ -152,8 +158,8 @@ fn parse_record(source: columns.Line) -> Record {
   record = source.parse((edit fields) => match source.letter() {
     'H' => Record.header(Header { line, town: fields.name(:town), number: fields.number(:batch) })
     'I' => :insertion(Insertion { line, range: fields.range() })
-    'D' => :removal(Removal { line, range: fields.range(), retires: false })
-    'X' => :removal(Removal { line, range: fields.range(), retires: true })
+    'D' => :removal(Removal { line, range: fields.range(), fate: :deleted })
+    'X' => :removal(Removal { line, range: fields.range(), fate: :retired })
     'N' => :renaming(Renaming { line, from: fields.street(), to: fields.street() })
     'T' => :trailer(Trailer { line, number: fields.number(:batch), count: fields.number(:count) })
     else => fail Fault(:unknown_record, "a batch's records begin with H, I, D, X, N or T")

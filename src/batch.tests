@@ -21,7 +21,7 @@ test "each kind of change is read" {
   batch = parse(sample())
   expect batch.header == Header { line: 1, town: "ASHBY", number: 7 }
   expect batch.insertions.map(each => (each.line, each.range.zone)) == [(3, 2)]
-  expect batch.removals.map(each => (each.line, each.retires)) == [(2, false), (4, true)]
+  expect batch.removals.map(each => (each.line, each.fate)) == [(2, :deleted), (4, :retired)]
   expect batch.renamings.values() == [Renaming { line: 5, from: "OAK AVE", to: "KING RD" }]
 }
 

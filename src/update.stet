@@ -202,7 +202,7 @@ fn find_losses(after: [Range], changes: Batch) -> List<Rejection> {
     invariant losses.is_empty()
       == every done in changes.removals[..at] { is_harmless(done, changes, after) }
 
-    if removal.retires { continue }
+    if removal.fate is :retired { continue }
     losses += covered.gaps_in(changes.renamed(removal.range.block)).map(
       gap => Rejection(
         removal.line,
@@ -216,7 +216,7 @@ fn find_losses(after: [Range], changes: Batch) -> List<Rejection> {
 }
 
 spec fn is_harmless(removal: batch.Removal, changes: Batch, after: [Range]) -> Bool {
-  removal.retires or every address: Address {
+  removal.fate is :retired or every address: Address {
     if changes.renamed(removal.range.block).has(address) { covers(after, address) }
   }
 }
