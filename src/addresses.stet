@@ -48,6 +48,34 @@ pub fn Block.has(self, address: Address) -> Bool {
 
 pub fn Block.first(self) -> Address { Address { street: @street, number: @low } }
 
+// The number of the lowest house, since a block's ends needn't be on its side.
+pub fn Block.lowest(self) -> Int {
+  claim every address: Address {
+    if @has(address) {
+      0 <= result <= address.number and @has(Address { ..address, number: result })
+    }
+  }
+
+  if @sides.has(side_of(@low)) { @low } else { @low + 1 }
+}
+
+pub fn Block.highest(self) -> Int {
+  claim every address: Address {
+    if @has(address) {
+      address.number <= result <= @high and @has(Address { ..address, number: result })
+    }
+  }
+
+  if @sides.has(side_of(@high)) { @high } else { @high - 1 }
+}
+
+// As many houses, as far apart, of which the lowest has this address. Both its ends are houses.
+pub fn Block.starting_at(self, street: Str, low: HouseNumber) -> Block {
+  high = low + @highest() - @lowest()
+  sides = if @sides == :both and low < high { Sides.both } else { Sides.only(side_of(low)) }
+  Block { street, low, high, sides }
+}
+
 pub fn Block.address_count(self) -> Int {
   claim result == @count_below(@high + 1)
 
