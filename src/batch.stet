@@ -6,13 +6,17 @@ import ./columns
 import ./faults { Fault, Rejected, Rejection }
 import ./guide { BatchNumber }
 import ./layout { Entry }
+import ./moving { Destination, Move }
 import ./names
 
 pub data Header { line: Size, town: Text, number: BatchNumber }
 pub data Insertion { line: Size, range: Range }
 
 // What becomes of a removed range. Only a retired one may be left with no zone.
-pub type Fate = deleted | retired
+pub type Fate =
+  | deleted
+  | retired
+  | moved(Destination, town: Text?)  // With no town, it stays in the sender's.
 
 pub data Removal { line: Size, range: Range, fate: Fate }
 pub data Renaming { line: Size, from: Text, to: Text }
@@ -46,6 +50,15 @@ pub fn Batch.renamed(self, block: Block) -> Block {
   }
 
   Block { ..block, street: @new_name(block.street) }
+}
+
+pub fn Batch.moves(self) -> List<Move> {
+  @removals.filter_map(removal => removal.as_move(@header.town))
+}
+
+pub fn Removal.as_move(self, sender: Text) -> Move? {
+  :moved(to, town) = @fate else return none
+  Move { line: @line, range: @range, to, town: town else sender }
 }
 
 pub spec fn Batch.new_address(self, address: Address) -> Address {
@@ -82,6 +95,7 @@ spec fn Record.entry(self) -> Entry {
     :removal(removal) => match removal.fate {
       :deleted => :deletion(removal.range)
       :retired => :retirement(removal.range)
+      :moved(to, town) => :move(removal.range, to, town)
     }
     :renaming(renaming) => :renaming(renaming.from, renaming.to)
     :trailer(trailer) => :trailer(trailer.number, trailer.count)
@@ -95,7 +109,11 @@ pub spec fn is_whole(entries: [Entry]) -> Bool {
     and repeated == number
     and count == entries.size - 2
     and (every at in 1..entries.size - 1 {
-      entries[at] is :insertion(_) | :deletion(_) | :retirement(_) | :renaming(_, _)
+      entries[at] is :insertion(_)
+        | :deletion(_)
+        | :retirement(_)
+        | :move(_, _, _)
+        | :renaming(_, _)
     })
     and every later in 0..entries.size {
       every earlier in 0..later {
@@ -117,6 +135,14 @@ pub spec fn Batch.is_stated_by(self, entries: [Entry]) -> Bool {
     and (every range: Range {
       entries.has(:retirement(range))
         == any each in @removals { each.fate is :retired and each.range == range }
+    })
+    and (every range: Range {
+      every to: Destination {
+        every town: Text? {
+          entries.has(:move(range, to, town))
+            == any each in @removals { each.fate == :moved(to, town) and each.range == range }
+        }
+      }
     })
     and every from: Text {
       every to: Text {
@@ -160,9 +186,10 @@ fn parse_record(source: columns.Line) -> Record {
     'I' => :insertion(Insertion { line, range: fields.range() })
     'D' => :removal(Removal { line, range: fields.range(), fate: :deleted })
     'X' => :removal(Removal { line, range: fields.range(), fate: :retired })
+    'M' => :removal(Removal { line, range: fields.range(), fate: parse_move(edit fields) })
     'N' => :renaming(Renaming { line, from: fields.street(), to: fields.street() })
     'T' => :trailer(Trailer { line, number: fields.number(:batch), count: fields.number(:count) })
-    else => fail Fault(:unknown_record, "a batch's records begin with H, I, D, X, N or T")
+    else => fail Fault(:unknown_record, "a batch's records begin with H, I, D, X, M, N or T")
   })
 
   // This comes last, so that a line's other faults keep their codes.
@@ -171,6 +198,16 @@ fn parse_record(source: columns.Line) -> Record {
   }
 
   record
+}
+
+fn parse_move(edit fields: columns.Fields) -> Fate {
+  to = Destination {
+    street: fields.street(),
+    first: fields.number(:first),
+    zone: fields.number(:zone),
+  }
+
+  :moved(to, fields.optional_name(:town))
 }
 
 // Whether the batch has each change that's among these records, and no other.

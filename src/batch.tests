@@ -13,7 +13,8 @@ fn sample() -> Text {
     "I|ELM ST|1|9|O|2",
     "X|ELM ST|2|8|E|1",
     "N|Oak Avenue|King Road",
-    "T|7|4",
+    "M|Mill Road|0|10|O|1|Pond Road|200|2|St. Ives",
+    "T|7|5",
   ])
 }
 
@@ -21,8 +22,31 @@ test "each kind of change is read" {
   batch = parse(sample())
   expect batch.header == Header { line: 1, town: "ASHBY", number: 7 }
   expect batch.insertions.map(each => (each.line, each.range.zone)) == [(3, 2)]
-  expect batch.removals.map(each => (each.line, each.fate)) == [(2, :deleted), (4, :retired)]
+  moved = Fate.moved(Destination { street: "POND RD", first: 200, zone: 2 }, "ST IVES")
+  expect batch.removals.map(each => (each.line, each.fate))
+    == [(2, :deleted), (4, :retired), (6, moved)]
   expect batch.renamings.values() == [Renaming { line: 5, from: "OAK AVE", to: "KING RD" }]
+}
+
+fn move_to(fields: Str) -> Text { fixed(["H|Ashby|7", "M|ELM ST|1|9|O|1|{fields}", "T|7|1"]) }
+
+test "a move stays in the sender's town unless it names another" {
+  (written, town) = each(("", "ASHBY"), (".", "ASHBY"), (" ashby", "ASHBY"), ("Brook", "BROOK"))
+  expect parse(move_to("OAK ST|     1|2|{written}")).moves().map(move => move.town) == [town]
+}
+
+test "a move's fields are read like others of their kind" {
+  cases: List<(Text, Text)> = [
+    ("|1|2|", "E05 0000002 the street is blank\n"),
+    ("N.W.5th Ave|1|2|", "E05 0000002 set the direction in N.W.5th Ave apart with a blank\n"),
+    ("OAK ST|1     |2|", "E04 0000002 the new number should be digits that end at column 128\n"),
+    ("OAK ST|1|     |", "E04 0000002 the zone should be digits that end at column 134\n"),
+    ("OAK ST|1|000002|", "E03 0000002 column 135, before the town, should be blank\n"),
+    ("OAK ST|1|2|{"A".repeat(29)}", "E03 0000002 the record should end at column 163\n"),
+    ("OAK ST|1|2|{"A".repeat(28)}", ""),
+    ("1 9 B 1|1|2|", ""),
+  ]
+  for (fields, expected) in cases { expect rejections_of(move_to(fields)) == expected }
 }
 
 test "a batch that's cut short anywhere is rejected" {
@@ -52,14 +76,14 @@ test "faults in the header and the trailer have their own codes" {
 
 test "every damaged line is reported" {
   expect rejections_of(fixed(["H|A|7", "R|ELM ST|1|9|O|1", "N|ELM ST|", "T|7|2"])).lines() == [
-    "E02 0000002 a batch's records begin with H, I, D, X, N or T",
+    "E02 0000002 a batch's records begin with H, I, D, X, M, N or T",
     "E05 0000003 the street is blank",
   ]
 }
 
 test "a guide's count has no place in a batch" {
   expect rejections_of(fixed(["G|0", "H|A|7", "T|7|0"]))
-    == "E02 0000001 a batch's records begin with H, I, D, X, N or T\n"
+    == "E02 0000001 a batch's records begin with H, I, D, X, M, N or T\n"
 }
 
 fn renaming_to(name: Str) -> Text { rejections_of(fixed(["H|A|7", "N|ELM ST|{name}", "T|7|1"])) }
@@ -124,6 +148,7 @@ test "a line is read only under a letter whose columns it was written for" (
   side = if a == b { "B" } else { sides.letter }
   rows: List<(Text, Text)> = [
     ("DIX", "I|Elm Street|{low}|{high}|{side}|{padded(zone, 5, zeros[2])}"),
+    ("M", "M|Elm Street|{low}|{high}|{side}|{zone}|Oak Street|{low}|{zone}|"),
     ("N", "N|Elm Street|{a} {side} {b} St"),
     ("H", "H|Ashby|{low}"),
     ("T", "T|{low}|{high}"),

@@ -12,6 +12,7 @@ pub table Field | width: Size | label: Str {
   center        | 40          | "answering center"
   low           | 6           | "low number"
   high          | 6           | "high number"
+  first         | 6           | "new number"
   sides         | 1           | "side"
   zone          | 5           | "zone"
   batch         | 6           | "batch number"
@@ -164,9 +165,21 @@ pub fn Fields.name(edit self, field: Field) -> Text {
     found is none
   }
 
+  @optional_name(field) else fail Fault(:bad_name, "the {field.label} is blank")
+}
+
+pub fn Fields.optional_name(edit self, field: Field) -> Text? {
+  spec found = layout.name_or_blank_at(old @line, old @used + 2, old @used + 1 + field.width)
+  claim if succeeds {
+    found is some(written)
+      and result == layout.unless_blank(written)
+      and @used == old @used + 1 + field.width
+  } else {
+    found is none
+  }
+
   name = names.tidy(@next(field).trim_end())
-  if name.is_empty() { fail Fault(:bad_name, "the {field.label} is blank") }
-  name
+  if name.is_empty() { none } else { name }
 }
 
 pub fn Fields.street(edit self) -> Text {

@@ -1,6 +1,7 @@
 // What a file's bytes say, by the columns that README.md gives. The claims about reading and
 // writing are stated through this, so it shares no code with them but the spelling of names.
 import ./addresses { Block, Range, Sides, Zone }
+import ./moving { Destination }
 import ./names
 
 const blanks = ascii_set(" \t\n\r\u{c}")
@@ -35,10 +36,17 @@ pub spec fn number_at(line: [u8], first: Int, last: Int) -> Int? {
   digits.trim_start_chars(blanks).parse_digits(10)
 }
 
-pub spec fn name_at(line: [u8], first: Int, last: Int) -> Text? {
+pub spec fn name_or_blank_at(line: [u8], first: Int, last: Int) -> Text? {
   written = try field_at(line, first, last)
   if written.size > 48 { return none }
-  name = try tidied(written.trim_end_chars(blanks))
+  tidied(written.trim_end_chars(blanks))
+}
+
+pub spec fn name_at(line: [u8], first: Int, last: Int) -> Text? {
+  unless_blank(try name_or_blank_at(line, first, last))
+}
+
+pub spec fn unless_blank(name: Text) -> Text? {
   if name.size > 0 { name } else { none }
 }
 
@@ -97,6 +105,15 @@ pub spec fn range_in(line: [u8]) -> Range? {
 
 pub spec fn has_a_house(block: Block) -> Bool { block.low < block.high or block.has(block.first()) }
 
+spec fn move_in(line: [u8]) -> Entry? {
+  street = try street_at(line, 74)
+  first = try number_at(line, 123, 128)
+  zone = try number_at(line, 130, 134)
+  town = try name_or_blank_at(line, 136, 163)
+  if not (0 <= first <= 999_999 and 0 <= zone <= 99_999) { return none }
+  Entry.move(try range_in(line), Destination { street, first, zone }, unless_blank(town))
+}
+
 // What one line of either file says.
 pub type Entry =
   | count(ranges: Int)
@@ -107,6 +124,7 @@ pub type Entry =
   | insertion(Range)
   | deletion(Range)
   | retirement(Range)
+  | move(Range, Destination, town: Text?)
   | renaming(from: Text, to: Text)
   | trailer(number: Int, count: Int)
   | damaged
@@ -135,6 +153,7 @@ spec fn intact_entry_in(line: [u8]) -> Entry? {
     'I' if line.size <= 72 => Entry.insertion(try range_in(line))
     'D' if line.size <= 72 => Entry.deletion(try range_in(line))
     'X' if line.size <= 72 => Entry.retirement(try range_in(line))
+    'M' if line.size <= 163 => move_in(line)
     'N' if line.size <= 99 => Entry.renaming(try street_at(line, 3), try new_street_in(line))
     'T' if line.size <= 15 => Entry.trailer(try number_at(line, 3, 8), try number_at(line, 10, 15))
     else => none

@@ -2,23 +2,22 @@
 
 // Each row is a record's fields with | between them, as in "I|ELM ST|1|99|O|12".
 pub fn fixed(rows: [Text]) -> Text {
-  var file = ""
-  for row in rows {
-    file.add(match row.split('|').list() {
-      ["G", count] => "G {digits(count, 9)}"
-      ["Z", zone, center] => "Z {digits(zone, 5)} {center}"
-      ["T", number, count] => "T {digits(number, 6)} {digits(count, 6)}"
-      ["N", from, to] => "N {from.pad_end(48)} {to}"
-      [letter, town, number] => "{letter} {town.pad_end(28)} {digits(number, 6)}"
-      [letter, street, low, high, sides, zone] =>
-        "{letter} {street.pad_end(48)} {digits(low, 6)} {digits(high, 6)} {sides} {digits(zone, 5)}"
-      else => row
-    })
+  rows.map(row => line_of(row.split('|').list()) + "\n").join("")
+}
 
-    file.add("\n")
+fn line_of(fields: [Str]) -> Text {
+  match fields {
+    ["G", count] => "G {digits(count, 9)}"
+    ["Z", zone, center] => "Z {digits(zone, 5)} {center}"
+    ["T", number, count] => "T {digits(number, 6)} {digits(count, 6)}"
+    ["N", from, to] => "N {from.pad_end(48)} {to}"
+    [letter, town, number] => "{letter} {town.pad_end(28)} {digits(number, 6)}"
+    [letter, street, low, high, sides, zone] =>
+      "{letter} {street.pad_end(48)} {digits(low, 6)} {digits(high, 6)} {sides} {digits(zone, 5)}"
+    [_, _, _, _, _, _, street, first, zone, town] =>
+      "{line_of(fields[..6])} {street.pad_end(48)} {digits(first, 6)} {digits(zone, 5)} {town}"
+    else => fields.join("|")
   }
-
-  file
 }
 
 fn digits(number: Str, width: Size) -> Text { number.pad_start(width, '0') }
