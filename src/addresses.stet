@@ -1,7 +1,8 @@
 // Addresses, and the ranges that assign them to response zones. All are within one town.
 
 // These limits are what the files' columns can hold.
-pub type HouseNumber = Int where 0 <= it <= 999_999
+pub const max_house_number = 999_999
+pub type HouseNumber = Int where 0 <= it <= max_house_number
 pub type Zone = Int where 0 <= it <= 99_999
 
 pub type Side = odd | even

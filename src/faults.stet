@@ -1,31 +1,33 @@
 // The coded reasons for refusing a line. Towns' own software may rely on the codes.
 
-pub table Reason  | code: Str {
-  bad_character   | "E01"
-  unknown_record  | "E02"
-  misaligned      | "E03"
-  bad_number      | "E04"
-  bad_name        | "E05"
-  bad_sides       | "E06"
-  empty_range     | "E07"
-  misplaced       | "E08"
-  range_as_name   | "E09"
-  no_header       | "E10"
-  no_trailer      | "E11"
-  wrong_trailer   | "E12"
-  wrong_count     | "E13"
-  unknown_town    | "E20"
-  already_applied | "E21"
-  out_of_turn     | "E22"
-  unknown_zone    | "E30"
-  not_in_guide    | "E31"
-  wrong_zone      | "E32"
-  removed_twice   | "E33"
-  unknown_street  | "E34"
-  renamed_twice   | "E35"
-  old_name        | "E36"
-  two_zones       | "E40"
-  coverage_lost   | "E41"
+pub table Reason   | code: Str {
+  bad_character    | "E01"
+  unknown_record   | "E02"
+  misaligned       | "E03"
+  bad_number       | "E04"
+  bad_name         | "E05"
+  bad_sides        | "E06"
+  empty_range      | "E07"
+  misplaced        | "E08"
+  range_as_name    | "E09"
+  no_header        | "E10"
+  no_trailer       | "E11"
+  wrong_trailer    | "E12"
+  wrong_count      | "E13"
+  unknown_town     | "E20"
+  already_applied  | "E21"
+  out_of_turn      | "E22"
+  unknown_zone     | "E30"
+  not_in_guide     | "E31"
+  wrong_zone       | "E32"
+  removed_twice    | "E33"
+  unknown_street   | "E34"
+  renamed_twice    | "E35"
+  old_name         | "E36"
+  number_too_high  | "E37"
+  unknown_new_town | "E38"
+  two_zones        | "E40"
+  coverage_lost    | "E41"
 }
 
 pub data Fault { reason: Reason, message: Text }

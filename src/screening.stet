@@ -1,9 +1,10 @@
 // Checks that a batch was written for this guide, before its changes are tried.
-import ./addresses { Address, Block, Range, routes }
+import ./addresses { Address, Block, Range, Zone, max_house_number, routes }
 import ./batch { Batch, Insertion, Removal }
 import ./faults { Rejected, Rejection }
 import ./guide { Guide }
 import ./index { Index }
+import ./moving { Move }
 import ./routing { Routing }
 
 pub fn check_turn(current: Guide, header: batch.Header) {
@@ -27,16 +28,24 @@ pub spec fn fits(current: Guide, ranges: [Range], changes: Batch) -> Bool {
   (every insertion in changes.insertions { may_insert(current, changes, insertion) })
     and (every removal in changes.removals { is_listed(removal.range, ranges) })
     and are_apart(changes.removals)
+    and (every move in changes.moves() { may_arrive(current, changes, move) })
     and every street, _ in changes.renamings { has_street(ranges, street) }
 }
 
-// Its zone has a center, and its street's name isn't one that the batch does away with.
 pub spec fn may_insert(current: Guide, changes: Batch, insertion: Insertion) -> Bool {
-  street = insertion.range.block.street
   current.centers.has(insertion.range.zone)
-    and if changes.renamings.has(street) {
-      any _, renaming in changes.renamings { renaming.to == street }
-    }
+    and not is_renamed_away(changes, insertion.range.block.street)
+}
+
+pub spec fn may_arrive(current: Guide, changes: Batch, move: Move) -> Bool {
+  current.centers.has(move.to.zone)
+    and not (move.town == changes.header.town and is_renamed_away(changes, move.to.street))
+    and move.last() <= 999_999
+    and current.towns.has(move.town)
+}
+
+pub spec fn is_renamed_away(changes: Batch, street: Text) -> Bool {
+  changes.renamings.has(street) and every _, renaming in changes.renamings { renaming.to != street }
 }
 
 pub spec fn is_listed(range: Range, ranges: [Range]) -> Bool {
@@ -68,6 +77,7 @@ pub fn check_changes(current: Guide, changes: Batch) {
     bad_insertions(current, changes)
       + bad_removals(town, changes)
       + repeated_removals(changes)
+      + bad_destinations(current, changes)
       + bad_renamings(town, changes)
   )
 }
@@ -76,23 +86,66 @@ fn bad_insertions(current: Guide, changes: Batch) -> List<Rejection> {
   claim result.is_empty()
     == every insertion in changes.insertions { may_insert(current, changes, insertion) }
 
-  new_names = Set.of(changes.renamings.map((_, renaming) => renaming.to))
+  names = new_names(changes)
   var found = List<Rejection>()
   for insertion in changes.insertions {
-    zone = insertion.range.zone
-    if not current.centers.has(zone) {
-      found.push(Rejection(insertion.line, :unknown_zone, "zone {zone} has no answering center"))
+    found += bad_zone(insertion.line, insertion.range.zone, current)
+    found += bad_street(
+      insertion.line,
+      insertion.range.block.street,
+      changes,
+      names,
+      "insert under",
+    )
+  }
+
+  found
+}
+
+fn bad_destinations(current: Guide, changes: Batch) -> List<Rejection> {
+  claim result.is_empty() == every move in changes.moves() { may_arrive(current, changes, move) }
+
+  names = new_names(changes)
+  var found = List<Rejection>()
+  for move in changes.moves() {
+    found += bad_zone(move.line, move.to.zone, current)
+    if move.town == changes.header.town {
+      found += bad_street(move.line, move.to.street, changes, names, "move to")
     }
 
-    // This would bring the old name back, when the town most likely meant the renamed street.
-    street = insertion.range.block.street
-    if changes.renamings.get(street) is some(renaming) and not new_names.has(street) {
-      message = "line {renaming.line} renames {street}, so insert under {renaming.to}"
-      found.push(Rejection(insertion.line, :old_name, message))
+    if move.last() > max_house_number {
+      message = "{move.range.block} would end at {move.last()}, which is over {max_house_number}"
+      found.push(Rejection(move.line, :number_too_high, message))
+    }
+
+    if not current.towns.has(move.town) {
+      found.push(Rejection(move.line, :unknown_new_town, "{move.town} isn't in the guide"))
     }
   }
 
   found
+}
+
+fn bad_zone(line: Size, zone: Zone, current: Guide) -> List<Rejection> {
+  if current.centers.has(zone) { return [] }
+  [Rejection(line, :unknown_zone, "zone {zone} has no answering center")]
+}
+
+fn new_names(changes: Batch) -> Set<Text> {
+  Set.of(changes.renamings.map((_, renaming) => renaming.to))
+}
+
+// This would bring the old name back, when the town most likely meant the renamed street.
+fn bad_street(
+  line: Size,
+  street: Text,
+  changes: Batch,
+  names: Set<Text>,
+  advice: Str,
+) -> List<Rejection> {
+  renaming = changes.renamings.get(street) else return []
+  if names.has(street) { return [] }
+  [Rejection(line, :old_name, "line {renaming.line} renames {street}, so {advice} {renaming.to}")]
 }
 
 // Names the first fault of each removal.

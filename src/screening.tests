@@ -50,3 +50,36 @@ test "an insertion can't use a name that the batch does away with" {
   expect rejections_of(next_batch(["I|ELM ST|101|199|O|1", "N|ELM ST|KING RD", "N|OAK AVE|ELM ST"]))
     == []
 }
+
+test "a move has to fit the guide where it leaves, like a deletion" {
+  expect rejections_of(next_batch([
+    "M|ELM ST|91|110|B|1|FIR ST|1|1|",
+    "M|OAK AVE|1|10|B|1|ASH ST|1|1|",
+    "D|ELM ST|1|9|O|1",
+    "M|ELM ST|9|20|B|1|YEW ST|1|1|",
+  ]))
+    == [
+      "E31 0000002 ELM ST 101-110 both isn't in the guide",
+      "E32 0000003 OAK AVE 2-10 even is in zone 2, not 1",
+      "E33 0000005 line 4 also removes ELM ST 9-9 odd",
+    ]
+}
+
+test "each fault in a move's destination is reported" {
+  expect rejections_of(next_batch(["M|ELM ST|1|10|B|1|FIR ST|999991|4|Carey"])) == [
+    "E30 0000002 zone 4 has no answering center",
+    "E37 0000002 ELM ST 1-10 both would end at 1000000, which is over 999999",
+    "E38 0000002 CAREY isn't in the guide",
+  ]
+}
+
+test "the last house may take the last number, wherever its range ends" {
+  expect rejections_of(next_batch(["M|ELM ST|90|100|O|1|FIR ST|999991|1|"])) == []
+}
+
+test "a move can use a name that the batch does away with only in another town" {
+  refusal: List<Text> = ["E36 0000002 line 3 renames ELM ST, so move to KING RD"]
+  town = each("", "Ashby", "Bolton")
+  expect rejections_of(next_batch(["M|OAK AVE|1|9|O|1|ELM ST|101|1|{town}", "N|ELM ST|KING RD"]))
+    == if town == "Bolton" { [] } else { refusal }
+}
