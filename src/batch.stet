@@ -1,7 +1,7 @@
 // A town's numbered batch of changes: a header, the changes, and a trailer that counts them.
 part proofs/batch
 
-import ./addresses { Address, Block, Range }
+import ./addresses { Address, Block, Range, covers }
 import ./columns
 import ./faults { Fault, Rejected, Rejection }
 import ./guide { BatchNumber }
@@ -56,6 +56,9 @@ pub fn Batch.moves(self) -> List<Move> {
   @removals.filter_map(removal => removal.as_move(@header.town))
 }
 
+// The moves that go to each town.
+pub fn Batch.moves_by_town(self) -> Map<Text, List<Move>> { @moves().group_by(move => move.town) }
+
 pub fn Removal.as_move(self, sender: Text) -> Move? {
   :moved(to, town) = @fate else return none
   Move { line: @line, range: @range, to, town: town else sender }
@@ -79,6 +82,20 @@ pub spec fn Batch.retires(self, address: Address) -> Bool {
   any removal in @removals {
     removal.fate is :retired and removal.range.block.has(address)
   }
+}
+
+// Whether the address's house is retired or moved. A deleted one stays, and has to be covered
+// again.
+pub spec fn Batch.vacates(self, address: Address) -> Bool {
+  any removal in @removals {
+    removal.fate is not :deleted and removal.range.block.has(address)
+  }
+}
+
+pub fn Batch.vacated(self) -> List<Range> {
+  claim every address: Address { covers(result, address) == @vacates(address) }
+
+  @removals.filter(removal => removal.fate is not :deleted).map(removal => removal.range)
 }
 
 type Record =

@@ -28,6 +28,7 @@ pub table Reason   | code: Str {
   unknown_new_town | "E38"
   two_zones        | "E40"
   coverage_lost    | "E41"
+  shared_address   | "E42"
 }
 
 pub data Fault { reason: Reason, message: Text }

@@ -9,6 +9,7 @@ import ./guide { Guide, Town }
 import ./index { Index }
 import ./routing { Clash, Routing }
 import ./screening
+import ./sharing
 
 pub fn apply(current: Guide, changes: Batch) -> Guide {
   claim succeeds == is_sound(current, changes)
@@ -16,6 +17,7 @@ pub fn apply(current: Guide, changes: Batch) -> Guide {
 
   screening.check_turn(current, changes.header)
   screening.check_changes(current, changes)
+  sharing.check(current, changes)
   var updated = copy current
   updated.towns[changes.header.town] = Town {
     last_batch: changes.header.number,
@@ -30,6 +32,7 @@ pub spec fn is_sound(current: Guide, changes: Batch) -> Bool {
   current.towns.get(changes.header.town) is some(town)
     and changes.header.number == town.last_batch + 1
     and screening.fits(current, town.routing.ranges, changes)
+    and sharing.is_avoided(current, changes)
     and would_give_one_zone_each(town.routing.ranges, changes)
     and would_keep_coverage(town.routing.ranges, changes)
 }

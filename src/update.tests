@@ -62,3 +62,14 @@ test "a deletion on a renamed street has to be covered under the new name" {
   expect outcome(["D|ELM ST|1|9|O|1", "N|ELM ST|KING RD", "N|OAK AVE|ELM ST"])
     == ["E41 0000002 KING RD 1-9 odd would have no zone: insert it again, or retire it"]
 }
+
+test "a shared address is looked for after the screening, and before clashes and losses" {
+  lines: List<Text> = [
+    "I|OAK AVE|2|2|E|3",
+    "D|ELM ST|2|2|E|1",
+    "M|ELM ST|1|1|O|1|OAK AVE|1|1|",
+    "N|FIR ST|YEW ST",
+  ]
+  codes = [2, 3, 4].map(count => outcome(lines[..count]).map(line => "{line[..3]}").join(" "))
+  expect codes == ["E40 E41", "E42", "E34"]
+}
