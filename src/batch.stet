@@ -74,6 +74,12 @@ pub spec fn Batch.inserts(self, address: Address, zone: Int) -> Bool {
   }
 }
 
+pub spec fn Batch.brings(self, town: Text, address: Address, zone: Int) -> Bool {
+  any move in @moves() {
+    move.town == town and move.fills(address) and move.to.zone == zone
+  }
+}
+
 pub spec fn Batch.removes(self, address: Address) -> Bool {
   any removal in @removals { removal.range.block.has(address) }
 }

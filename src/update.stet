@@ -1,12 +1,14 @@
 // Tries a batch on a copy of the guide. The order of its lines doesn't matter: the removals are
-// made first, then all the renamings at once, and then the insertions. Only the outcome is judged.
+// made first, then all the renamings at once, and then the insertions. Moved houses leave with the
+// removals, and arrive with the insertions. Only the outcome is judged.
 part proofs/update
 
 import ./addresses { Address, Range, Zone, covers, routes }
-import ./batch { Batch }
+import ./batch { Batch, Insertion }
 import ./faults { Rejected, Rejection }
 import ./guide { Guide, Town }
 import ./index { Index }
+import ./moving { Move }
 import ./routing { Clash, Routing }
 import ./screening
 import ./sharing
@@ -18,7 +20,7 @@ pub fn apply(current: Guide, changes: Batch) -> Guide {
   screening.check_turn(current, changes.header)
   screening.check_changes(current, changes)
   sharing.check(current, changes)
-  var updated = copy current
+  var updated = with_annexations(current, changes)
   updated.towns[changes.header.town] = Town {
     last_batch: changes.header.number,
     routing: reroute(current.towns[changes.header.town].routing, changes),
@@ -37,7 +39,8 @@ pub spec fn is_sound(current: Guide, changes: Batch) -> Bool {
     and would_keep_coverage(town.routing.ranges, changes)
 }
 
-// The batch's town has taken its changes and its number, and nothing else has changed.
+// The batch's town has taken its changes and its number, other towns have the houses that it sent
+// them, and nothing else has changed.
 pub spec fn is_applied(current: Guide, changes: Batch, updated: Guide) -> Bool {
   name = changes.header.town
   current.towns.get(name) is some(before)
@@ -48,12 +51,28 @@ pub spec fn is_applied(current: Guide, changes: Batch, updated: Guide) -> Bool {
     and does_just_what_it_says(before.routing.ranges, changes, after.routing.ranges)
     and identical(updated.centers, current.centers)
     and every other: Text {
-      other == name or identical(updated.towns.get(other), current.towns.get(other))
+      other == name
+        or has_annexed(current.towns.get(other), changes, other, updated.towns.get(other))
+    }
+}
+
+pub spec fn has_annexed(before: Town?, changes: Batch, name: Text, after: Town?) -> Bool {
+  if every move in changes.moves() { move.town != name } { return identical(after, before) }
+  before is some(was)
+    and after is some(now)
+    and now.last_batch == was.last_batch
+    and every address: Address {
+      every zone: Zone {
+        routes(now.routing.ranges, address, zone)
+          == (routes(was.routing.ranges, address, zone) or changes.brings(name, address, zone))
+      }
     }
 }
 
 pub spec fn would_route(before: [Range], changes: Batch, address: Address, zone: Zone) -> Bool {
-  changes.inserts(address, zone) or is_carried_over(before, changes, address, zone)
+  changes.inserts(address, zone)
+    or changes.brings(changes.header.town, address, zone)
+    or is_carried_over(before, changes, address, zone)
 }
 
 pub spec fn would_give_one_zone_each(before: [Range], changes: Batch) -> Bool {
@@ -70,7 +89,7 @@ pub spec fn would_give_one_zone_each(before: [Range], changes: Batch) -> Bool {
 
 pub spec fn would_keep_coverage(before: [Range], changes: Batch) -> Bool {
   every address: Address {
-    if covers(before, address) and not changes.retires(address) {
+    if covers(before, address) and not changes.vacates(address) {
       any zone: Zone {
         would_route(before, changes, changes.new_address(address), zone)
       }
@@ -80,18 +99,18 @@ pub spec fn would_keep_coverage(before: [Range], changes: Batch) -> Bool {
 
 pub spec fn keeps_coverage(before: [Range], changes: Batch, after: [Range]) -> Bool {
   every address: Address {
-    if covers(before, address) and not changes.retires(address) {
+    if covers(before, address) and not changes.vacates(address) {
       covers(after, changes.new_address(address))
     }
   }
 }
 
-// An address is in a zone exactly if it was inserted there, or was there and wasn't removed.
+// An address is in a zone exactly if it was inserted or moved there, or was there and wasn't
+// removed.
 pub spec fn does_just_what_it_says(before: [Range], changes: Batch, after: [Range]) -> Bool {
   every address: Address {
     every zone: Zone {
-      routes(after, address, zone)
-        == (changes.inserts(address, zone) or is_carried_over(before, changes, address, zone))
+      routes(after, address, zone) == would_route(before, changes, address, zone)
     }
   }
 }
@@ -102,6 +121,24 @@ pub spec fn is_carried_over(before: [Range], changes: Batch, address: Address, z
       and not changes.removes(former)
       and changes.new_address(former) == address
   }
+}
+
+// A copy of the guide, in which the other towns have the houses that are moved to them.
+fn with_annexations(current: Guide, changes: Batch) -> Guide {
+  var updated = copy current
+  for name, moves in changes.moves_by_town() {
+    if name != changes.header.town { updated.towns[name] = annex(current.towns[name], moves) }
+  }
+
+  updated
+}
+
+fn annex(town: Town, moves: [Move]) -> Town {
+  enlarged = Routing.of(town.routing.ranges + moves.map(move => move.arrival())) catch _ {
+    panic("houses that share no address can't clash")
+  }
+
+  Town { last_batch: town.last_batch, routing: enlarged }
 }
 
 fn reroute(before: Routing, changes: Batch) -> Routing {
@@ -138,7 +175,7 @@ fn reroute(before: Routing, changes: Batch) -> Routing {
   after
 }
 
-// A range for the new guide, and the line that inserted or renamed it, if any did.
+// A range for the new guide, and the line that inserted, moved or renamed it, if any did.
 data Proposal { range: Range, line: Size? }
 
 fn propose(before: [Range], changes: Batch) -> List<Proposal> {
@@ -150,21 +187,30 @@ fn propose(before: [Range], changes: Batch) -> List<Proposal> {
     line: changes.renamings.get(range.block.street)?.line,
   })
 
-  inserted = changes.insertions.map(each => Proposal { range: each.range, line: each.line })
+  inserted = additions(changes).map(each => Proposal { range: each.range, line: each.line })
 
   spec carried = renamed.map(proposal => proposal.range)
   spec added = inserted.map(proposal => proposal.range)
   prove (renamed + inserted).map(proposal => proposal.range) == carried + added
   prove every address: Address {
     every zone: Zone {
-      routes(carried + added, address, zone)
-        == (changes.inserts(address, zone) or is_carried_over(before, changes, address, zone))
+      routes(carried + added, address, zone) == would_route(before, changes, address, zone)
     }
   } by {
     renaming_moves_routes(kept, changes, carried, address, zone)
   }
 
   renamed + inserted
+}
+
+// The insertions and the moves within the town, in order, so that a clash is given at its later
+// line.
+fn additions(changes: Batch) -> List<Insertion> {
+  arriving = changes.moves().filter(move => move.town == changes.header.town)
+  var added =
+    changes.insertions + arriving.map(move => Insertion { line: move.line, range: move.arrival() })
+  added.sort_by(each => each.line)
+  added
 }
 
 proof fn renaming_moves_routes(
@@ -205,7 +251,7 @@ fn find_losses(after: [Range], changes: Batch) -> List<Rejection> {
     invariant losses.is_empty()
       == every done in changes.removals[..at] { is_harmless(done, changes, after) }
 
-    if removal.fate is :retired { continue }
+    if removal.fate is not :deleted { continue }
     losses += covered.gaps_in(changes.renamed(removal.range.block)).map(
       gap => Rejection(
         removal.line,
@@ -219,7 +265,7 @@ fn find_losses(after: [Range], changes: Batch) -> List<Rejection> {
 }
 
 spec fn is_harmless(removal: batch.Removal, changes: Batch, after: [Range]) -> Bool {
-  removal.fate is :retired or every address: Address {
+  removal.fate is not :deleted or every address: Address {
     if changes.renamed(removal.range.block).has(address) { covers(after, address) }
   }
 }

@@ -73,3 +73,38 @@ test "a shared address is looked for after the screening, and before clashes and
   codes = [2, 3, 4].map(count => outcome(lines[..count]).map(line => "{line[..3]}").join(" "))
   expect codes == ["E40 E41", "E42", "E34"]
 }
+
+test "a range shifts along its own street, and needs no X or I" {
+  expect outcome(["M|ELM ST|1|100|B|1|ELM ST|12|2|"])
+    == ["ELM ST 12-111 both 2", "OAK AVE 1-99 odd 1", "OAK AVE 2-98 even 2"]
+}
+
+test "two ranges swap places, whichever line comes first" {
+  lines: List<Text> = ["M|OAK AVE|1|99|O|1|OAK AVE|2|1|", "M|OAK AVE|2|98|E|2|OAK AVE|1|2|Ashby"]
+  expect outcome(each(lines, lines.reversed()))
+    == ["ELM ST 1-100 both 1", "OAK AVE 1-97 odd 2", "OAK AVE 2-100 even 1"]
+}
+
+test "no renaming applies to a moved house" {
+  expect outcome(["M|OAK AVE|1|99|O|1|OAK AVE|101|1|", "N|ELM ST|OAK AVE", "N|OAK AVE|ELM ST"])
+    == ["ELM ST 2-98 even 2", "OAK AVE 1-100 both 1", "OAK AVE 101-199 odd 1"]
+}
+
+test "an insertion may overlap arriving houses only in their zone" {
+  move = "M|ELM ST|1|100|B|1|ASH ST|1|1|"
+  expect outcome([move, "I|ASH ST|91|110|B|1"])
+    == ["ASH ST 1-100 both 1", "ASH ST 101-110 both 1", "OAK AVE 1-99 odd 1", "OAK AVE 2-98 even 2"]
+  expect outcome([move, "I|ASH ST|91|110|B|2"])
+    == ["E40 0000003 ASH ST 91-100 both would be in zone 1 (line 2) and zone 2 (line 3)"]
+  expect outcome(["I|ASH ST|91|110|B|2", move])
+    == ["E40 0000003 ASH ST 91-100 both would be in zone 2 (line 2) and zone 1 (line 3)"]
+}
+
+test "houses that go to another town leave its own, and its batch number, alone" {
+  changes =
+    batch.parse(next_batch(["M|ELM ST|1|100|B|1|ELM ST|101|2|Bolton", "I|ELM ST|101|109|O|1"]))
+  updated = apply(guide.parse(sample_guide()), changes)
+  expect updated.towns["BOLTON"].routing.ranges.map(range => "{range.block} {range.zone}")
+    == ["ELM ST 1-100 both 3", "ELM ST 101-200 both 2"]
+  expect updated.towns.map((_, town) => town.last_batch) == [7, 0]
+}
