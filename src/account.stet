@@ -2,16 +2,22 @@
 import ./addresses { Address, Block, Range, Zone, covers, routes }
 import ./batch { Batch }
 import ./index { Index, Piece }
+import ./moving { Move }
 import ./routing { Routing }
 
 // Addresses of the old guide that have a new street name, a new zone or no zone.
 pub data Change { was: Range, street: Text, zone: Zone? }
 
-pub data Account { changes: List<Change>, gains: List<Range> }
+// `moves` has those that change addresses. Their houses are neither among the changes nor the
+// gains.
+pub data Account { changes: List<Change>, moves: List<Move> = [], gains: List<Range> }
 
 pub fn Account.of(before: Routing, applied: Batch, after: Routing) -> Account {
   claim result.is_true_of(before.ranges, applied, after.ranges)
 
+  sender = applied.header.town
+  moves = applied.moves().filter(move => move.changes_addresses(sender))
+  arrivals = moves.filter(move => move.town == sender).map(move => move.arrival())
   lookups = follow(before.ranges, applied)
   targets = lookups.map(lookup => lookup.target())
   prove every address: Address {
@@ -26,7 +32,8 @@ pub fn Account.of(before: Routing, applied: Batch, after: Routing) -> Account {
 
   Account {
     changes: changes_in(lookups, Index.of(after.ranges)),
-    gains: Index.of(targets).subtract_from(after.ranges),
+    moves,
+    gains: Index.of(targets + arrivals).subtract_from(after.ranges),
   }
 }
 
@@ -36,40 +43,66 @@ pub spec fn Account.is_true_of(self, before: [Range], applied: Batch, after: [Ra
     change.is_real() and every address: Address {
       if change.was.block.has(address) {
         routes(before, address, change.was.zone)
+          and not is_readdressed(applied, address)
           and successor(applied, address).street == change.street
           and has_zone(after, successor(applied, address), change.zone)
       }
     }
   }
 
-  // An address that isn't among the changes has the name and the zone that it had.
+  // An address that isn't among the changes or the moves has the name and the zone that it had.
   none_is_missed = every address: Address {
     every zone: Zone {
-      if routes(before, address, zone) and not lists(@changes, address) {
+      if routes(before, address, zone)
+          and not lists(@changes, address)
+          and not is_readdressed(applied, address) {
         successor(applied, address) == address and routes(after, address, zone)
       }
     }
   }
 
-  // The gains are exactly the addresses that weren't there before, under any name.
+  moves_are_exact =
+    @moves == applied.moves().filter(move => move.changes_addresses(applied.header.town))
+
+  // The gains are exactly the addresses that weren't there before, under any name or number.
   gains_are_exact = every address: Address {
     every zone: Zone {
       routes(@gains, address, zone)
-        == (routes(after, address, zone) and not is_successor(before, applied, address))
+        == (routes(after, address, zone)
+          and not is_successor(before, applied, address)
+          and not is_moved_into(applied, address))
     }
   }
 
-  changes_are_true and none_is_missed and gains_are_exact
+  changes_are_true and none_is_missed and moves_are_exact and gains_are_exact
 }
 
-// What an address is called after the batch. A retired one doesn't take its street's new name.
+// Whether a move gives this address's house another.
+pub spec fn is_readdressed(applied: Batch, address: Address) -> Bool {
+  any move in applied.moves() {
+    move.changes_addresses(applied.header.town) and move.range.block.has(address)
+  }
+}
+
+// Whether a move brings a house to this address of the sender's from another.
+pub spec fn is_moved_into(applied: Batch, address: Address) -> Bool {
+  sender = applied.header.town
+  any move in applied.moves() {
+    move.changes_addresses(sender) and move.town == sender and move.fills(address)
+  }
+}
+
+// What an address that isn't readdressed is called after the batch. One that's retired, or moved
+// onto itself, doesn't take its street's new name.
 pub spec fn successor(applied: Batch, address: Address) -> Address {
-  if applied.retires(address) { address } else { applied.new_address(address) }
+  if applied.vacates(address) { address } else { applied.new_address(address) }
 }
 
 pub spec fn is_successor(before: [Range], applied: Batch, address: Address) -> Bool {
   any former: Address {
-    covers(before, former) and successor(applied, former) == address
+    covers(before, former)
+      and not is_readdressed(applied, former)
+      and successor(applied, former) == address
   }
 }
 
@@ -98,32 +131,26 @@ fn follow(before: [Range], applied: Batch) -> List<Lookup> {
     every address: Address {
       if lookup.was.block.has(address) {
         routes(before, address, lookup.was.zone)
+          and not is_readdressed(applied, address)
           and successor(applied, address).street == lookup.street
       }
     }
   }
 
   claim every address: Address {
-    if covers(before, address) {
+    if covers(before, address) and not is_readdressed(applied, address) {
       any lookup in result { lookup.was.block.has(address) }
     }
   }
 
-  retirements =
-    applied.removals.filter(removal => removal.fate is :retired).map(removal => removal.range)
-  staying = Index.of(retirements).subtract_from(before)
-  retired = Index.of(staying).subtract_from(before)
-  prove every address: Address { covers(retirements, address) == applied.retires(address) }
-  prove every address: Address {
-    if covers(before, address) { covers(staying, address) or covers(retired, address) }
-  } by {
-    if before.first_where(range => range.block.has(address)) is some(range) {
-      prove routes(staying, address, range.zone) or routes(retired, address, range.zone)
-    }
-  }
+  moves = applied.moves()
+  in_place = moves.filter(move => not move.changes_addresses(applied.header.town))
+  staying = Index.of(applied.vacated()).subtract_from(before)
+  retired = Index.of(staying + moves.map(move => move.range)).subtract_from(before)
+  rezoned = Index.of(in_place.map(move => move.range)).select_from(before)
 
   staying.map(was => Lookup { was, street: applied.new_name(was.block.street) })
-    + retired.map(was => Lookup { was, street: was.block.street })
+    + (retired + rezoned).map(was => Lookup { was, street: was.block.street })
 }
 
 fn changes_in(lookups: [Lookup], now: Index) -> List<Change> {

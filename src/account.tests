@@ -10,7 +10,9 @@ fn account_of(lines: [Text]) -> List<Text> {
   account.changes.map(change => {
     zone = change.zone.map(known => "{known}") else "none"
     "{change.was.block} {change.was.zone} > {change.street} {zone}"
-  }) + account.gains.map(gain => "new {gain.block} {gain.zone}")
+  })
+    + account.moves.map(move => "{move.departure()} > {move.arrival().block}")
+    + account.gains.map(gain => "new {gain.block} {gain.zone}")
 }
 
 test "an address that ends up as it was isn't listed" {
@@ -34,4 +36,37 @@ test "a renamed address is neither lost nor gained" {
       "ELM ST 11-90 both 1 > KING RD 1",
       "ELM ST 91-100 both 1 > ELM ST none",
     ]
+}
+
+test "a move is neither a loss nor a gain, but an insertion in its place is a gain" {
+  expect account_of([
+    "M|ELM ST|1|100|B|1|ELM ST|11|2|",
+    "I|ELM ST|1|10|B|1",
+    "I|ELM ST|101|120|B|2",
+  ])
+    == [
+      "ELM ST 1-100 both > ELM ST 11-110 both",
+      "new ELM ST 1-10 both 1",
+      "new ELM ST 111-120 both 2",
+    ]
+  expect account_of(["M|OAK AVE|0|10|O|1|OAK AVE|1|1|Bolton", "I|OAK AVE|1|9|O|1"])
+    == ["OAK AVE 1-9 odd > OAK AVE 1-9 odd", "new OAK AVE 1-9 odd 1"]
+}
+
+test "a move that keeps its addresses is a change of zone, if any" {
+  expect account_of(["M|ELM ST|0|10|O|1|ELM ST|1|1|"]) == []
+  expect account_of(["M|ELM ST|0|10|O|1|ELM ST|1|2|Ashby"]) == ["ELM ST 1-9 odd 1 > ELM ST 2"]
+  expect account_of(["M|ELM ST|100|100|E|1|ELM ST|100|1|", "N|ELM ST|OAK AVE", "N|OAK AVE|ELM ST"])
+    == [
+      "ELM ST 1-99 both 1 > OAK AVE 1",
+      "OAK AVE 1-99 odd 1 > ELM ST 1",
+      "OAK AVE 2-98 even 2 > ELM ST 2",
+    ]
+}
+
+test "a retired address that a moved house takes is listed only if its zone changes" {
+  moved = "OAK AVE 1-9 odd > ELM ST 1-9 odd"
+  expect account_of(["X|ELM ST|1|9|O|1", "M|OAK AVE|1|9|O|1|ELM ST|1|1|"]) == [moved]
+  expect account_of(["X|ELM ST|1|11|O|1", "M|OAK AVE|1|9|O|1|ELM ST|1|2|"])
+    == ["ELM ST 1-9 odd 1 > ELM ST 2", "ELM ST 11-11 odd 1 > ELM ST none", moved]
 }

@@ -141,6 +141,16 @@ pub fn Index.gaps_in(self, block: Block) -> List<Block> {
   @split(block).filter(piece => piece.owner is none).map(piece => piece.block)
 }
 
+// The parts of a block that an indexed range has.
+pub fn Index.overlaps_in(self, block: Block) -> List<Block> {
+  claim every part in result { part.has(part.first()) }
+  claim every address: Address {
+    (any part in result { part.has(address) }) == (block.has(address) and covers(@ranges, address))
+  }
+
+  @split(block).filter(piece => piece.owner is not none).map(piece => piece.block)
+}
+
 // What's left of these ranges without the indexed addresses.
 pub fn Index.subtract_from(self, ranges: [Range]) -> List<Range> {
   claim @is_remainder(result, ranges)
@@ -151,6 +161,23 @@ pub fn Index.subtract_from(self, ranges: [Range]) -> List<Range> {
   }
 
   left
+}
+
+// The parts of these ranges that have indexed addresses.
+pub fn Index.select_from(self, ranges: [Range]) -> List<Range> {
+  claim every address: Address {
+    every zone: Zone {
+      routes(result, address, zone) == (routes(ranges, address, zone) and covers(@ranges, address))
+    }
+  }
+
+  if @ranges.is_empty() { return [] }
+  var found = List<Range>()
+  for range in ranges {
+    found += @overlaps_in(range.block).map(block => Range { block, zone: range.zone })
+  }
+
+  found
 }
 
 pub spec fn Index.is_remainder(self, left: [Range], whole: [Range]) -> Bool {

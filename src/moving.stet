@@ -35,6 +35,14 @@ pub spec fn Move.origin(self, address: Address) -> Address? {
 
 pub spec fn Move.fills(self, address: Address) -> Bool { @origin(address) is not none }
 
+// The houses that leave, in a block whose ends are on its side.
+pub fn Move.departure(self) -> Block {
+  claim every address: Address { result.has(address) == @range.block.has(address) }
+  claim result.low == @range.block.lowest()
+
+  @range.block.starting_at(@range.block.street, @range.block.lowest())
+}
+
 pub fn Move.arrival(self) -> Range {
   claim every address: Address { result.block.has(address) == @fills(address) }
   claim result.zone == @to.zone and result.block.low == @to.first

@@ -2,8 +2,9 @@
 part wording
 
 import ./account { Account, Change }
-import ./addresses { Block, Range, Zone }
+import ./addresses { Address, Block, Range, Zone }
 import ./batch { Header }
+import ./moving { Move }
 
 pub table Effect | heading: Str {
   loss           | "Lose their answering center"
@@ -11,14 +12,15 @@ pub table Effect | heading: Str {
   gain           | "Gain an answering center"
   new_zone       | "Change zone, with the same answering center"
   new_name       | "Change street name only"
+  new_address    | "Change address only"
 }
 
 pub data Entry { effect: Effect, block: Block, text: Text }
 
-// The text has a line for each change and each gain, under its effect's heading, and no other.
+// The text has a line for each change, move and gain, under its effect's heading, and no other.
 pub spec fn tells(text: [u8], header: Header, found: Account, centers: Map<Zone, Text>) -> Bool {
   any entries: List<Entry> {
-    are_entries_for(entries, found, centers)
+    are_entries_for(entries, header.town, found, centers)
       and text == opening(header, entries) + sections(Effect.all, entries)
   }
 }
@@ -26,7 +28,7 @@ pub spec fn tells(text: [u8], header: Header, found: Account, centers: Map<Zone,
 pub fn file(header: Header, found: Account, centers: Map<Zone, Text>) -> Text {
   claim tells(result, header, found, centers)
 
-  entries = entries_for(found, centers)
+  entries = entries_for(header.town, found, centers)
   var text = "{header.town}, batch {header.number}\n"
   if entries.is_empty() { text.add("\nNo address's routing changes.\n") }
   for at, effect in Effect.all {
@@ -38,10 +40,11 @@ pub fn file(header: Header, found: Account, centers: Map<Zone, Text>) -> Text {
   text
 }
 
-fn entries_for(found: Account, centers: Map<Zone, Text>) -> List<Entry> {
-  claim are_entries_for(result, found, centers)
+fn entries_for(sender: Text, found: Account, centers: Map<Zone, Text>) -> List<Entry> {
+  claim are_entries_for(result, sender, found, centers)
 
   var entries = found.changes.map(change => change_entry(change, centers))
+    + found.moves.map(move => move_entry(move, sender, centers))
     + found.gains.map(gain => gain_entry(gain, centers))
   entries.sort_by(entry => (entry.block.street[..], entry.block.low))
   entries
@@ -64,15 +67,24 @@ fn add_section(edit text: Text, effect: Effect, entries: [Entry]) {
 fn change_entry(change: Change, centers: Map<Zone, Text>) -> Entry {
   claim result.tells_change(change, centers)
 
-  before = destination(change.was.zone, centers)
   renaming = if change.street == change.was.block.street { "" } else { "renamed {change.street}, " }
-  routing = if change.zone == change.was.zone {
-    "stays in {before}"
-  } else {
-    "from {before} to {destination(change.zone, centers)}"
+  Entry {
+    effect: effect_on_calls(change.was.zone, change.zone, centers) else :new_name,
+    block: change.was.block,
+    text: renaming + rerouting(change.was.zone, change.zone, centers),
   }
+}
 
-  Entry { effect: effect_of(change, centers), block: change.was.block, text: renaming + routing }
+fn move_entry(move: Move, sender: Text, centers: Map<Zone, Text>) -> Entry {
+  claim result.tells_move(move, sender, centers)
+
+  town = if move.town == sender { "" } else { " in {move.town}" }
+  Entry {
+    effect: effect_on_calls(move.range.zone, move.to.zone, centers) else :new_address,
+    block: move.departure(),
+    text: "becomes {move.arrival().block}{town}, "
+      + rerouting(move.range.zone, move.to.zone, centers),
+  }
 }
 
 fn gain_entry(gain: Range, centers: Map<Zone, Text>) -> Entry {
@@ -85,13 +97,20 @@ fn gain_entry(gain: Range, centers: Map<Zone, Text>) -> Entry {
   }
 }
 
-fn effect_of(change: Change, centers: Map<Zone, Text>) -> Effect {
-  match change.zone {
+fn effect_on_calls(was: Zone, now: Zone?, centers: Map<Zone, Text>) -> Effect? {
+  match now {
     none => :loss
-    some(zone) if zone == change.was.zone => :new_name
-    some(zone) if centers[zone] == centers[change.was.zone] => :new_zone
+    some(zone) if zone == was => none
+    some(zone) if centers[zone] == centers[was] => :new_zone
     some(_) => :new_center
   }
+}
+
+fn rerouting(was: Zone, now: Zone?, centers: Map<Zone, Text>) -> Text {
+  claim result.bytes == places(was, now, centers)
+
+  before = destination(was, centers)
+  if now == was { "stays in {before}" } else { "from {before} to {destination(now, centers)}" }
 }
 
 fn destination(zone: Zone?, centers: Map<Zone, Text>) -> Text {

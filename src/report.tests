@@ -40,3 +40,35 @@ test "each range is under the heading for what happens to its calls" {
     "  ELM ST 1-9 odd: renamed KING RD, stays in CITY (zone 1)",
   ]
 }
+
+fn to_king(range: Range, first: Int, zone: Zone, town: Text) -> Move {
+  Move { line: 2, range, to: moving.Destination { street: "KING RD", first, zone }, town }
+}
+
+test "a move is sorted by its old address, under the heading for its zones" {
+  changes: List<Change> = [
+    Change { was: elm(21, 29, 2), street: "ELM ST", zone: 1 },
+    Change { was: elm(51, 59, 1), street: "ASH ST", zone: 1 },
+  ]
+  moves: List<Move> = [
+    to_king(elm(0, 10, 2), 200, 2, "ASHBY"),
+    to_king(elm(31, 39, 2), 1, 3, "ASHBY"),
+    to_king(elm(11, 19, 2), 101, 1, "BROOK"),
+  ]
+  expect lines_for(Account { changes, moves, gains: [] }) == [
+    "ASHBY, batch 7",
+    "",
+    "Change answering center: 10 addresses",
+    "  ELM ST 11-19 odd: becomes KING RD 101-109 odd in BROOK, from COUNTY (zone 2) to CITY (zone 1)",
+    "  ELM ST 21-29 odd: from COUNTY (zone 2) to CITY (zone 1)",
+    "",
+    "Change zone, with the same answering center: 5 addresses",
+    "  ELM ST 31-39 odd: becomes KING RD 1-9 odd, from COUNTY (zone 2) to COUNTY (zone 3)",
+    "",
+    "Change street name only: 5 addresses",
+    "  ELM ST 51-59 odd: renamed ASH ST, stays in CITY (zone 1)",
+    "",
+    "Change address only: 5 addresses",
+    "  ELM ST 1-9 odd: becomes KING RD 200-208 even, stays in COUNTY (zone 2)",
+  ]
+}

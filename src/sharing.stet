@@ -60,8 +60,8 @@ fn find_shared(moves: [Move], staying: [Range]) -> List<Rejection> {
   var by_line = Map<Size, Rejection>()
   for at, move in moves {
     block = arriving.ranges[at].block
-    if occupied.split(block).first_where(piece => piece.owner is not none) is some(piece) {
-      by_line[move.line] = rejection(move, piece.block, "a house that isn't moved or retired")
+    if occupied.overlaps_in(block).first() is some(shared) {
+      by_line[move.line] = rejection(move, shared, "a house that isn't moved or retired")
     }
 
     // An overlap's owner doesn't see it in its own pieces, so both moves are blamed here.

@@ -1,16 +1,25 @@
 // What an account has to say, for the claims in report.stet.
 part of report
 
-spec fn are_entries_for(entries: [Entry], found: Account, centers: Map<Zone, Text>) -> Bool {
-  entries.size == found.changes.size + found.gains.size
+spec fn are_entries_for(
+  entries: [Entry],
+  sender: Text,
+  found: Account,
+  centers: Map<Zone, Text>,
+) -> Bool {
+  entries.size == found.changes.size + found.moves.size + found.gains.size
     and (every change in found.changes {
       any entry in entries { entry.tells_change(change, centers) }
+    })
+    and (every move in found.moves {
+      any entry in entries { entry.tells_move(move, sender, centers) }
     })
     and (every gain in found.gains {
       any entry in entries { entry.tells_gain(gain, centers) }
     })
     and every entry in entries {
       (any change in found.changes { entry.tells_change(change, centers) })
+        or (any move in found.moves { entry.tells_move(move, sender, centers) })
         or any gain in found.gains { entry.tells_gain(gain, centers) }
     }
 }
@@ -18,22 +27,36 @@ spec fn are_entries_for(entries: [Entry], found: Account, centers: Map<Zone, Tex
 spec fn Entry.tells_change(self, change: Change, centers: Map<Zone, Text>) -> Bool {
   opaque
 
-  was = place(change.was.zone, centers)
   renaming = if change.street == change.was.block.street {
     "".bytes
   } else {
     "renamed {change.street}, ".bytes
   }
 
-  routing = if change.zone == change.was.zone {
-    "stays in ".bytes + was
-  } else {
-    "from ".bytes + was + " to ".bytes + place(change.zone, centers)
-  }
-
   @block == change.was.block
     and @effect.is_true_of(change.was.zone, change.zone, centers)
-    and @text.bytes == renaming + routing
+    and @effect != :new_address
+    and @text.bytes == renaming + places(change.was.zone, change.zone, centers)
+}
+
+// Each block has just the move's houses, and begins with its first, so a reader can pair them off.
+spec fn Entry.tells_move(self, move: Move, sender: Text, centers: Map<Zone, Text>) -> Bool {
+  opaque
+
+  town = if move.town == sender { "".bytes } else { " in {move.town}".bytes }
+  @block.low == move.range.block.lowest()
+    and (every address: Address { @block.has(address) == move.range.block.has(address) })
+    and @effect.is_true_of(move.range.zone, move.to.zone, centers)
+    and @effect != :new_name
+    and any now: Block {
+      now.low == move.to.first
+        and (every address: Address { now.has(address) == move.fills(address) })
+        and @text.bytes
+          == "becomes {now.street} {now.low}-{now.high} {now.sides.name}".bytes
+            + town
+            + ", ".bytes
+            + places(move.range.zone, move.to.zone, centers)
+    }
 }
 
 spec fn Entry.tells_gain(self, gain: Range, centers: Map<Zone, Text>) -> Bool {
@@ -51,7 +74,15 @@ spec fn Effect.is_true_of(self, was: Zone, now: Zone?, centers: Map<Zone, Text>)
     :new_center => now is some(zone) and centers.get(zone) != centers.get(was)
     :gain => false
     :new_zone => now is some(zone) and zone != was and centers.get(zone) == centers.get(was)
-    :new_name => now == was
+    :new_name | :new_address => now == was
+  }
+}
+
+spec fn places(was: Zone, now: Zone?, centers: Map<Zone, Text>) -> [u8] {
+  if now == was {
+    "stays in ".bytes + place(was, centers)
+  } else {
+    "from ".bytes + place(was, centers) + " to ".bytes + place(now, centers)
   }
 }
 
