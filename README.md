@@ -13,7 +13,7 @@ yet, and which appears whole or not at all. The two runs above make the same fil
 
 | Exit code | Meaning |
 |-|-|
-| 0 | The batch is accepted. OUT has the new `guide.txt`, and `account.txt`, which lists each range whose routing or name changed. |
+| 0 | The batch is accepted. OUT has the new `guide.txt`, and `account.txt`, which lists each range whose routing or address changed. |
 | 1 | The batch is rejected whole. OUT has only `rejections.txt`. |
 | 2 | The command line is wrong, a file can't be read, or the guide itself is flawed. |
 | 3 | OUT couldn't be saved. |
@@ -33,6 +33,7 @@ Trailing blanks, blank lines and CR LF are all allowed.
 | Batch | `I` | Insert a range | as `R` |
 | Batch | `D` | Delete a range, which the batch has to cover again | as `R`, with its present zone |
 | Batch | `X` | Retire a range, which may be left with no zone | as `R`, with its present zone |
+| Batch | `M` | Move a range | as `D`, then 74-121 new street, 123-128 new number of its first house, 130-134 new zone, 136-163 new town, or blank for the sender's own |
 | Batch | `N` | Rename a street | 3-50 old name, 52-99 new name |
 | Batch | `T` | The trailer, which comes last | 3-8 batch number, 10-15 number of changes |
 
@@ -42,7 +43,29 @@ doesn't change it. A guide with no `G` record is still read, but **it can't be c
 
 The order of the changes doesn't matter. Deletions and retirements are made first, and use the old
 street names. They may take part of a range, or span several. Then all the renamings happen at once,
-so streets can swap names or merge. Insertions come last, and use the new names.
+so streets can swap names or merge. Insertions come last, and use the new names. Moved houses leave
+with the deletions and arrive with the insertions, so no `N` line renames them.
+
+## Moves
+An `M` line gives houses a new street, new numbers, another town or all three, and needs no `X` or `I`.
+The first house is the lowest on the range's side, and every house shifts by the same amount, so 0-10 odd,
+moved to 200, becomes 200-208 even. Ranges may swap places, or shift along their own street. An insertion
+may overlap arriving houses in the same zone.
+
+In an annexation, the town that gives up the houses sends the batch. Here Brook hands 200 to Ashby:
+
+    H Brook                        000003
+    M Mill Road                                        000100 000299 B 00002 King Road                                        001100 00001 Ashby
+    T 000003 000001
+
+Both towns change in one new guide, so the houses are never without a zone. Ashby's batch number stays
+as it was. The files are in [examples/annexation](examples/annexation), and the account says:
+
+    Change answering center: 200 addresses
+      MILL RD 100-299 both: becomes KING RD 1100-1299 both in ASHBY, from COUNTY SHERIFF (zone 2) to CITY POLICE (zone 1)
+
+A move that keeps its zone is under the last heading, "Change address only". One that keeps its town,
+street and numbers is told as a change of zone, if any.
 
 ## Street spellings
 Every street field of both files is standardized, and the new guide, the account and the rejections use
@@ -112,15 +135,18 @@ not every clash among them is listed.
 | E20 | The town isn't in the guide. |
 | E21 | The batch's number has already been applied. |
 | E22 | An earlier batch hasn't been applied yet. |
-| E30 | An insertion's zone isn't in the guide. |
-| E31 | A deleted or retired address isn't in the guide. |
-| E32 | A deleted or retired address is in another zone. |
-| E33 | An address is deleted or retired twice. |
+| E30 | An insertion's zone, or a move's new one, isn't in the guide. |
+| E31 | A deleted, retired or moved address isn't in the guide. |
+| E32 | A deleted, retired or moved address is in another zone. |
+| E33 | An address is deleted, retired or moved twice. |
 | E34 | A renamed street isn't in the guide. |
 | E35 | A street is renamed twice. |
-| E36 | An insertion uses a name that the batch renames away. |
+| E36 | An insertion, or a move within the sender's town, arrives under a name that the batch renames away. |
+| E37 | A moved house's new number would be over 999999. |
+| E38 | A move's new town isn't in the guide. |
 | E40 | An address would have two zones. |
 | E41 | An address would lose coverage without being retired. |
+| E42 | A moved house would share its address with another house of the old guide that isn't retired, even in the same zone. Every `M` line at fault is listed once, in a stage between E30's and E40's. |
 
 ## What's proved
 The proofs run from the bytes that are read to the text that's handed over to be saved. What a file's

@@ -35,3 +35,28 @@ code=0
 "$PROGRAM" guide clashing rejected || code=$?
 test "$code" = 1
 test "$(grep -c '^E40' rejected/rejections.txt)" = 250000
+
+# Every range moves. The long street's go in reverse order, and each other street to a town of its own.
+awk 'function move(street, low, high, first, town) {
+  printf "M %-48s %06d %06d B 00001 %-48s %06d 00001 %s\n", street, low, high, street, first, town > "moves"
+}
+BEGIN {
+  printf "H %-28s 000001\n", "ASHBY" > "moves"
+  for (low = 0; low <= 999996; low += 4) move("Long Road", low, low + 3, 999996 - low, "")
+  for (street = 0; street < 50000; street++) {
+    printf "C %-28s 000000\n", "TOWN" street >> "guide"
+    for (low = 0; low < 500; low += 100) move("OLD" street " Street", low, low + 99, low + 1, "Town" street)
+  }
+  print "T 000001 500000" > "moves"
+}'
+
+"$PROGRAM" guide moves moved
+test "$(head -n 1 moved/guide.txt)" = 'G 000500000'
+grep -qx 'Change address only: 26,000,000 addresses' moved/account.txt
+
+# With one new number for them all, every move is at fault.
+awk '/^M/ { $0 = substr($0, 1, 122) "000001" substr($0, 129) } { print }' moves > crowded
+code=0
+"$PROGRAM" guide crowded shared || code=$?
+test "$code" = 1
+test "$(grep -c '^E42' shared/rejections.txt)" = 500000

@@ -26,6 +26,9 @@ diff -r "$examples/accepted" accepted
 expect_exit 1 "$PROGRAM" "$examples/guide.txt" "$examples/bad-batch.txt" rejected
 diff -r "$examples/rejected" rejected
 
+expect_exit 0 "$PROGRAM" "$examples/annexation/guide.txt" "$examples/annexation/batch.txt" annexed
+diff -r "$examples/annexation/accepted" annexed
+
 expect_exit 3 "$PROGRAM" "$examples/guide.txt" "$examples/bad-batch.txt" accepted
 diff -r "$examples/accepted" accepted
 

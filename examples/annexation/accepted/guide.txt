@@ -1,0 +1,10 @@
+G 000000005
+Z 00001 CITY POLICE
+Z 00002 COUNTY SHERIFF
+C ASHBY                        000006
+R ELM ST                                           000001 000099 B 00001
+R KING RD                                          001100 001299 B 00001
+R MILL RD                                          000001 000099 B 00001
+C BROOK                        000003
+R MILL RD                                          000300 000399 B 00002
+R OAK ST                                           000001 000099 B 00002
