@@ -13,6 +13,7 @@ pub data Change { was: Range, street: Text, zone: Zone? }
 pub data Account { changes: List<Change>, moves: List<Move> = [], gains: List<Range> }
 
 pub fn Account.of(before: Routing, applied: Batch, after: Routing) -> Account {
+  proved require moving.are_apart(applied.moves())
   claim result.is_true_of(before.ranges, applied, after.ranges)
 
   sender = applied.header.town
@@ -28,6 +29,11 @@ pub fn Account.of(before: Routing, applied: Batch, after: Routing) -> Account {
       prove lookups[at].was.block.has(former)
       prove covers(before.ranges, former) and successor(applied, former) == address
     }
+  }
+
+  prove every address: Address { covers(arrivals, address) == is_moved_into(applied, address) }
+  prove every address: Address {
+    covers(targets + arrivals, address) == (covers(targets, address) or covers(arrivals, address))
   }
 
   Account {
@@ -127,6 +133,7 @@ fn Lookup.target(self) -> Range {
 }
 
 fn follow(before: [Range], applied: Batch) -> List<Lookup> {
+  proved require moving.are_apart(applied.moves())
   claim every lookup in result {
     every address: Address {
       if lookup.was.block.has(address) {
@@ -144,10 +151,39 @@ fn follow(before: [Range], applied: Batch) -> List<Lookup> {
   }
 
   moves = applied.moves()
-  in_place = moves.filter(move => not move.changes_addresses(applied.header.town))
-  staying = Index.of(applied.vacated()).subtract_from(before)
+  spec moved = moves.map(move => move.range)
+  in_place =
+    moves.filter(move => not move.changes_addresses(applied.header.town)).map(move => move.range)
+  staying = applied.left_behind(before)
   retired = Index.of(staying + moves.map(move => move.range)).subtract_from(before)
-  rezoned = Index.of(in_place.map(move => move.range)).select_from(before)
+  rezoned = Index.of(in_place).select_from(before)
+  prove every address: Address {
+    if covers(moved, address) { applied.vacates(address) }
+  }
+
+  prove every address: Address {
+    if is_readdressed(applied, address) { covers(moved, address) }
+  }
+
+  prove every address: Address {
+    covers(in_place, address) == (covers(moved, address) and not is_readdressed(applied, address))
+  }
+
+  prove every address: Address {
+    covers(staying + moved, address) == (covers(staying, address) or covers(moved, address))
+  }
+
+  prove every address: Address {
+    if covers(before, address) and not is_readdressed(applied, address) {
+      covers(staying, address) or covers(retired + rezoned, address)
+    }
+  } by {
+    if before.first_where(range => range.block.has(address)) is some(range) {
+      prove covers(staying, address)
+        or routes(retired, address, range.zone)
+        or routes(rezoned, address, range.zone)
+    }
+  }
 
   staying.map(was => Lookup { was, street: applied.new_name(was.block.street) })
     + (retired + rezoned).map(was => Lookup { was, street: was.block.street })

@@ -1,10 +1,11 @@
 // A town's numbered batch of changes: a header, the changes, and a trailer that counts them.
 part proofs/batch
 
-import ./addresses { Address, Block, Range, covers }
+import ./addresses { Address, Block, Range, Zone, covers, routes }
 import ./columns
 import ./faults { Fault, Rejected, Rejection }
 import ./guide { BatchNumber }
+import ./index { Index }
 import ./layout { Entry }
 import ./moving { Destination, Move }
 import ./names
@@ -57,7 +58,18 @@ pub fn Batch.moves(self) -> List<Move> {
 }
 
 // The moves that go to each town.
-pub fn Batch.moves_by_town(self) -> Map<Text, List<Move>> { @moves().group_by(move => move.town) }
+pub fn Batch.moves_by_town(self) -> Map<Text, List<Move>> {
+  claim every move in @moves() { result.has(move.town) }
+  claim every town, moves in result { moves.size > 0 and @sends_just(moves, town) }
+
+  @moves().group_by(move => move.town)
+}
+
+pub spec fn Batch.sends_just(self, moves: [Move], town: Text) -> Bool {
+  every move: Move {
+    moves.has(move) == (@moves().has(move) and move.town == town)
+  }
+}
 
 pub fn Removal.as_move(self, sender: Text) -> Move? {
   :moved(to, town) = @fate else return none
@@ -98,10 +110,34 @@ pub spec fn Batch.vacates(self, address: Address) -> Bool {
   }
 }
 
-pub fn Batch.vacated(self) -> List<Range> {
-  claim every address: Address { covers(result, address) == @vacates(address) }
+// What's left of the sender's ranges without the retired and the moved houses.
+pub fn Batch.left_behind(self, ranges: [Range]) -> List<Range> {
+  claim every address: Address {
+    every zone: Zone {
+      routes(result, address, zone) == (routes(ranges, address, zone) and not @vacates(address))
+    }
+  }
 
-  @removals.filter(removal => removal.fate is not :deleted).map(removal => removal.range)
+  claim every address: Address {
+    covers(result, address) == (covers(ranges, address) and not @vacates(address))
+  }
+
+  vacated = @removals.filter(removal => removal.fate is not :deleted).map(removal => removal.range)
+  prove every address: Address { covers(vacated, address) == @vacates(address) }
+  left = Index.of(vacated).subtract_from(ranges)
+  prove every address: Address {
+    covers(left, address) == (covers(ranges, address) and not @vacates(address))
+  } by {
+    if ranges.first_where(range => range.block.has(address)) is some(range) {
+      prove routes(ranges, address, range.zone)
+    }
+
+    if left.first_where(range => range.block.has(address)) is some(range) {
+      prove routes(left, address, range.zone)
+    }
+  }
+
+  left
 }
 
 type Record =

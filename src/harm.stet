@@ -1,12 +1,15 @@
 // What a run must never do to a caller, said only of the files' lines. It names nothing that the
 // program works out, such as a Batch's new names, so a slip there can't change these too.
-part proofs/harm
+part proofs/harm, proofs/moved_houses
 
 import ./addresses { Address, Range, Zone, covers, routes }
 import ./batch { Batch }
 import ./guide { Guide }
 import ./layout { Entry, entries_in, ranges_of }
+import ./moving { Move }
 import ./routing
+import ./screening
+import ./sharing
 import ./update
 import ./verdict
 
@@ -33,17 +36,19 @@ pub proof fn none_is_done(
     run = Run { before, lines, after, current, changes: given, updated }
     new_guide_is_flawless(run)
     every_address_is_safe(run)
+    every_move_is_safe(run)
   }
 }
 
 // The batch is whole and is its town's next, the new guide gives no address two zones or a zone
-// with no center, every address of the old one is safe, and the new one counts its ranges. If the
-// old one did too, it had lost none.
+// with no center, every address of the old one is safe, every moved house arrives, and the new
+// one counts its ranges. If the old one did too, it had lost none.
 pub spec fn is_avoided(before: [Entry], lines: [Entry], after: [Entry]) -> Bool {
   batch.is_whole(lines)
     and takes_its_turn(before, lines, after)
     and guide.is_flawless(after)
     and keeps_addresses_safe(before, lines, after)
+    and moves_houses_safely(before, lines, after)
     and not guide.is_miscounted(before)
     and guide.begins_with_its_count(after)
 }
@@ -68,6 +73,7 @@ pub spec fn keeps_addresses_safe(before: [Entry], lines: [Entry], after: [Entry]
 }
 
 // An address keeps its zone unless its own town deletes it, and has some zone unless it's retired.
+// A house that its own town moves is left to `moves_houses_safely`.
 pub spec fn is_safe(
   town: Text,
   address: Address,
@@ -75,17 +81,83 @@ pub spec fn is_safe(
   lines: [Entry],
   now: [Range],
 ) -> Bool {
-  if not (lines.first() is some(:header(sender, _)) and sender == town) {
-    return routes(now, address, zone)
-  }
-
-  is_retired = any line in lines { line is :retirement(range) and range.block.has(address) }
+  if not is_sender(lines, town) { return routes(now, address, zone) }
   is_deleted = any line in lines { line is :deletion(range) and range.block.has(address) }
   house = Address { ..address, street: name_after(lines, address.street) }
-  is_retired or if is_deleted { covers(now, house) } else { routes(now, house, zone) }
+  is_retired(lines, address)
+    or is_moved(lines, address)
+    or if is_deleted { covers(now, house) } else { routes(now, house, zone) }
+}
+
+pub spec fn is_sender(lines: [Entry], town: Text) -> Bool {
+  lines.first() is some(:header(sender, _)) and sender == town
+}
+
+pub spec fn is_retired(lines: [Entry], address: Address) -> Bool {
+  any line in lines { line is :retirement(range) and range.block.has(address) }
+}
+
+pub spec fn is_moved(lines: [Entry], address: Address) -> Bool {
+  any line in lines { line is :move(range, _, _) and range.block.has(address) }
 }
 
 pub spec fn name_after(lines: [Entry], street: Text) -> Text {
   renaming = lines.first_where(line => line is :renaming(from, _) and from == street)
   if renaming is some(:renaming(_, to)) { to } else { street }
+}
+
+pub data House { town: Text, address: Address }
+
+pub spec fn moves_houses_safely(before: [Entry], lines: [Entry], after: [Entry]) -> Bool {
+  every line in lines {
+    every was: House { arrives_safely(before, lines, after, line, was) }
+  }
+}
+
+// A house on an M line was in the line's old zone, and has an address of its own in the new one.
+pub spec fn arrives_safely(
+  before: [Entry],
+  lines: [Entry],
+  after: [Entry],
+  line: Entry,
+  was: House,
+) -> Bool {
+  if line is :move(range, to, _) and is_sender(lines, was.town) and range.block.has(was.address) {
+    routes(ranges_of(before, was.town), was.address, range.zone) and any now: House {
+      sends(line, was, now)
+        and routes(ranges_of(after, now.town), now.address, to.zone)
+        and are_paired(before, lines, was, now)
+    }
+  }
+}
+
+// The house ends up nowhere else, and no other house of the old guide ends up there.
+pub spec fn are_paired(before: [Entry], lines: [Entry], was: House, now: House) -> Bool {
+  every other: House {
+    (if ends_up(lines, was, other) { other == now })
+      and if covers(ranges_of(before, other.town), other.address) and ends_up(lines, other, now) {
+        other == was
+      }
+  }
+}
+
+pub spec fn ends_up(lines: [Entry], was: House, now: House) -> Bool {
+  if not is_sender(lines, was.town) { return now == was }
+  if is_moved(lines, was.address) {
+    return any line in lines { sends(line, was, now) }
+  }
+
+  not is_retired(lines, was.address)
+    and now.town == was.town
+    and now.address == Address { ..was.address, street: name_after(lines, was.address.street) }
+}
+
+// The house is as far past the line's new number as it was past the range's first house.
+pub spec fn sends(line: Entry, was: House, now: House) -> Bool {
+  :move(range, to, town) = line else return false
+  first = if range.block.has(range.block.first()) { range.block.low } else { range.block.low + 1 }
+  range.block.has(was.address)
+    and now.town == (town else was.town)
+    and now.address.street == to.street
+    and now.address.number - to.first == was.address.number - first
 }

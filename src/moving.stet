@@ -7,6 +7,17 @@ pub data Destination { street: Text, first: HouseNumber, zone: Zone }
 // `town` is the one that receives the houses, which may be the sender.
 pub data Move { line: Size, range: Range, to: Destination, town: Text }
 
+// No house is moved twice.
+pub spec fn are_apart(moves: [Move]) -> Bool {
+  every address: Address {
+    every a in moves {
+      every b in moves {
+        if a.range.block.has(address) and b.range.block.has(address) { a == b }
+      }
+    }
+  }
+}
+
 pub fn Move.shift(self) -> Int { @to.first - @range.block.lowest() }
 
 // The new number of the range's highest house, which may be too large for a house.

@@ -64,6 +64,11 @@ pub spec fn are_apart(removals: [Removal]) -> Bool {
   }
 }
 
+pub proof fn no_house_moves_twice(changes: Batch) {
+  require are_apart(changes.removals)
+  claim moving.are_apart(changes.moves())
+}
+
 pub spec fn has_street(ranges: [Range], street: Str) -> Bool {
   any range in ranges { range.block.street == street }
 }

@@ -125,16 +125,45 @@ pub spec fn is_carried_over(before: [Range], changes: Batch, address: Address, z
 
 // A copy of the guide, in which the other towns have the houses that are moved to them.
 fn with_annexations(current: Guide, changes: Batch) -> Guide {
+  claim identical(result.centers, current.centers)
+  claim every other: Text {
+    other == changes.header.town
+      or has_annexed(current.towns.get(other), changes, other, result.towns.get(other))
+  }
+
   var updated = copy current
-  for name, moves in changes.moves_by_town() {
-    if name != changes.header.town { updated.towns[name] = annex(current.towns[name], moves) }
+  by_town = changes.moves_by_town()
+  for name, moves in by_town {
+    invariant identical(updated.centers, current.centers)
+    invariant every other: Text {
+      other == changes.header.town
+        or _rest.has(other)
+        or has_annexed(current.towns.get(other), changes, other, updated.towns.get(other))
+    }
+
+    if name != changes.header.town {
+      enlarged = annex(current.towns[name], moves)
+      proof annexation_is_complete(current.towns[name], changes, name, moves, enlarged)
+      updated.towns[name] = enlarged
+    }
   }
 
   updated
 }
 
 fn annex(town: Town, moves: [Move]) -> Town {
-  enlarged = Routing.of(town.routing.ranges + moves.map(move => move.arrival())) catch _ {
+  claim adds_just(town, moves, result)
+
+  arrivals = moves.map(move => move.arrival())
+  prove every address: Address {
+    every zone: Zone {
+      routes(town.routing.ranges + arrivals, address, zone)
+        == (routes(town.routing.ranges, address, zone)
+          or any move in moves { move.fills(address) and move.to.zone == zone })
+    }
+  }
+
+  enlarged = Routing.of(town.routing.ranges + arrivals) catch _ {
     panic("houses that share no address can't clash")
   }
 
@@ -198,6 +227,9 @@ fn propose(before: [Range], changes: Batch) -> List<Proposal> {
     }
   } by {
     renaming_moves_routes(kept, changes, carried, address, zone)
+    prove routes(carried, address, zone) == is_carried_over(before, changes, address, zone)
+    prove routes(added, address, zone)
+      == (changes.inserts(address, zone) or changes.brings(changes.header.town, address, zone))
   }
 
   renamed + inserted
@@ -206,6 +238,13 @@ fn propose(before: [Range], changes: Batch) -> List<Proposal> {
 // The insertions and the moves within the town, in order, so that a clash is given at its later
 // line.
 fn additions(changes: Batch) -> List<Insertion> {
+  claim every address: Address {
+    every zone: Zone {
+      (any each in result { each.range.block.has(address) and each.range.zone == zone })
+        == (changes.inserts(address, zone) or changes.brings(changes.header.town, address, zone))
+    }
+  }
+
   arriving = changes.moves().filter(move => move.town == changes.header.town)
   var added =
     changes.insertions + arriving.map(move => Insertion { line: move.line, range: move.arrival() })

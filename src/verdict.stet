@@ -5,6 +5,7 @@ import ./faults { Rejected }
 import ./guide { Guide }
 import ./layout { entries_in }
 import ./report
+import ./screening
 import ./update
 
 pub data Accepted { guide: Text, account: Text }
@@ -18,6 +19,7 @@ pub fn judge(current: Guide, batch_file: [u8]) -> Verdict {
   changes = batch.parse(batch_file) catch rejected { return :rejected(rejected) }
   updated = update.apply(current, changes) catch rejected { return :rejected(rejected) }
   town = changes.header.town
+  proof screening.no_house_moves_twice(changes)
   found = Account.of(current.towns[town].routing, changes, updated.towns[town].routing)
   :accepted(Accepted {
     guide: updated.file(),

@@ -7,7 +7,7 @@ proof fn coverage_is_as_foretold(before: [Range], changes: Batch, after: [Range]
 
   if keeps_coverage(before, changes, after) {
     prove every address: Address {
-      if covers(before, address) and not changes.retires(address) {
+      if covers(before, address) and not changes.vacates(address) {
         any zone: Zone {
           would_route(before, changes, changes.new_address(address), zone)
         }
@@ -37,4 +37,21 @@ proof fn removal_is_harmless(
   require changes.removals.has(removal), screening.are_apart(changes.removals)
   require screening.is_listed(removal.range, before), keeps_coverage(before, changes, after)
   claim is_harmless(removal, changes, after)
+}
+
+spec fn adds_just(was: Town, moves: [Move], now: Town) -> Bool {
+  now.last_batch == was.last_batch and every address: Address {
+    every zone: Zone {
+      routes(now.routing.ranges, address, zone)
+        == (routes(was.routing.ranges, address, zone)
+          or any move in moves { move.fills(address) and move.to.zone == zone })
+    }
+  }
+}
+
+proof fn annexation_is_complete(was: Town, changes: Batch, name: Text, moves: [Move], now: Town) {
+  require moves.size > 0, changes.sends_just(moves, name), adds_just(was, moves, now)
+  claim has_annexed(was, changes, name, now)
+
+  prove moves.has(moves[0])
 }

@@ -1,0 +1,151 @@
+// Why each house on an M line ends up at one address, which is its own.
+part of harm
+
+proof fn every_move_is_safe(run: Run) {
+  require run.is_as_claimed()
+  claim moves_houses_safely(run.before, run.lines, run.after)
+
+  prove every line in run.lines {
+    every was: House { arrives_safely(run.before, run.lines, run.after, line, was) }
+  } by {
+    if line is :move(range, _, _)
+        and is_sender(run.lines, was.town)
+        and range.block.has(was.address) {
+      line_has_its_move(run.changes, run.lines, line)
+      if run.changes.moves().first_where(each => states(line, was.town, each)) is some(move) {
+        house_arrives(run, line, move, was)
+      }
+    }
+  }
+}
+
+spec fn states(line: Entry, sender: Text, move: Move) -> Bool {
+  line is :move(range, to, town)
+    and move.range == range
+    and move.to == to
+    and move.town == (town else sender)
+}
+
+proof fn line_has_its_move(changes: Batch, lines: [Entry], line: Entry) {
+  require changes.is_stated_by(lines), lines.has(line), line is :move(_, _, _)
+  claim any move in changes.moves() { states(line, changes.header.town, move) }
+}
+
+proof fn line_sends_as_its_move(line: Entry, move: Move, was: House, now: House) {
+  require states(line, was.town, move)
+  claim sends(line, was, now) == (now.town == move.town and move.takes(was.address, now.address))
+}
+
+// Whether one of the batch's moves takes the house there.
+spec fn carries(changes: Batch, move: Move, was: House, now: House) -> Bool {
+  changes.moves().has(move)
+    and was.town == changes.header.town
+    and now.town == move.town
+    and move.takes(was.address, now.address)
+}
+
+proof fn house_arrives(run: Run, line: Entry, move: Move, was: House) {
+  require run.is_as_claimed(), run.lines.has(line), run.changes.moves().has(move)
+  require was.town == run.changes.header.town,
+    states(line, was.town, move),
+    move.range.block.has(was.address)
+  claim arrives_safely(run.before, run.lines, run.after, line, was)
+
+  prove screening.may_arrive(run.current, run.changes, move)
+
+  number = was.address.number + move.shift()
+  prove 0 <= number <= 999_999
+  now = House { town: move.town, address: Address { street: move.to.street, number } }
+  line_sends_as_its_move(line, move, was, now)
+  old_zone_is_true(run, move, was, now)
+  new_zone_is_true(run, move, was, now)
+  screening.no_house_moves_twice(run.changes)
+  prove is_moved(run.lines, was.address)
+  prove every other: House {
+    if ends_up(run.lines, was, other) { other == now }
+  } by {
+    has_one_address(run.changes, run.lines, move, was, now, other)
+  }
+
+  prove every other: House {
+    if covers(ranges_of(run.before, other.town), other.address) and ends_up(run.lines, other, now) {
+      other == was
+    }
+  } by {
+    is_alone(run, move, was, now, other)
+  }
+
+  prove sends(line, was, now) and are_paired(run.before, run.lines, was, now)
+}
+
+proof fn old_zone_is_true(run: Run, move: Move, was: House, now: House) {
+  require run.is_as_claimed(), carries(run.changes, move, was, now)
+  claim routes(ranges_of(run.before, was.town), was.address, move.range.zone)
+
+  ranges = run.current.towns[was.town].routing.ranges
+  prove screening.is_listed(move.range, ranges)
+  prove routes(ranges, was.address, move.range.zone)
+}
+
+proof fn new_zone_is_true(run: Run, move: Move, was: House, now: House) {
+  require run.is_as_claimed(), carries(run.changes, move, was, now)
+  claim routes(ranges_of(run.after, now.town), now.address, move.to.zone)
+
+  prove run.changes.brings(now.town, now.address, move.to.zone)
+  prove run.updated.towns.has(now.town)
+  prove routes(run.updated.towns[now.town].routing.ranges, now.address, move.to.zone)
+}
+
+proof fn is_carried(changes: Batch, lines: [Entry], was: House, now: House) {
+  require changes.is_stated_by(lines), was.town == changes.header.town
+  require is_moved(lines, was.address), ends_up(lines, was, now)
+  claim any move in changes.moves() { carries(changes, move, was, now) }
+
+  if lines.first_where(each => sends(each, was, now)) is some(line) {
+    line_has_its_move(changes, lines, line)
+    if changes.moves().first_where(each => states(line, was.town, each)) is some(move) {
+      line_sends_as_its_move(line, move, was, now)
+      prove carries(changes, move, was, now)
+    }
+  }
+}
+
+proof fn has_one_address(
+  changes: Batch,
+  lines: [Entry],
+  move: Move,
+  was: House,
+  now: House,
+  other: House,
+) {
+  require changes.is_stated_by(lines),
+    moving.are_apart(changes.moves()),
+    carries(changes, move, was, now)
+  require is_moved(lines, was.address), ends_up(lines, was, other)
+  claim other == now
+
+  is_carried(changes, lines, was, other)
+}
+
+proof fn is_alone(run: Run, move: Move, was: House, now: House, other: House) {
+  require run.changes.is_stated_by(run.lines), run.current.is_stated_by(run.before)
+  require carries(run.changes, move, was, now), sharing.has_room(run.current, run.changes, move)
+  require covers(ranges_of(run.before, other.town), other.address), ends_up(run.lines, other, now)
+  claim other == was
+
+  prove move.fills(now.address)
+
+  if other.town == was.town and is_moved(run.lines, other.address) {
+    is_carried(run.changes, run.lines, other, now)
+  } else {
+    // The other house would be a resident, and the move meets none.
+    lines_say_the_same(run.changes, run.lines, other.address)
+    prove run.current.towns.has(other.town)
+    cover_alike(
+      ranges_of(run.before, other.town),
+      run.current.towns[other.town].routing.ranges,
+      other.address,
+    )
+    prove sharing.has_resident(run.current, run.changes, now.town, now.address)
+  }
+}
