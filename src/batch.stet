@@ -54,6 +54,14 @@ pub fn Batch.renamed(self, block: Block) -> Block {
 }
 
 pub fn Batch.moves(self) -> List<Move> {
+  claim every move: Move {
+    result.has(move) == any each in @removals {
+      each.fate is :moved(to, town)
+        and (each.line, each.range, to) == (move.line, move.range, move.to)
+        and move.town == (town else @header.town)
+    }
+  }
+
   @removals.filter_map(removal => removal.as_move(@header.town))
 }
 

@@ -21,9 +21,24 @@ pub spec fn are_apart(moves: [Move]) -> Bool {
 pub fn Move.shift(self) -> Int { @to.first - @range.block.lowest() }
 
 // The new number of the range's highest house, which may be too large for a house.
-pub fn Move.last(self) -> Int { @range.block.highest() + @shift() }
+pub fn Move.last(self) -> Int {
+  claim every former: Address {
+    if @range.block.has(former) {
+      former.number + @shift() <= result
+        and any top: Address { @range.block.has(top) and top.number + @shift() == result }
+    }
+  }
+
+  @range.block.highest() + @shift()
+}
 
 pub fn Move.changes_addresses(self, sender: Str) -> Bool {
+  claim every former: Address {
+    every address: Address {
+      if @takes(former, address) { result == (@town != sender or address != former) }
+    }
+  }
+
   @town != sender or @to.street != @range.block.street or @shift() != 0
 }
 
