@@ -32,9 +32,6 @@ pub fn Account.of(before: Routing, applied: Batch, after: Routing) -> Account {
   }
 
   prove every address: Address { covers(arrivals, address) == is_moved_into(applied, address) }
-  prove every address: Address {
-    covers(targets + arrivals, address) == (covers(targets, address) or covers(arrivals, address))
-  }
 
   Account {
     changes: changes_in(lookups, Index.of(after.ranges)),

@@ -131,7 +131,6 @@ pub fn Batch.left_behind(self, ranges: [Range]) -> List<Range> {
   }
 
   vacated = @removals.filter(removal => removal.fate is not :deleted).map(removal => removal.range)
-  prove every address: Address { covers(vacated, address) == @vacates(address) }
   left = Index.of(vacated).subtract_from(ranges)
   prove every address: Address {
     covers(left, address) == (covers(ranges, address) and not @vacates(address))

@@ -63,14 +63,6 @@ fn residents(current: Guide, changes: Batch, town: Text) -> List<Range> {
   renamed = staying.map(range => Range { ..range, block: changes.renamed(range.block) })
   prove every address: Address {
     covers(renamed, address) == has_resident(current, changes, town, address)
-  } by {
-    if renamed.find_where(range => range.block.has(address)) is some(at) {
-      former = Address { ..address, street: staying[at].block.street }
-      prove staying[at].block.has(former)
-      prove covers(ranges, former)
-        and not changes.vacates(former)
-        and changes.new_address(former) == address
-    }
   }
 
   renamed
@@ -108,7 +100,6 @@ fn find_shared(moves: [Move], staying: [Range]) -> List<Rejection> {
       }
 
       other = moves[piece.owner else panic("every address of an indexed range has an owner")]
-      prove move.fills(piece.block.first()) and other.fills(piece.block.first())
       if other != move {
         blame_once(edit by_line, move, piece.block, other)
         blame_once(edit by_line, other, piece.block, move)

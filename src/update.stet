@@ -155,13 +155,6 @@ fn annex(town: Town, moves: [Move]) -> Town {
   claim adds_just(town, moves, result)
 
   arrivals = moves.map(move => move.arrival())
-  prove every address: Address {
-    every zone: Zone {
-      routes(town.routing.ranges + arrivals, address, zone)
-        == (routes(town.routing.ranges, address, zone)
-          or any move in moves { move.fills(address) and move.to.zone == zone })
-    }
-  }
 
   enlarged = Routing.of(town.routing.ranges + arrivals) catch _ {
     panic("houses that share no address can't clash")
@@ -220,7 +213,6 @@ fn propose(before: [Range], changes: Batch) -> List<Proposal> {
 
   spec carried = renamed.map(proposal => proposal.range)
   spec added = inserted.map(proposal => proposal.range)
-  prove (renamed + inserted).map(proposal => proposal.range) == carried + added
   prove every address: Address {
     every zone: Zone {
       routes(carried + added, address, zone) == would_route(before, changes, address, zone)
@@ -228,8 +220,6 @@ fn propose(before: [Range], changes: Batch) -> List<Proposal> {
   } by {
     renaming_moves_routes(kept, changes, carried, address, zone)
     prove routes(carried, address, zone) == is_carried_over(before, changes, address, zone)
-    prove routes(added, address, zone)
-      == (changes.inserts(address, zone) or changes.brings(changes.header.town, address, zone))
   }
 
   renamed + inserted

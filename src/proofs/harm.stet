@@ -128,8 +128,6 @@ proof fn zone_has_a_center(run: Run, town: Text, address: Address, zone: Zone) {
   require run.is_as_claimed(), routes(ranges_of(run.after, town), address, zone)
   claim run.updated.centers.has(zone)
 
-  prove run.updated.towns.has(town) and run.current.towns.has(town)
-
   was = run.current.towns[town].routing.ranges
   prove routes(run.updated.towns[town].routing.ranges, address, zone)
   prove every former: Address {

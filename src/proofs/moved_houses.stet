@@ -51,16 +51,12 @@ proof fn house_arrives(run: Run, line: Entry, move: Move, was: House) {
     move.range.block.has(was.address)
   claim arrives_safely(run.before, run.lines, run.after, line, was)
 
-  prove screening.may_arrive(run.current, run.changes, move)
-
   number = was.address.number + move.shift()
-  prove 0 <= number <= 999_999
   now = House { town: move.town, address: Address { street: move.to.street, number } }
   line_sends_as_its_move(line, move, was, now)
   old_zone_is_true(run, move, was, now)
   new_zone_is_true(run, move, was, now)
   screening.no_house_moves_twice(run.changes)
-  prove is_moved(run.lines, was.address)
   prove every other: House {
     if ends_up(run.lines, was, other) { other == now }
   } by {
@@ -74,8 +70,6 @@ proof fn house_arrives(run: Run, line: Entry, move: Move, was: House) {
   } by {
     is_alone(run, move, was, now, other)
   }
-
-  prove sends(line, was, now) and are_paired(run.before, run.lines, was, now)
 }
 
 proof fn old_zone_is_true(run: Run, move: Move, was: House, now: House) {
@@ -84,7 +78,6 @@ proof fn old_zone_is_true(run: Run, move: Move, was: House, now: House) {
 
   ranges = run.current.towns[was.town].routing.ranges
   prove screening.is_listed(move.range, ranges)
-  prove routes(ranges, was.address, move.range.zone)
 }
 
 proof fn new_zone_is_true(run: Run, move: Move, was: House, now: House) {
@@ -92,7 +85,6 @@ proof fn new_zone_is_true(run: Run, move: Move, was: House, now: House) {
   claim routes(ranges_of(run.after, now.town), now.address, move.to.zone)
 
   prove run.changes.brings(now.town, now.address, move.to.zone)
-  prove run.updated.towns.has(now.town)
   prove routes(run.updated.towns[now.town].routing.ranges, now.address, move.to.zone)
 }
 
@@ -105,7 +97,6 @@ proof fn is_carried(changes: Batch, lines: [Entry], was: House, now: House) {
     line_has_its_move(changes, lines, line)
     if changes.moves().first_where(each => states(line, was.town, each)) is some(move) {
       line_sends_as_its_move(line, move, was, now)
-      prove carries(changes, move, was, now)
     }
   }
 }
@@ -133,14 +124,11 @@ proof fn is_alone(run: Run, move: Move, was: House, now: House, other: House) {
   require covers(ranges_of(run.before, other.town), other.address), ends_up(run.lines, other, now)
   claim other == was
 
-  prove move.fills(now.address)
-
   if other.town == was.town and is_moved(run.lines, other.address) {
     is_carried(run.changes, run.lines, other, now)
   } else {
     // The other house would be a resident, and the move meets none.
     lines_say_the_same(run.changes, run.lines, other.address)
-    prove run.current.towns.has(other.town)
     cover_alike(
       ranges_of(run.before, other.town),
       run.current.towns[other.town].routing.ranges,

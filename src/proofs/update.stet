@@ -12,20 +12,8 @@ proof fn coverage_is_as_foretold(before: [Range], changes: Batch, after: [Range]
           would_route(before, changes, changes.new_address(address), zone)
         }
       }
-    } by {
-      moved = changes.new_address(address)
-      prove covers(after, moved)
-      if after.first_where(range => range.block.has(moved)) is some(range) {
-        prove routes(after, moved, range.zone)
-        would_have_a_zone(before, changes, moved, range.zone)
-      }
     }
   }
-}
-
-proof fn would_have_a_zone(before: [Range], changes: Batch, address: Address, known: Zone) {
-  require would_route(before, changes, address, known)
-  claim any zone: Zone { would_route(before, changes, address, zone) }
 }
 
 proof fn removal_is_harmless(
