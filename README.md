@@ -156,8 +156,12 @@ a center is whatever its name is standardized to: that the standardizing is righ
 **No harm.** Whenever a new guide is saved ([src/harm.stet](src/harm.stet)):
 - It gives no address two zones, or a zone with no center, in any town. The next run can read it.
 - Every address of the old guide still has a zone, under its street's new name if it has one, unless
-  an `X` line from its own town retires it. It has the same zone, unless a `D` or an `X` line from its
-  own town names it. A range holds just the houses between its ends, on its own side or sides.
+  an `X` line from its own town retires it, or an `M` line from there moves it. It has the same zone,
+  unless a `D`, an `X` or an `M` line from its own town names it. So another town's houses keep their
+  names, numbers and zones. A range holds just the houses between its ends, on its own side or sides.
+- Every house on an `M` line was in that line's old zone, and is in its new zone at the town, street and
+  number that the line asks for. No line sends it anywhere else, and no other house of the old guide ends
+  up there.
 - The batch is its town's next, its trailer has its number and counts its changes, and the new guide
   has that number.
 - The new guide begins with a `G` record that counts its ranges. If the old one had a count, it was true.
@@ -169,18 +173,22 @@ a center is whatever its name is standardized to: that the standardizing is righ
   its lines.
 - A batch is accepted exactly if it has none of the faults in the table of rejections.
 - A renamed street takes the name on its own `N` line, and no other street's name changes.
-- An address is in a zone of the new guide exactly if the batch inserted it there, or it was there and
-  wasn't removed. Other towns, and the zones' centers, don't change.
-- The account's lines hold every address whose zone or name changed, and no other. Each has the true
-  old and new zone and center, and is grouped with its own kind of change. A heading's total is the sum
-  of the houses on its lines. A renamed house is followed to its new name. A retired one is looked up
-  under its old name, so it isn't listed as lost if another street's house takes that address.
+- An address is in a zone of the new guide exactly if the batch inserted or moved it there, or it was
+  there and wasn't removed. Other towns only gain the houses that are moved to them, and keep their batch
+  numbers. The zones' centers don't change.
+- The account's lines hold every address whose zone, name, number or town changed, and no other. Each has
+  the true old and new zone and center, and is grouped with its own kind of change. A heading's total is
+  the sum of the houses on its lines. A renamed house is followed to its new name. A retired one is looked
+  up under its old name, so it isn't listed as lost if a renamed or a moved house takes that address.
+- Each move that changes addresses has a line with just its houses' old addresses and their new ones, and
+  their new town if it's another. An address that a move empties and only an insertion fills is a gain.
 - What's saved in OUT is the verdict on GUIDE and BATCH. The exit code is then 0 for an accepted batch
   and 1 for a rejected one, or 3 if the save failed.
 
 **Checked at run time.** That only OUT is written is enforced as the program runs. Every name in a new
 guide is checked to read back unchanged, and the proofs about that guide rest on the check. If it ever
-failed, the program would panic, with exit code 101, before it saved anything.
+failed, the program would panic, with exit code 101, before it saved anything. So would a clash in a town
+that receives houses, which is checked for again after E42's stage has passed.
 
 **Only tested.**
 - That a run finishes without a panic. The proofs say nothing of one that doesn't.
@@ -192,7 +200,8 @@ failed, the program would panic, with exit code 101, before it saved anything.
   proofs cover only a loss that leaves the `G` line whole. NOTES.md says what can get by without it.
 - Which new names look like a range, and which directions touch another word. It's proved that a line
   is refused once one is found on it.
-- Which code, line number and words a rejection has, and what's said of a flawed guide.
+- Which code, line number and words a rejection has, and what's said of a flawed guide. That includes
+  giving E42 to every `M` line at fault.
 - The words of the account's headings, and of `odd`, `even` and `both` on its lines.
 - The order of the lines in the new guide and under each heading of the account, and that neither
   lists an address twice.
@@ -203,4 +212,5 @@ Whole runs are also compared with a model that keeps each address by itself, bot
 and for three towns over hundreds of batches.
 
 The largest batch, 999,999 changes, takes about 7 seconds and 1.2 GB on a guide of a million ranges.
-Ranges that all overlap each other are much slower: 16,000 nested on one street take about 30 seconds.
+Ranges that all overlap each other are much slower: 16,000 nested on one street take about 30 seconds, and
+16,000 moves that all overlap where they arrive take about 17 to be rejected.
