@@ -1,4 +1,5 @@
-// What a batch did to each address, worked out by comparing a town's old and new routing.
+// What a batch did to each address, worked out by comparing a town's old and new routing. Only
+// the moves come from the batch, since the routing doesn't say which house went where.
 import ./addresses { Address, Block, Range, Zone, covers, routes }
 import ./batch { Batch }
 import ./index { Index, Piece }
@@ -129,6 +130,7 @@ fn Lookup.target(self) -> Range {
   Range { ..@was, block: Block { ..@was.block, street: @street } }
 }
 
+// Leaves out the houses that a move gives another address.
 fn follow(before: [Range], applied: Batch) -> List<Lookup> {
   proved require moving.are_apart(applied.moves())
   claim every lookup in result {

@@ -104,12 +104,6 @@ pub spec fn Batch.removes(self, address: Address) -> Bool {
   any removal in @removals { removal.range.block.has(address) }
 }
 
-pub spec fn Batch.retires(self, address: Address) -> Bool {
-  any removal in @removals {
-    removal.fate is :retired and removal.range.block.has(address)
-  }
-}
-
 // Whether the address's house is retired or moved. A deleted one stays, and has to be covered
 // again.
 pub spec fn Batch.vacates(self, address: Address) -> Bool {

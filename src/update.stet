@@ -155,7 +155,6 @@ fn annex(town: Town, moves: [Move]) -> Town {
   claim adds_just(town, moves, result)
 
   arrivals = moves.map(move => move.arrival())
-
   enlarged = Routing.of(town.routing.ranges + arrivals) catch _ {
     panic("houses that share no address can't clash")
   }

@@ -59,7 +59,6 @@ proof fn address_is_safe(run: Run, town: Text, address: Address, zone: Zone) {
 proof fn lines_say_the_same(changes: Batch, lines: [Entry], address: Address) {
   require changes.is_stated_by(lines)
   claim name_after(lines, address.street) == changes.new_name(address.street)
-  claim is_retired(lines, address) == changes.retires(address)
   claim changes.vacates(address) == (is_retired(lines, address) or is_moved(lines, address))
   claim if changes.removes(address) and not changes.vacates(address) {
     any line in lines { line is :deletion(range) and range.block.has(address) }
