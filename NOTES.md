@@ -1,7 +1,10 @@
 # Notes
 
 ## Open questions
-None.
+- **Should a `Z` line be able to give one of the guide's zones another center?** The ticket only says that a
+  repeat is fine. We reject the batch, with E39 at that line, since E30's stage has no code left. Taking the
+  new center would reroute every address in that zone, in any town, with no line in the account, against
+  rule 5. Keeping the old one would send the batch's houses to a center that it didn't ask for.
 
 ## Rules that must always hold
 1. No address is ever in two zones. A batch that would put one in two is rejected.
@@ -23,6 +26,8 @@ None.
 13. Every moved house has exactly one new address, in the zone asked for, and shares it with no other house.
 14. A batch never changes the name, number or zone of a house that another town already has.
 15. The account gives every moved house's true old and new address and center, if any of them changed.
+16. Every zone that a new guide's ranges use is listed in it exactly once.
+17. The account names every zone that is new to the guide as new, with its true center, and no other.
 
 ## Other rules
 - The columns and the rejection codes are this program's own. There's no other layout to match.
@@ -32,7 +37,13 @@ None.
 - A run takes one batch. Give its new guide to the next run.
 - Each town numbers its batches from 1, with no gaps. A rejected batch doesn't use up its number, and
   an accepted one with no changes does.
-- A batch can't add a town or a zone, or change a zone's center. The team edits the guide for that.
+- A batch can't add a town, remove a zone or change a zone's center. The team edits the guide for that.
+- A batch adds zones by `Z` lines, each of which counts as a change. Its own `I` and `M` lines may use them,
+  wherever they stand, and so may any town's later batches. Nothing has to.
+- A `Z` line may repeat the guide, but not an earlier `Z` line's zone, even with the same center. A line gets
+  E39 at most once, and lines that use its zone get no E30.
+- A batch with any `Z` line, even one that only repeats the guide, puts all of the guide's zones in number
+  order. One with none leaves them in the order that they had.
 - Two zones clash even if they share an answering center.
 - A guide that already gives an address two zones, in any town, is refused. A batch can't mend it.
 - A wrong count is reported at the `G` record's line, along with any clashes, unless a line is damaged
