@@ -21,6 +21,7 @@ pub type Fate =
 
 pub data Removal { line: Size, range: Range, fate: Fate }
 pub data Renaming { line: Size, from: Text, to: Text }
+pub data Listing { line: Size, zone: Zone, center: Text }
 data Trailer { line: Size, number: BatchNumber, count: Size }
 
 pub data Batch {
@@ -28,6 +29,7 @@ pub data Batch {
   insertions: List<Insertion> = [],
   removals: List<Removal> = [],
   renamings: Map<Text, Renaming> = Map(),  // by the street's old name
+  listings: List<Listing> = [],            // the Z lines
 }
 
 pub fn Batch.new_name(self, street: Str) -> Text {
@@ -100,6 +102,10 @@ pub spec fn Batch.brings(self, town: Text, address: Address, zone: Int) -> Bool 
   }
 }
 
+pub spec fn Batch.lists(self, zone: Zone, center: Text) -> Bool {
+  any listing in @listings { listing.zone == zone and listing.center == center }
+}
+
 pub spec fn Batch.removes(self, address: Address) -> Bool {
   any removal in @removals { removal.range.block.has(address) }
 }
@@ -146,6 +152,7 @@ type Record =
   | insertion(Insertion)
   | removal(Removal)
   | renaming(Renaming)
+  | listing(Listing)
   | trailer(Trailer)
 
 spec fn Record.entry(self) -> Entry {
@@ -158,6 +165,7 @@ spec fn Record.entry(self) -> Entry {
       :moved(to, town) => :move(removal.range, to, town)
     }
     :renaming(renaming) => :renaming(renaming.from, renaming.to)
+    :listing(listing) => :zone(listing.zone, listing.center)
     :trailer(trailer) => :trailer(trailer.number, trailer.count)
   }
 }
@@ -174,6 +182,7 @@ pub spec fn is_whole(entries: [Entry]) -> Bool {
         | :retirement(_)
         | :move(_, _, _)
         | :renaming(_, _)
+        | :zone(_, _)
     })
     and every later in 0..entries.size {
       every earlier in 0..later {
@@ -203,6 +212,9 @@ pub spec fn Batch.is_stated_by(self, entries: [Entry]) -> Bool {
             == any each in @removals { each.fate == :moved(to, town) and each.range == range }
         }
       }
+    })
+    and (every zone: Zone {
+      every center: Text { entries.has(:zone(zone, center)) == @lists(zone, center) }
     })
     and every from: Text {
       every to: Text {
@@ -237,7 +249,7 @@ fn parse_record(source: columns.Line) -> Record {
   claim if succeeds {
     result.entry() == entry
   } else {
-    entry is :damaged | :count(_) | :zone(_, _) | :town(_, _) | :range(_)
+    entry is :damaged | :count(_) | :town(_, _) | :range(_)
   }
 
   line = source.number
@@ -248,8 +260,9 @@ fn parse_record(source: columns.Line) -> Record {
     'X' => :removal(Removal { line, range: fields.range(), fate: :retired })
     'M' => :removal(Removal { line, range: fields.range(), fate: parse_move(edit fields) })
     'N' => :renaming(Renaming { line, from: fields.street(), to: fields.street() })
+    'Z' => :listing(Listing { line, zone: fields.number(:zone), center: fields.name(:center) })
     'T' => :trailer(Trailer { line, number: fields.number(:batch), count: fields.number(:count) })
-    else => fail Fault(:unknown_record, "a batch's records begin with H, I, D, X, M, N or T")
+    else => fail Fault(:unknown_record, "a batch's records begin with H, I, D, X, M, N, Z or T")
   })
 
   // This comes last, so that a line's other faults keep their codes.
@@ -276,10 +289,15 @@ spec fn Batch.has_just(self, records: [Record]) -> Bool {
     @insertions.has(insertion) == records.has(:insertion(insertion))
   })
     and (every removal: Removal { @removals.has(removal) == records.has(:removal(removal)) })
+    and (every listing: Listing { @listings.has(listing) == records.has(:listing(listing)) })
     and (every from, renaming in @renamings { renaming.from == from })
     and every renaming: Renaming {
       (@renamings.get(renaming.from) == renaming) == records.has(:renaming(renaming))
     }
+}
+
+spec fn Batch.change_count(self) -> Int {
+  @insertions.size + @removals.size + @renamings.size + @listings.size
 }
 
 fn assemble(records: [Record]) -> Batch {
@@ -289,7 +307,7 @@ fn assemble(records: [Record]) -> Batch {
     records.last() is some(:trailer(trailer))
       and trailer.number == result.header.number
       and trailer.count == records.size - 2
-      and trailer.count == result.insertions.size + result.removals.size + result.renamings.size
+      and trailer.count == result.change_count()
   }
 
   claim if succeeds {
@@ -307,8 +325,7 @@ fn assemble(records: [Record]) -> Batch {
   changes = records[1..records.size - 1]
   var batch = Batch { header }
   for at, change in changes {
-    invariant batch.header == header
-      and at == batch.insertions.size + batch.removals.size + batch.renamings.size
+    invariant batch.header == header and at == batch.change_count()
 
     // No renaming has replaced another, since a second one for a street ends the loop.
     invariant batch.has_just(changes[..at])
@@ -316,6 +333,7 @@ fn assemble(records: [Record]) -> Batch {
     match change {
       :insertion(insertion) => batch.insertions.push(insertion)
       :removal(removal) => batch.removals.push(removal)
+      :listing(listing) => batch.listings.push(listing)
       :renaming(renaming) => if batch.renamings.put(renaming.from, renaming) is some(earlier) {
         message = "line {earlier.line} also renames {renaming.from}"
         fail Rejected.only(renaming.line, :renamed_twice, message)

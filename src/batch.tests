@@ -14,7 +14,8 @@ fn sample() -> Text {
     "X|ELM ST|2|8|E|1",
     "N|Oak Avenue|King Road",
     "M|Mill Road|0|10|O|1|Pond Road|200|2|St. Ives",
-    "T|7|5",
+    "Z|    2|St. Ives  fire",
+    "T|7|6",
   ])
 }
 
@@ -26,6 +27,7 @@ test "each kind of change is read" {
   expect batch.removals.map(each => (each.line, each.fate))
     == [(2, :deleted), (4, :retired), (6, moved)]
   expect batch.renamings.values() == [Renaming { line: 5, from: "OAK AVE", to: "KING RD" }]
+  expect batch.listings == [Listing { line: 7, zone: 2, center: "ST IVES FIRE" }]
 }
 
 fn move_to(fields: Str) -> Text { fixed(["H|Ashby|7", "M|ELM ST|1|9|O|1|{fields}", "T|7|1"]) }
@@ -47,6 +49,28 @@ test "a move's fields are read like others of their kind" {
     ("1 9 B 1|1|2|", ""),
   ]
   for (fields, expected) in cases { expect rejections_of(move_to(fields)) == expected }
+}
+
+test "a damaged zone gets the code for its damage" {
+  cases: List<(Text, Text)> = [
+    ("7|", "E05 0000002 the answering center is blank\n"),
+    ("7|.", "E05 0000002 the answering center is blank\n"),
+    ("7|PEÑA", "E01 0000002 column 11 isn't printable ASCII\n"),
+    ("7    |LAKE", "E04 0000002 the zone should be digits that end at column 7\n"),
+    ("100000|LAKE", "E03 0000002 column 8, before the answering center, should be blank\n"),
+    ("7|{"A".repeat(41)}", "E03 0000002 the record should end at column 48\n"),
+    ("7|{"A".repeat(40)}", ""),
+  ]
+  for (fields, expected) in cases {
+    expect rejections_of(fixed(["H|A|7", "Z|{fields}", "T|7|1"])) == expected
+  }
+}
+
+test "a zone stands between the header and the trailer, which counts it" {
+  expect rejections_of(fixed(["Z|7|LAKE", "H|A|7", "T|7|1"])).starts_with("E10")
+  expect rejections_of(fixed(["H|A|7", "T|7|1", "Z|7|LAKE"])).starts_with("E11")
+  expect rejections_of(fixed(["H|A|7", "Z|7|LAKE", "Z|8|TOWER", "I|PINE LN|1|49|B|7", "T|7|1"]))
+    == "E13 0000005 the trailer's count is 1, but the batch has 3\n"
 }
 
 test "a batch that's cut short anywhere is rejected" {
@@ -76,14 +100,14 @@ test "faults in the header and the trailer have their own codes" {
 
 test "every damaged line is reported" {
   expect rejections_of(fixed(["H|A|7", "R|ELM ST|1|9|O|1", "N|ELM ST|", "T|7|2"])).lines() == [
-    "E02 0000002 a batch's records begin with H, I, D, X, M, N or T",
+    "E02 0000002 a batch's records begin with H, I, D, X, M, N, Z or T",
     "E05 0000003 the street is blank",
   ]
 }
 
 test "a guide's count has no place in a batch" {
   expect rejections_of(fixed(["G|0", "H|A|7", "T|7|0"]))
-    == "E02 0000001 a batch's records begin with H, I, D, X, M, N or T\n"
+    == "E02 0000001 a batch's records begin with H, I, D, X, M, N, Z or T\n"
 }
 
 fn renaming_to(name: Str) -> Text { rejections_of(fixed(["H|A|7", "N|ELM ST|{name}", "T|7|1"])) }
@@ -150,6 +174,7 @@ test "a line is read only under a letter whose columns it was written for" (
     ("DIX", "I|Elm Street|{low}|{high}|{side}|{padded(zone, 5, zeros[2])}"),
     ("M", "M|Elm Street|{low}|{high}|{side}|{zone}|Oak Street|{low}|{zone}|"),
     ("N", "N|Elm Street|{a} {side} {b} St"),
+    ("Z", "Z|{padded(zone, 5, zeros[2])}|Station {a}"),
     ("H", "H|Ashby|{low}"),
     ("T", "T|{low}|{high}"),
   ]
