@@ -26,6 +26,7 @@ pub table Reason   | code: Str {
   old_name         | "E36"
   number_too_high  | "E37"
   unknown_new_town | "E38"
+  zone_redefined   | "E39"
   two_zones        | "E40"
   coverage_lost    | "E41"
   shared_address   | "E42"

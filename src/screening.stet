@@ -1,6 +1,6 @@
 // Checks that a batch was written for this guide, before its changes are tried.
 import ./addresses { Address, Block, Range, Zone, max_house_number, routes }
-import ./batch { Batch, Insertion, Removal }
+import ./batch { Batch, Insertion, Listing, Removal }
 import ./faults { Rejected, Rejection }
 import ./guide { Guide }
 import ./index { Index }
@@ -29,7 +29,16 @@ pub spec fn fits(current: Guide, ranges: [Range], changes: Batch) -> Bool {
     and (every removal in changes.removals { is_listed(removal.range, ranges) })
     and are_apart(changes.removals)
     and (every move in changes.moves() { may_arrive(current, changes, move) })
+    and may_list(current, changes.listings)
     and every street, _ in changes.renamings { has_street(ranges, street) }
+}
+
+// No zone is on two lines, or has another center in the guide.
+pub spec fn may_list(current: Guide, listings: [Listing]) -> Bool {
+  every at, listing in listings {
+    (every earlier in 0..at { listings[earlier].zone != listing.zone })
+      and if current.centers.get(listing.zone) is some(center) { center == listing.center }
+  }
 }
 
 pub spec fn may_insert(current: Guide, changes: Batch, insertion: Insertion) -> Bool {
@@ -84,6 +93,7 @@ pub fn check_changes(current: Guide, changes: Batch) {
       + repeated_removals(changes)
       + bad_destinations(current, changes)
       + bad_renamings(town, changes)
+      + bad_listings(current, changes.listings)
   )
 }
 
@@ -210,4 +220,27 @@ fn bad_renamings(town: Routing, changes: Batch) -> List<Rejection> {
     .map(
       (street, renaming) => Rejection(renaming.line, :unknown_street, "{street} isn't in the guide")
     )
+}
+
+fn bad_listings(current: Guide, listings: [Listing]) -> List<Rejection> {
+  claim result.is_empty() == may_list(current, listings)
+
+  var first_lines = Map<Zone, Size>(), found = List<Rejection>()
+  for listing in listings {
+    zone = listing.zone
+    if first_lines.get(zone) is some(first) {
+      found.push(Rejection(listing.line, :zone_redefined, "line {first} also lists zone {zone}"))
+      continue
+    }
+
+    first_lines[zone] = listing.line
+
+    // A new center would reroute the zone's addresses in every town, and no account would say so.
+    if current.centers.get(zone) is some(center) and center != listing.center {
+      message = "zone {zone} is already answered by {center}, not {listing.center}"
+      found.push(Rejection(listing.line, :zone_redefined, message))
+    }
+  }
+
+  found
 }

@@ -83,3 +83,28 @@ test "a move can use a name that the batch does away with only in another town" 
   expect rejections_of(next_batch(["M|OAK AVE|1|9|O|1|ELM ST|101|1|{town}", "N|ELM ST|KING RD"]))
     == if town == "Bolton" { [] } else { refusal }
 }
+
+test "each later line for a zone is reported, with the other changes that don't fit" {
+  expect rejections_of(next_batch([
+    "Z|7|LAKE",
+    "Z|1|CITY POLICE",
+    "Z|7|LAKE",
+    "I|FIR ST|1|9|O|4",
+    "Z|7|TOWER",
+    "Z|1|CITY POLICE",
+  ]))
+    == [
+      "E39 0000004 line 2 also lists zone 7",
+      "E30 0000005 zone 4 has no answering center",
+      "E39 0000006 line 2 also lists zone 7",
+      "E39 0000007 line 3 also lists zone 1",
+    ]
+}
+
+test "a zone of the guide may be repeated, but not with another center" {
+  expect rejections_of(next_batch(["Z|1|city  police.", "Z|3|County Sheriff"])) == []
+  expect rejections_of(next_batch(["Z|3|City Police", "Z|3|City Police", "I|FIR ST|1|9|O|3"])) == [
+    "E39 0000002 zone 3 is already answered by COUNTY SHERIFF, not CITY POLICE",
+    "E39 0000003 line 2 also lists zone 3",
+  ]
+}
