@@ -29,28 +29,32 @@ pub spec fn fits(current: Guide, ranges: [Range], changes: Batch) -> Bool {
     and (every removal in changes.removals { is_listed(removal.range, ranges) })
     and are_apart(changes.removals)
     and (every move in changes.moves() { may_arrive(current, changes, move) })
-    and may_list(current, changes.listings)
+    and may_list(current.centers, changes.listings)
     and every street, _ in changes.renamings { has_street(ranges, street) }
 }
 
 // No zone is on two lines, or has another center in the guide.
-pub spec fn may_list(current: Guide, listings: [Listing]) -> Bool {
+pub spec fn may_list(centers: Map<Zone, Text>, listings: [Listing]) -> Bool {
   every at, listing in listings {
     (every earlier in 0..at { listings[earlier].zone != listing.zone })
-      and if current.centers.get(listing.zone) is some(center) { center == listing.center }
+      and if centers.get(listing.zone) is some(center) { center == listing.center }
   }
 }
 
 pub spec fn may_insert(current: Guide, changes: Batch, insertion: Insertion) -> Bool {
-  current.centers.has(insertion.range.zone)
+  is_known(current, changes, insertion.range.zone)
     and not is_renamed_away(changes, insertion.range.block.street)
 }
 
 pub spec fn may_arrive(current: Guide, changes: Batch, move: Move) -> Bool {
-  current.centers.has(move.to.zone)
+  is_known(current, changes, move.to.zone)
     and not (move.town == changes.header.town and is_renamed_away(changes, move.to.street))
     and move.last() <= 999_999
     and current.towns.has(move.town)
+}
+
+pub spec fn is_known(current: Guide, changes: Batch, zone: Zone) -> Bool {
+  current.centers.has(zone) or any listing in changes.listings { listing.zone == zone }
 }
 
 pub spec fn is_renamed_away(changes: Batch, street: Text) -> Bool {
@@ -93,7 +97,7 @@ pub fn check_changes(current: Guide, changes: Batch) {
       + repeated_removals(changes)
       + bad_destinations(current, changes)
       + bad_renamings(town, changes)
-      + bad_listings(current, changes.listings)
+      + bad_listings(current.centers, changes.listings)
   )
 }
 
@@ -101,10 +105,11 @@ fn bad_insertions(current: Guide, changes: Batch) -> List<Rejection> {
   claim result.is_empty()
     == every insertion in changes.insertions { may_insert(current, changes, insertion) }
 
+  zones = known_zones(current, changes)
   names = new_names(changes)
   var found = List<Rejection>()
   for insertion in changes.insertions {
-    found += bad_zone(insertion.line, insertion.range.zone, current)
+    found += bad_zone(insertion.line, insertion.range.zone, zones)
     found += bad_street(
       insertion.line,
       insertion.range.block.street,
@@ -120,10 +125,11 @@ fn bad_insertions(current: Guide, changes: Batch) -> List<Rejection> {
 fn bad_destinations(current: Guide, changes: Batch) -> List<Rejection> {
   claim result.is_empty() == every move in changes.moves() { may_arrive(current, changes, move) }
 
+  zones = known_zones(current, changes)
   names = new_names(changes)
   var found = List<Rejection>()
   for move in changes.moves() {
-    found += bad_zone(move.line, move.to.zone, current)
+    found += bad_zone(move.line, move.to.zone, zones)
     if move.town == changes.header.town {
       found += bad_street(move.line, move.to.street, changes, names, "move to")
     }
@@ -141,8 +147,14 @@ fn bad_destinations(current: Guide, changes: Batch) -> List<Rejection> {
   found
 }
 
-fn bad_zone(line: Size, zone: Zone, current: Guide) -> List<Rejection> {
-  if current.centers.has(zone) { return [] }
+fn known_zones(current: Guide, changes: Batch) -> Set<Zone> {
+  claim every zone: Zone { result.has(zone) == is_known(current, changes, zone) }
+
+  Set.of(current.centers.keys() + changes.listings.map(listing => listing.zone))
+}
+
+fn bad_zone(line: Size, zone: Zone, known: Set<Zone>) -> List<Rejection> {
+  if known.has(zone) { return [] }
   [Rejection(line, :unknown_zone, "zone {zone} has no answering center")]
 }
 
@@ -222,8 +234,8 @@ fn bad_renamings(town: Routing, changes: Batch) -> List<Rejection> {
     )
 }
 
-fn bad_listings(current: Guide, listings: [Listing]) -> List<Rejection> {
-  claim result.is_empty() == may_list(current, listings)
+fn bad_listings(centers: Map<Zone, Text>, listings: [Listing]) -> List<Rejection> {
+  claim result.is_empty() == may_list(centers, listings)
 
   var first_lines = Map<Zone, Size>(), found = List<Rejection>()
   for listing in listings {
@@ -236,7 +248,7 @@ fn bad_listings(current: Guide, listings: [Listing]) -> List<Rejection> {
     first_lines[zone] = listing.line
 
     // A new center would reroute the zone's addresses in every town, and no account would say so.
-    if current.centers.get(zone) is some(center) and center != listing.center {
+    if centers.get(zone) is some(center) and center != listing.center {
       message = "zone {zone} is already answered by {center}, not {listing.center}"
       found.push(Rejection(listing.line, :zone_redefined, message))
     }

@@ -108,3 +108,14 @@ test "a zone of the guide may be repeated, but not with another center" {
     "E39 0000003 line 2 also lists zone 3",
   ]
 }
+
+test "an insertion or a move may use a zone that the batch lists, before or after it" {
+  lines: List<Text> = ["Z|7|LAKE", "I|FIR ST|1|9|O|7", "M|ELM ST|1|9|O|1|ASH ST|1|7|Bolton"]
+  expect rejections_of(next_batch(each(lines, lines.reversed()))) == []
+  expect rejections_of(next_batch(lines + ["Z|7|LAKE"])) == ["E39 0000005 line 2 also lists zone 7"]
+}
+
+test "no address is in a new zone yet, so none can be removed from it" {
+  expect rejections_of(next_batch(["Z|7|LAKE", "X|ELM ST|1|9|O|7"]))
+    == ["E32 0000003 ELM ST 1-9 odd is in zone 1, not 7"]
+}

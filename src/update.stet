@@ -21,6 +21,7 @@ pub fn apply(current: Guide, changes: Batch) -> Guide {
   screening.check_changes(current, changes)
   sharing.check(current, changes)
   var updated = with_annexations(current, changes)
+  updated.centers = with_listings(current.centers, changes)
   updated.towns[changes.header.town] = Town {
     last_batch: changes.header.number,
     routing: reroute(current.towns[changes.header.town].routing, changes),
@@ -40,7 +41,7 @@ pub spec fn is_sound(current: Guide, changes: Batch) -> Bool {
 }
 
 // The batch's town has taken its changes and its number, other towns have the houses that it sent
-// them, and nothing else has changed.
+// them, the guide has its zones, and nothing else has changed.
 pub spec fn is_applied(current: Guide, changes: Batch, updated: Guide) -> Bool {
   name = changes.header.town
   current.towns.get(name) is some(before)
@@ -49,11 +50,24 @@ pub spec fn is_applied(current: Guide, changes: Batch, updated: Guide) -> Bool {
     and after.last_batch == changes.header.number
     and keeps_coverage(before.routing.ranges, changes, after.routing.ranges)
     and does_just_what_it_says(before.routing.ranges, changes, after.routing.ranges)
-    and identical(updated.centers, current.centers)
+    and has_added_zones(current.centers, changes, updated.centers)
     and every other: Text {
       other == name
         or has_annexed(current.towns.get(other), changes, other, updated.towns.get(other))
     }
+}
+
+pub spec fn has_added_zones(
+  before: Map<Zone, Text>,
+  changes: Batch,
+  after: Map<Zone, Text>,
+) -> Bool {
+  if changes.listings.size == 0 { return identical(after, before) }
+  every zone: Zone {
+    every center: Text {
+      (after.get(zone) == center) == (before.get(zone) == center or changes.lists(zone, center))
+    }
+  }
 }
 
 pub spec fn has_annexed(before: Town?, changes: Batch, name: Text, after: Town?) -> Bool {
@@ -121,6 +135,16 @@ pub spec fn is_carried_over(before: [Range], changes: Batch, address: Address, z
       and not changes.removes(former)
       and changes.new_address(former) == address
   }
+}
+
+// Zones that were typed by hand may be in any order, which only a batch with Z lines changes.
+fn with_listings(centers: Map<Zone, Text>, changes: Batch) -> Map<Zone, Text> {
+  proved require screening.may_list(centers, changes.listings)
+  claim has_added_zones(centers, changes, result)
+
+  if changes.listings.is_empty() { return centers }
+  zones = centers.into_list() + changes.listings.map(listing => (listing.zone, listing.center))
+  Map.of_pairs(zones.sorted_by(((zone, _)) => zone))
 }
 
 // A copy of the guide, in which the other towns have the houses that are moved to them.

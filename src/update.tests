@@ -1,4 +1,4 @@
-import ./samples { next_batch, sample_guide }
+import ./samples { fixed, next_batch, sample_guide }
 
 // The town's new ranges, or else the rejections.
 fn outcome(changes: [Text]) -> List<Text> {
@@ -107,4 +107,24 @@ test "houses that go to another town leave its own, and its batch number, alone"
   expect updated.towns["BOLTON"].routing.ranges.map(range => "{range.block} {range.zone}")
     == ["ELM ST 1-100 both 3", "ELM ST 101-200 both 2"]
   expect updated.towns.map((_, town) => town.last_batch) == [7, 0]
+}
+
+fn zones_after(zones: [Text], changes: [Text]) -> List<Text> {
+  current = guide.parse(fixed(zones) + fixed(["C|ASHBY|6"]))
+  written = apply(current, batch.parse(next_batch(changes))).file()
+  guide.parse(written).centers.map((zone, center) => "{zone} {center}")
+}
+
+test "a batch's zones are listed once each, in number order among the guide's" {
+  expect zones_after(
+    ["Z|1|CITY", "Z|10|COUNTY"],
+    ["Z|99999|TOWER", "Z|1|City", "Z|7|LAKE", "Z|0|CITY"],
+  ) == ["0 CITY", "1 CITY", "7 LAKE", "10 COUNTY", "99999 TOWER"]
+}
+
+test "zones that are out of order stay so until a batch lists one" {
+  zones: List<Text> = ["Z|10|COUNTY", "Z|1|CITY"]
+  expect zones_after(zones, []) == ["10 COUNTY", "1 CITY"]
+  expect zones_after(zones, ["Z|7|LAKE"]) == ["1 CITY", "7 LAKE", "10 COUNTY"]
+  expect zones_after(zones, ["Z|1|CITY"]) == ["1 CITY", "10 COUNTY"]
 }

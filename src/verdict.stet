@@ -23,7 +23,7 @@ pub fn judge(current: Guide, batch_file: [u8]) -> Verdict {
   found = Account.of(current.towns[town].routing, changes, updated.towns[town].routing)
   :accepted(Accepted {
     guide: updated.file(),
-    account: report.file(changes.header, found, current.centers),
+    account: report.file(changes.header, found, updated.centers),
   })
 }
 
