@@ -123,6 +123,23 @@ pub spec fn lists(changes: [Change], address: Address) -> Bool {
 
 pub spec fn Change.is_real(self) -> Bool { @street != @was.block.street or @zone != @was.zone }
 
+pub fn new_zones(before: Map<Zone, Text>, after: Map<Zone, Text>) -> List<Zone> {
+  claim are_the_new_zones(result, before, after)
+
+  after.keys().filter(zone => not before.has(zone)).sorted()
+}
+
+// Each is there once, in number order.
+pub spec fn are_the_new_zones(
+  zones: [Zone],
+  before: Map<Zone, Text>,
+  after: Map<Zone, Text>,
+) -> Bool {
+  (every zone: Zone {
+    zones.has(zone) == (after.has(zone) and not before.has(zone))
+  }) and every at in 1..zones.size { zones[at - 1] < zones[at] }
+}
+
 // A range of the old guide, and the street on which to look for it in the new one.
 data Lookup { was: Range, street: Text }
 

@@ -17,27 +17,44 @@ pub table Effect | heading: Str {
 
 pub data Entry { effect: Effect, block: Block, text: Text }
 
-// The text has a line for each change, move and gain, under its effect's heading, and no other.
-pub spec fn tells(text: [u8], header: Header, found: Account, centers: Map<Zone, Text>) -> Bool {
+// The text names the new zones. Then it has a line for each change, move and gain, under its
+// effect's heading, and no other.
+pub spec fn tells(
+  text: [u8],
+  header: Header,
+  new_zones: [Zone],
+  found: Account,
+  centers: Map<Zone, Text>,
+) -> Bool {
   any entries: List<Entry> {
     are_entries_for(entries, header.town, found, centers)
-      and text == opening(header, entries) + sections(Effect.all, entries)
+      and text == opening(header, new_zones, centers, entries) + sections(Effect.all, entries)
   }
 }
 
-pub fn file(header: Header, found: Account, centers: Map<Zone, Text>) -> Text {
-  claim tells(result, header, found, centers)
+pub fn file(header: Header, new_zones: [Zone], found: Account, centers: Map<Zone, Text>) -> Text {
+  claim tells(result, header, new_zones, found, centers)
 
   entries = entries_for(header.town, found, centers)
   var text = "{header.town}, batch {header.number}\n"
+  add_new_zones(edit text, new_zones, centers)
   if entries.is_empty() { text.add("\nNo address's routing changes.\n") }
   for at, effect in Effect.all {
-    invariant text.bytes == opening(header, entries) + sections(Effect.all[..at], entries)
+    invariant text.bytes
+      == opening(header, new_zones, centers, entries) + sections(Effect.all[..at], entries)
 
     add_section(edit text, effect, entries.filter(entry => entry.effect == effect))
   }
 
   text
+}
+
+fn add_new_zones(edit text: Text, zones: [Zone], centers: Map<Zone, Text>) {
+  claim text.bytes == old text.bytes + announcement(zones, centers)
+
+  if zones.is_empty() { return }
+  text.add("\n")
+  for zone in zones { text.add("New zone {zone}: {centers[zone]}\n") }
 }
 
 fn entries_for(sender: Text, found: Account, centers: Map<Zone, Text>) -> List<Entry> {

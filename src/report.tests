@@ -2,14 +2,27 @@ fn elm(low: Int, high: Int, zone: Zone) -> Range {
   Range { block: Block { street: "ELM ST", low, high, sides: :odd }, zone }
 }
 
-fn lines_for(found: Account) -> List<Text> {
+fn lines_for(found: Account, new_zones: [Zone] = []) -> List<Text> {
   centers: Map<Zone, Text> = Map.of_pairs([(1, "CITY"), (2, "COUNTY"), (3, "COUNTY")])
-  file(Header { line: 1, town: "ASHBY", number: 7 }, found, centers).lines().map(line => "{line}")
+  file(Header { line: 1, town: "ASHBY", number: 7 }, new_zones, found, centers)
+    .lines()
+    .map(line => "{line}")
 }
 
 test "a batch that changes nothing says so" {
   expect lines_for(Account { changes: [], gains: [] })
     == ["ASHBY, batch 7", "", "No address's routing changes."]
+}
+
+test "new zones are a paragraph after the first line, even if no routing changes" {
+  top: List<Text> = ["ASHBY, batch 7", "", "New zone 1: CITY", "New zone 3: COUNTY", ""]
+  expect lines_for(Account { changes: [], gains: [] }, [1, 3])
+    == top + ["No address's routing changes."]
+  expect lines_for(Account { changes: [], gains: [elm(51, 53, 3)] }, [1, 3])
+    == top + [
+      "Gain an answering center: 2 addresses",
+      "  ELM ST 51-53 odd: from no zone to COUNTY (zone 3)",
+    ]
 }
 
 test "each range is under the heading for what happens to its calls" {

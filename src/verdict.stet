@@ -7,6 +7,7 @@ import ./layout { entries_in }
 import ./report
 import ./screening
 import ./update
+import ./addresses { Zone }
 
 pub data Accepted { guide: Text, account: Text }
 pub type Verdict = accepted(Accepted) | rejected(Rejected)
@@ -21,9 +22,10 @@ pub fn judge(current: Guide, batch_file: [u8]) -> Verdict {
   town = changes.header.town
   proof screening.no_house_moves_twice(changes)
   found = Account.of(current.towns[town].routing, changes, updated.towns[town].routing)
+  new_zones = account.new_zones(current.centers, updated.centers)
   :accepted(Accepted {
     guide: updated.file(),
-    account: report.file(changes.header, found, updated.centers),
+    account: report.file(changes.header, new_zones, found, updated.centers),
   })
 }
 
@@ -43,6 +45,9 @@ pub spec fn accounts_for(text: [u8], current: Guide, changes: batch.Batch, updat
     and updated.towns.get(changes.header.town) is some(after)
     and any found: Account {
       found.is_true_of(before.routing.ranges, changes, after.routing.ranges)
-        and report.tells(text, changes.header, found, updated.centers)
+        and any new_zones: List<Zone> {
+          account.are_the_new_zones(new_zones, current.centers, updated.centers)
+            and report.tells(text, changes.header, new_zones, found, updated.centers)
+        }
     }
 }

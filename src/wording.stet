@@ -91,9 +91,19 @@ spec fn place(zone: Zone?, centers: Map<Zone, Text>) -> [u8] {
   "{centers.get(known) else ""} (zone {known})".bytes
 }
 
-spec fn opening(header: Header, entries: [Entry]) -> [u8] {
-  title = "{header.town}, batch {header.number}\n".bytes
-  if entries.size == 0 { title + "\nNo address's routing changes.\n".bytes } else { title }
+spec fn opening(
+  header: Header,
+  new_zones: [Zone],
+  centers: Map<Zone, Text>,
+  entries: [Entry],
+) -> [u8] {
+  top = "{header.town}, batch {header.number}\n".bytes + announcement(new_zones, centers)
+  if entries.size == 0 { top + "\nNo address's routing changes.\n".bytes } else { top }
+}
+
+spec fn announcement(zones: [Zone], centers: Map<Zone, Text>) -> [u8] {
+  if zones.size == 0 { return [] }
+  "\n".bytes + zones.flat_map(zone => "New zone {zone}: {centers.get(zone) else ""}\n".bytes)
 }
 
 spec fn sections(effects: [Effect], entries: [Entry]) -> [u8] {
