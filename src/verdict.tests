@@ -3,7 +3,7 @@ import random { Rng }
 import ./samples { fixed, next_batch }
 
 const streets: List<Text> = ["ASH", "ELM", "OAK"]
-const centers: List<Text> = ["CITY", "COUNTY", "COUNTY"]
+const usual_centers: List<Text> = ["CITY", "COUNTY", "COUNTY"]
 const town_names: List<Text> = ["CAREY", "ASHBY", "BOLTON"]
 
 data House { town: Text, street: Text, number: Int }
@@ -15,6 +15,7 @@ type Step =
   | retire(Span)
   | rename(Text, Text)
   | move(Span, first: House, zone: Int)
+  | list(zone: Int, center: Text)
 
 fn Span.houses(self) -> List<House> {
   var houses = List<House>()
@@ -36,6 +37,7 @@ fn Step.row(self) -> Text {
     :delete(span) => span.row("D")
     :retire(span) => span.row("X")
     :rename(from, to) => "N|{from}|{to}"
+    :list(zone, center) => "Z|{zone}|{center}"
     :move(span, first, zone) => {
       // The sender's own town is sometimes named, and sometimes left blank.
       town = if first.town == span.town and zone > 0 { "" } else { first.town }
@@ -45,12 +47,23 @@ fn Step.row(self) -> Text {
 }
 
 // `notes` has what the account says of each house, sorted.
-data Outcome { zones: Map<House, Int>, notes: List<Text> }
+data Outcome {
+  centers: List<(Int, Text)>,
+  zones: Map<House, Int>,
+  announced: List<Text>,
+  notes: List<Text>,
+}
 
 // A rejection has the lines that get E42.
 type Answer = accepted(Outcome) | rejected(List<Int>)
 
-fn model(before: Map<House, Int>, sender: Text, steps: [Step]) -> Answer {
+fn model(
+  old_centers: Map<Int, Text>,
+  before: Map<House, Int>,
+  sender: Text,
+  steps: [Step],
+) -> Answer {
+  var centers = copy old_centers, listed = Set<Int>()
   var left = copy before, retired = Set<House>(), names = Map<(Text, Text), Text>()
   for step in steps {
     match step {
@@ -62,6 +75,13 @@ fn model(before: Map<House, Int>, sender: Text, steps: [Step]) -> Answer {
         is_known = before.any((house, _) => house.town == sender and house.street == from)
         if names.has((sender, from)) or not is_known { return :rejected([]) }
         names[(sender, from)] = to
+      }
+      :list(zone, center) => {
+        if listed.has(zone) or centers.get_or_insert(zone, center) != center {
+          return :rejected([])
+        }
+
+        listed.add(zone)
       }
       :insert(_) => {}
     }
@@ -78,7 +98,8 @@ fn model(before: Map<House, Int>, sender: Text, steps: [Step]) -> Answer {
     }
   }
 
-  for (house, _) in added {
+  for (house, zone) in added {
+    if not centers.has(zone) { return :rejected([]) }
     if names.has((house.town, house.street)) and not names.values().has(house.street) {
       return :rejected([])
     }
@@ -109,21 +130,32 @@ fn model(before: Map<House, Int>, sender: Text, steps: [Step]) -> Answer {
     next = if retired.has(house) { house } else { moved.get(house) else renamed(house, names) }
     if not zones.has(next) and not retired.has(house) { return :rejected([]) }
     if next != house or zones.get(next) != zone {
-      notes.push(note(house, zone, next, zones.get(next), is_moved: moved.has(house)))
+      notes.push(note(centers, house, zone, next, zones.get(next), is_moved: moved.has(house)))
     }
 
     gained.swap_remove(next)
   }
 
-  notes += gained.map((house, zone) => note(house, none, house, zone, is_moved: false))
-  :accepted(Outcome { zones, notes: notes.sorted() })
+  notes += gained.map((house, zone) => note(centers, house, none, house, zone, is_moved: false))
+  in_order = centers.into_list().sorted()
+  announced = in_order
+    .filter(((zone, _)) => not old_centers.has(zone))
+    .map(((zone, center)) => "New zone {zone}: {center}")
+  :accepted(Outcome { centers: in_order, zones, announced, notes: notes.sorted() })
 }
 
 fn renamed(house: House, names: Map<(Text, Text), Text>) -> House {
   House { ..house, street: names.get((house.town, house.street)) else house.street }
 }
 
-fn note(house: House, was: Int?, next: House, now: Int?, is_moved: Bool) -> Text {
+fn note(
+  centers: Map<Int, Text>,
+  house: House,
+  was: Int?,
+  next: House,
+  now: Int?,
+  is_moved: Bool,
+) -> Text {
   heading = match (was, now) {
     (none, _) => "Gain an answering center"
     (_, none) => "Lose their answering center"
@@ -141,11 +173,12 @@ fn note(house: House, was: Int?, next: House, now: Int?, is_moved: Bool) -> Text
     "renamed {next.street}, "
   }
 
-  routing = if was == now { "stays in {place(now)}" } else { "from {place(was)} to {place(now)}" }
+  (from, to) = (place(centers, was), place(centers, now))
+  routing = if was == now { "stays in {to}" } else { "from {from} to {to}" }
   "{house} {heading}: {renaming}{routing}"
 }
 
-fn place(zone: Int?) -> Text {
+fn place(centers: Map<Int, Text>, zone: Int?) -> Text {
   zone.map(known => "{centers[known]} (zone {known})") else "no zone"
 }
 
@@ -153,13 +186,25 @@ fn number(digits: Str) -> Int { digits.to_int() else panic("expected a number") 
 
 fn read_back(verdict: Verdict, sender: Text) -> Answer {
   match verdict {
-    :accepted(files) =>
-      :accepted(Outcome { zones: zones_in(files.guide), notes: notes_in(files.account, sender) })
+    :accepted(files) => :accepted(Outcome {
+      centers: centers_in(files.guide),
+      zones: zones_in(files.guide),
+      announced: files.account.lines()
+        .filter(line => line.starts_with("New"))
+        .map(line => "{line}"),
+      notes: notes_in(files.account, sender),
+    })
     :rejected(rejected) => {
       sharing = rejected.file().lines().filter(line => line.starts_with("E42"))
       :rejected(sharing.map(line => number(line[4..11])))
     }
   }
+}
+
+fn centers_in(file: Str) -> List<(Int, Text)> {
+  file.lines()
+    .filter(line => line.starts_with("Z"))
+    .map(line => (number(line[2..7]), "{line[8..]}"))
 }
 
 fn zones_in(file: Str) -> Map<House, Int> {
@@ -276,32 +321,47 @@ fn random_steps_with_moves(edit rng: Rng, zones: Map<House, Int>, town: Text) ->
   steps
 }
 
+// Now and then a zone is listed twice, or with an unusual center.
+fn add_random_listings(edit rng: Rng, edit steps: List<Step>) {
+  for zone, center in usual_centers {
+    if rng.below(10) > 0 { steps.push(:list(zone, center)) }
+  }
+
+  if rng.below(10) == 0 { steps.push(:list(rng.below(3), usual_centers[rng.below(3)])) }
+  rng.shuffle(edit steps)
+}
+
 test "the verdict, the new guide and the account agree with the model" {
   var rng = random.new(each(1..=4)), accepted = 0
   with_moves = each(false, true)
+  with_listings = each(false, true)
   rounds = 1000
   for _ in 0..rounds {
-    var rows: List<Text> = ["Z|0|CITY", "Z|1|COUNTY", "Z|2|COUNTY"]
+    missing = if with_listings { some(rng.below(3)) } else { none }
+    centers = Map.of([0, 1, 2].filter(zone => zone != missing), zone => (zone, usual_centers[zone]))
+    var rows = centers.map((zone, center) => "Z|{zone}|{center}")
     var zones = Map<House, Int>()
     for town in town_names {
       rows.push("C|{town}|6")
       tries = if town == "ASHBY" { 8 } else { 2 }
       for _ in 0..tries {
         span = random_span(edit rng, town)
+        if span.zone == missing { continue }
         if span.houses().any(house => zones.has(house) and zones[house] != span.zone) { continue }
         rows.push(span.row("R"))
         for house in span.houses() { zones[house] = span.zone }
       }
     }
 
-    steps = if with_moves {
+    var steps = if with_moves {
       random_steps_with_moves(edit rng, zones, "ASHBY")
     } else {
       random_steps(edit rng, zones, "ASHBY")
     }
 
+    if with_listings { add_random_listings(edit rng, edit steps) }
     verdict = judge(guide.parse(fixed(rows)), next_batch(steps.map(step => step.row())))
-    expect read_back(verdict, "ASHBY") == model(zones, "ASHBY", steps)
+    expect read_back(verdict, "ASHBY") == model(centers, zones, "ASHBY", steps)
     if verdict is :accepted(files) {
       accepted += 1
       expect guide.parse(files.guide).file() == files.guide
@@ -315,13 +375,14 @@ test "the verdict, the new guide and the account agree with the model" {
 test "towns that share street names keep their own ranges, batch after batch" {
   var rng = random.new(each(1..=4)), accepted = 0
   with_moves = each(false, true)
-  var file =
-    fixed(["Z|0|CITY", "Z|1|COUNTY", "Z|2|COUNTY"]) + fixed(town_names.map(name => "C|{name}|0"))
+  with_listings = each(false, true)
+  first_zones = if with_listings { "" } else { fixed(["Z|0|CITY", "Z|1|COUNTY", "Z|2|COUNTY"]) }
+  var file = first_zones + fixed(town_names.map(name => "C|{name}|0"))
   var zones = Map<House, Int>(), last_batches = Map.of(town_names, name => (name, 0))
   rounds = 300
   for _ in 0..rounds {
     sender = town_names[rng.below(town_names.size)]
-    steps = if rng.below(3) == 0 {
+    var steps = if rng.below(3) == 0 {
       [Step.insert(random_span(edit rng, sender))]
     } else if with_moves {
       random_steps_with_moves(edit rng, zones, sender)
@@ -329,12 +390,13 @@ test "towns that share street names keep their own ranges, batch after batch" {
       random_steps(edit rng, zones, sender)
     }
 
+    if with_listings { add_random_listings(edit rng, edit steps) }
     next = last_batches[sender] + 1
     sent = fixed(["H|{sender}|{next}"])
       + fixed(steps.map(step => step.row()))
       + fixed(["T|{next}|{steps.size}"])
     verdict = judge(guide.parse(file), sent)
-    expect read_back(verdict, sender) == model(zones, sender, steps)
+    expect read_back(verdict, sender) == model(Map.of_pairs(centers_in(file)), zones, sender, steps)
     :accepted(files) = verdict else continue
     expect judge(guide.parse(files.guide), sent) is :rejected(_)
 
