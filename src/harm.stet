@@ -35,18 +35,20 @@ pub proof fn none_is_done(
   } by {
     run = Run { before, lines, after, current, changes: given, updated }
     new_guide_is_flawless(run)
+    every_center_is_true(run)
     every_address_is_safe(run)
     every_move_is_safe(run)
   }
 }
 
 // The batch is whole and is its town's next, the new guide gives no address two zones or a zone
-// with no center, every address of the old one is safe, every moved house arrives, and the new
-// one counts its ranges. If the old one did too, it had lost none.
+// with no center, no zone's center changes, every address of the old one is safe, every moved house
+// arrives, and the new one counts its ranges. If the old one did too, it had lost none.
 pub spec fn is_avoided(before: [Entry], lines: [Entry], after: [Entry]) -> Bool {
   batch.is_whole(lines)
     and takes_its_turn(before, lines, after)
     and guide.is_flawless(after)
+    and keeps_centers_true(before, lines, after)
     and keeps_addresses_safe(before, lines, after)
     and moves_houses_safely(before, lines, after)
     and not guide.is_miscounted(before)
@@ -58,6 +60,19 @@ pub spec fn takes_its_turn(before: [Entry], lines: [Entry], after: [Entry]) -> B
     and number > 0
     and before.has(:town(town, number - 1))
     and after.has(:town(town, number))
+}
+
+// The new guide has just the zones of the old one and the batch, and no call goes to another center
+// than either of those names.
+pub spec fn keeps_centers_true(before: [Entry], lines: [Entry], after: [Entry]) -> Bool {
+  every zone: Zone {
+    every center: Text {
+      is_given = before.has(:zone(zone, center)) or lines.has(:zone(zone, center))
+      after.has(:zone(zone, center)) == is_given and every other: Text {
+        if is_given and after.has(:zone(zone, other)) { other == center }
+      }
+    }
+  }
 }
 
 pub spec fn keeps_addresses_safe(before: [Entry], lines: [Entry], after: [Entry]) -> Bool {

@@ -238,7 +238,12 @@ fn bad_listings(centers: Map<Zone, Text>, listings: [Listing]) -> List<Rejection
   claim result.is_empty() == may_list(centers, listings)
 
   var first_lines = Map<Zone, Size>(), found = List<Rejection>()
-  for listing in listings {
+  for at, listing in listings {
+    invariant found.is_empty() == may_list(centers, listings[..at])
+    invariant every seen: Zone {
+      first_lines.has(seen) == any done in listings[..at] { done.zone == seen }
+    }
+
     zone = listing.zone
     if first_lines.get(zone) is some(first) {
       found.push(Rejection(listing.line, :zone_redefined, "line {first} also lists zone {zone}"))

@@ -63,11 +63,9 @@ pub spec fn has_added_zones(
   after: Map<Zone, Text>,
 ) -> Bool {
   if changes.listings.size == 0 { return identical(after, before) }
-  every zone: Zone {
-    every center: Text {
-      (after.get(zone) == center) == (before.get(zone) == center or changes.lists(zone, center))
-    }
-  }
+  (every zone, center in before { after.get(zone) == center })
+    and (every listing in changes.listings { after.get(listing.zone) == listing.center })
+    and every zone, center in after { before.has(zone) or changes.lists(zone, center) }
 }
 
 pub spec fn has_annexed(before: Town?, changes: Batch, name: Text, after: Town?) -> Bool {
@@ -144,7 +142,18 @@ fn with_listings(centers: Map<Zone, Text>, changes: Batch) -> Map<Zone, Text> {
 
   if changes.listings.is_empty() { return centers }
   zones = centers.into_list() + changes.listings.map(listing => (listing.zone, listing.center))
-  Map.of_pairs(zones.sorted_by(((zone, _)) => zone))
+  prove every zone, center in centers { zones.has((zone, center)) }
+  prove every listing in changes.listings { zones.has((listing.zone, listing.center)) }
+  prove every a in zones {
+    every b in zones {
+      if a.0 == b.0 { a.1 == b.1 }
+    }
+  }
+
+  spec given = zones
+  merged = Map.of_pairs(zones.sorted_by(((zone, _)) => zone))
+  prove every pair in given { merged.get(pair.0) == pair.1 }
+  merged
 }
 
 // A copy of the guide, in which the other towns have the houses that are moved to them.

@@ -25,6 +25,11 @@ spec fn Run.is_as_claimed(self) -> Bool {
     }
 }
 
+proof fn every_center_is_true(run: Run) {
+  require run.is_as_claimed()
+  claim keeps_centers_true(run.before, run.lines, run.after)
+}
+
 proof fn every_address_is_safe(run: Run) {
   require run.is_as_claimed()
   claim keeps_addresses_safe(run.before, run.lines, run.after)
@@ -134,4 +139,13 @@ proof fn zone_has_a_center(run: Run, town: Text, address: Address, zone: Zone) {
   } by {
     prove routes(ranges_of(run.before, town), former, zone)
   }
+
+  prove screening.is_known(run.current, run.changes, zone)
+  known_zone_is_added(run.current, run.changes, run.updated, zone)
+}
+
+proof fn known_zone_is_added(current: Guide, changes: Batch, updated: Guide, zone: Zone) {
+  require update.has_added_zones(current.centers, changes, updated.centers)
+  require screening.is_known(current, changes, zone)
+  claim updated.centers.has(zone)
 }
