@@ -239,6 +239,7 @@ fn bad_listings(centers: Map<Zone, Text>, listings: [Listing]) -> List<Rejection
 
   var first_lines = Map<Zone, Size>(), found = List<Rejection>()
   for at, listing in listings {
+    // A line is judged only by the guide and the lines above it.
     invariant found.is_empty() == may_list(centers, listings[..at])
     invariant every seen: Zone {
       first_lines.has(seen) == any done in listings[..at] { done.zone == seen }

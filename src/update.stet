@@ -142,8 +142,8 @@ fn with_listings(centers: Map<Zone, Text>, changes: Batch) -> Map<Zone, Text> {
 
   if changes.listings.is_empty() { return centers }
   zones = centers.into_list() + changes.listings.map(listing => (listing.zone, listing.center))
-  prove every zone, center in centers { zones.has((zone, center)) }
-  prove every listing in changes.listings { zones.has((listing.zone, listing.center)) }
+
+  // A zone that's here twice has one center, so it doesn't matter which pair the Map keeps.
   prove every a in zones {
     every b in zones {
       if a.0 == b.0 { a.1 == b.1 }

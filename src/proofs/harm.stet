@@ -141,11 +141,4 @@ proof fn zone_has_a_center(run: Run, town: Text, address: Address, zone: Zone) {
   }
 
   prove screening.is_known(run.current, run.changes, zone)
-  known_zone_is_added(run.current, run.changes, run.updated, zone)
-}
-
-proof fn known_zone_is_added(current: Guide, changes: Batch, updated: Guide, zone: Zone) {
-  require update.has_added_zones(current.centers, changes, updated.centers)
-  require screening.is_known(current, changes, zone)
-  claim updated.centers.has(zone)
 }

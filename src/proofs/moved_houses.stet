@@ -127,13 +127,14 @@ proof fn is_alone(run: Run, move: Move, was: House, now: House, other: House) {
   if other.town == was.town and is_moved(run.lines, other.address) {
     is_carried(run.changes, run.lines, other, now)
   } else {
-    // The other house would be a resident, and the move meets none.
     lines_say_the_same(run.changes, run.lines, other.address)
     cover_alike(
       ranges_of(run.before, other.town),
       run.current.towns[other.town].routing.ranges,
       other.address,
     )
+
+    // The other house would be a resident, and the move meets none.
     prove sharing.has_resident(run.current, run.changes, now.town, now.address)
   }
 }
