@@ -35,6 +35,7 @@ Trailing blanks, blank lines and CR LF are all allowed.
 | Batch | `X` | Retire a range, which may be left with no zone | as `R`, with its present zone |
 | Batch | `M` | Move a range | as `D`, then 74-121 new street, 123-128 new number of its first house, 130-134 new zone, 136-163 new town, or blank for the sender's own |
 | Batch | `N` | Rename a street | 3-50 old name, 52-99 new name |
+| Batch | `Z` | Add a zone, or repeat one of the guide's | as in a guide |
 | Batch | `T` | The trailer, which comes last | 3-8 batch number, 10-15 number of changes |
 
 Every new guide begins with a `G` record, and a guide that has fewer or more ranges than that says is
@@ -66,6 +67,20 @@ as it was. The files are in [examples/annexation](examples/annexation), and the 
 
 A move that keeps its zone is under the last heading, "Change address only". One that keeps its town,
 street and numbers is told as a change of zone, if any.
+
+## New zones
+A `Z` line adds a zone to the guide, and counts as one change. The batch's `I` and `M` lines may use the
+zone, before or after that line, and so may any town's later batches. A batch with a `Z` line leaves all of
+the guide's zones in number order. The account begins with those that the old guide didn't have, as for
+[examples/zones](examples/zones), which is a batch for the annexation's guide:
+
+    BROOK, batch 3
+
+    New zone 7: LAKE FIRE DISPATCH
+    New zone 12: CITY POLICE
+
+A `Z` line may repeat one of the guide's zones, but **it can't give that zone another center.** To send
+addresses to another center, put them in a zone that it answers.
 
 ## Street spellings
 Every street field of both files is standardized, and the new guide, the account and the rejections use
@@ -135,7 +150,7 @@ not every clash among them is listed.
 | E20 | The town isn't in the guide. |
 | E21 | The batch's number has already been applied. |
 | E22 | An earlier batch hasn't been applied yet. |
-| E30 | An insertion's zone, or a move's new one, isn't in the guide. |
+| E30 | An insertion's zone, or a move's new one, is neither in the guide nor on a `Z` line. |
 | E31 | A deleted, retired or moved address isn't in the guide. |
 | E32 | A deleted, retired or moved address is in another zone. |
 | E33 | An address is deleted, retired or moved twice. |
@@ -144,6 +159,7 @@ not every clash among them is listed.
 | E36 | An insertion, or a move within the sender's town, arrives under a name that the batch renames away. |
 | E37 | A moved house's new number would be over 999999. |
 | E38 | A move's new town isn't in the guide. |
+| E39 | A `Z` line's zone is on an earlier `Z` line, or has another center in the guide. |
 | E40 | An address would have two zones. |
 | E41 | An address would lose coverage without being retired. |
 | E42 | A moved house would share its address with another house of the old guide that isn't retired, even in the same zone. Every `M` line at fault is listed once, in a stage between E30's and E40's. |
@@ -155,6 +171,8 @@ a center is whatever its name is standardized to: that the standardizing is righ
 
 **No harm.** Whenever a new guide is saved ([src/harm.stet](src/harm.stet)):
 - It gives no address two zones, or a zone with no center, in any town. The next run can read it.
+- It lists just the zones of the old guide and of the batch's `Z` lines, once each, with the centers that
+  those give. So no zone's center changes.
 - Every address of the old guide still has a zone, under its street's new name if it has one, unless
   an `X` line from its own town retires it, or an `M` line from there moves it. It has the same zone,
   unless a `D`, an `X` or an `M` line from its own town names it. So another town's houses keep their
@@ -175,7 +193,9 @@ a center is whatever its name is standardized to: that the standardizing is righ
 - A renamed street takes the name on its own `N` line, and no other street's name changes.
 - An address is in a zone of the new guide exactly if the batch inserted or moved it there, or it was
   there and wasn't removed. Other towns only gain the houses that are moved to them, and keep their batch
-  numbers. The zones' centers don't change.
+  numbers.
+- The account names as new just the zones that the new guide has and the old one didn't, once each, in
+  number order, with their centers in the new guide.
 - The account's lines hold every address whose zone, name, number or town changed, and no other. Each has
   the true old and new zone and center, and is grouped with its own kind of change. A heading's total is
   the sum of the houses on its lines. A renamed house is followed to its new name. A retired one is looked
@@ -201,10 +221,10 @@ that receives houses, which is checked for again after E42's stage has passed.
 - Which new names look like a range, and which directions touch another word. It's proved that a line
   is refused once one is found on it.
 - Which code, line number and words a rejection has, and what's said of a flawed guide. That includes
-  giving E42 to every `M` line at fault.
+  giving E42 to every `M` line at fault, and E39 to every such `Z` line.
 - The words of the account's headings, and of `odd`, `even` and `both` on its lines.
-- The order of the lines in the new guide and under each heading of the account, and that neither
-  lists an address twice.
+- The order of the lines in the new guide, its zones included, and under each heading of the account, and
+  that neither lists an address twice.
 - That each file's text reaches the disk under its own name, that an existing OUT is left alone, and
   that OUT is whole or absent after a crash.
 

@@ -60,3 +60,25 @@ code=0
 "$PROGRAM" guide crowded shared || code=$?
 test "$code" = 1
 test "$(grep -c '^E42' shared/rejections.txt)" = 500000
+
+# Every zone that there can be is listed and used, from the highest down.
+awk 'BEGIN {
+  printf "H %-28s 000001\n", "ASHBY"
+  for (zone = 99999; zone >= 0; zone--) {
+    printf "I %-48s %06d %06d B %05d\n", "New Road", zone, zone, zone
+    printf "Z %05d %s\n", zone, zone == 1 ? "City" : "County"
+  }
+  print "T 000001 200000"
+}' > zones
+
+"$PROGRAM" guide zones zoned
+test "$(grep -c '^Z' zoned/guide.txt)" = 100000
+grep '^Z' zoned/guide.txt | sort -cu
+test "$(grep -c '^New zone' zoned/account.txt)" = 99998
+
+# With nine lines for each zone, eight are at fault.
+awk '/^Z/ { for (i = 0; i < 9; i++) print } /^H/ { print } END { print "T 000001 900000" }' zones > repeated
+code=0
+"$PROGRAM" guide repeated relisted || code=$?
+test "$code" = 1
+test "$(grep -c '^E39' relisted/rejections.txt)" = 800000

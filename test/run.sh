@@ -29,6 +29,9 @@ diff -r "$examples/rejected" rejected
 expect_exit 0 "$PROGRAM" "$examples/annexation/guide.txt" "$examples/annexation/batch.txt" annexed
 diff -r "$examples/annexation/accepted" annexed
 
+expect_exit 0 "$PROGRAM" "$examples/annexation/guide.txt" "$examples/zones/batch.txt" zoned
+diff -r "$examples/zones/accepted" zoned
+
 expect_exit 3 "$PROGRAM" "$examples/guide.txt" "$examples/bad-batch.txt" accepted
 diff -r "$examples/accepted" accepted
 

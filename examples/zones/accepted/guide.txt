@@ -1,0 +1,13 @@
+G 000000006
+Z 00001 CITY POLICE
+Z 00002 COUNTY SHERIFF
+Z 00007 LAKE FIRE DISPATCH
+Z 00012 CITY POLICE
+C ASHBY                        000006
+R ELM ST                                           000001 000099 B 00001
+R KING RD                                          001100 001299 B 00007
+R MILL RD                                          000001 000099 B 00001
+C BROOK                        000003
+R MILL RD                                          000300 000399 B 00002
+R OAK ST                                           000001 000099 B 00002
+R PINE LN                                          000001 000049 B 00012
