@@ -166,17 +166,23 @@ not every clash among them is listed.
 
 ## What's proved
 The proofs run from the bytes that are read to the text that's handed over to be saved. What a file's
-bytes mean is defined in [src/layout.stet](src/layout.stet), by the columns above. A street, a town or
-a center is whatever its name is standardized to: that the standardizing is right is only tested.
+bytes mean is defined in [src/layout.stet](src/layout.stet), by the columns above. Three limits apply to
+every rule below:
+- **Names are taken as they're standardized,** and standardizing is only tested. So one real address can
+  still have two zones, under spellings that aren't recognized as one street.
+- **The files are taken as they arrive,** and not all damage shows. The `G` record counts only ranges, so
+  a guide that has lost a `C` line can be accepted, with that town's ranges in the town above. A line that's
+  cut in its last name is read with what's left, and an `M` line that has lost its town stays in the sender's.
+- **The run has to finish.** That it does, without a crash, is only tested.
 
 **No harm.** Whenever a new guide is saved ([src/harm.stet](src/harm.stet)):
 - It gives no address two zones, or a zone with no center, in any town. The next run can read it.
 - It lists just the zones of the old guide and of the batch's `Z` lines, once each, with the centers that
   those give. So no zone's center changes.
-- Every address of the old guide still has a zone, under its street's new name if it has one, unless
-  an `X` line from its own town retires it, or an `M` line from there moves it. It has the same zone,
-  unless a `D`, an `X` or an `M` line from its own town names it. So another town's houses keep their
-  names, numbers and zones. A range holds just the houses between its ends, on its own side or sides.
+- Every house of the old guide still has a zone, unless its own town retires it with an `X` line. It has the
+  same zone, unless its own town names it on a `D`, an `X` or an `M` line.
+- Another town's houses keep their street names, numbers and zones.
+- A range holds just the houses between its ends, on its own side or sides.
 - Every house on an `M` line was in that line's old zone, and is in its new zone at the town, street and
   number that the line asks for. No line sends it anywhere else, and no other house of the old guide ends
   up there.
@@ -185,33 +191,37 @@ a center is whatever its name is standardized to: that the standardizing is righ
 - The new guide begins with a `G` record that counts its ranges. If the old one had a count, it was true.
 
 **The exact result.**
-- A guide is refused exactly if a line is damaged or out of place, a town or a zone is listed twice,
-  its `G` record's count is wrong, an address has two zones or a zone has no center. Otherwise it's read
-  with just its zones, its towns and each town's addresses. A batch is read with just the changes on
-  its lines.
-- A batch is accepted exactly if it has none of the faults in the table of rejections.
+- A guide is refused if, and only if, a line doesn't fit its columns or is out of place, a town or a zone is
+  listed twice, its `G` record's count is wrong, an address has two zones or a zone has no center.
+- Nothing is added or dropped in reading a guide's zones, towns and addresses, or a batch's changes.
+- A batch is accepted if, and only if, it has none of the faults in the table of rejections.
 - A renamed street takes the name on its own `N` line, and no other street's name changes.
-- An address is in a zone of the new guide exactly if the batch inserted or moved it there, or it was
-  there and wasn't removed. Other towns only gain the houses that are moved to them, and keep their batch
-  numbers.
-- The account names as new just the zones that the new guide has and the old one didn't, once each, in
-  number order, with their centers in the new guide.
-- The account's lines hold every address whose zone, name, number or town changed, and no other. Each has
-  the true old and new zone and center, and is grouped with its own kind of change. A heading's total is
-  the sum of the houses on its lines. A renamed house is followed to its new name. A retired one is looked
-  up under its old name, so it isn't listed as lost if a renamed or a moved house takes that address.
-- Each move that changes addresses has a line with just its houses' old addresses and their new ones, and
-  their new town if it's another. An address that a move empties and only an insertion fills is a gain.
-- What's saved in OUT is the verdict on GUIDE and BATCH. The exit code is then 0 for an accepted batch
-  and 1 for a rejected one, or 3 if the save failed.
+- Each zone of the new guide has just the addresses that the batch inserted or moved there, and those that
+  it had and the batch didn't remove, under any new street name.
+- Other towns only gain the houses that are moved to them, and keep their batch numbers.
+- What's saved in OUT is the answer for the GUIDE and the BATCH that you named. The exit code is then 0 for
+  an accepted batch and 1 for a rejected one, or 3 if the save failed.
 
-**Checked at run time.** That only OUT is written is enforced as the program runs. Every name in a new
-guide is checked to read back unchanged, and the proofs about that guide rest on the check. If it ever
-failed, the program would panic, with exit code 101, before it saved anything. So would a clash in a town
-that receives houses, which is checked for again after E42's stage has passed.
+**The account.** It follows each house to its new address. So if two streets swap names, it says that their
+houses stay in their zones, even though a call that gives one of those names may now reach another center.
+- It names as new just the zones that the new guide has and the old one didn't, once each, in number
+  order, with their centers in the new guide.
+- It lists every house whose zone, street name, number or town changed, and no other, with its true old and
+  new zone and center. The exception is a retired house whose address is filled again, by an insertion, a
+  renaming or a move. That's told as a change of zone, if any, and never as a loss.
+- Each line is grouped with its own kind of change, and a heading's total is the sum of the houses on its
+  lines.
+- Each move that changes addresses has a line with just its houses' old addresses and their new ones, and
+  their new town if it's another.
+- An inserted address is a gain unless a house of the old guide ends up there, or was retired from there.
+  So one that a move or a renaming empties, and only an insertion fills, is a gain.
+
+**Checked on every run.** The program can write only OUT. Before it saves, it checks that every name in the
+new guide reads back unchanged, which the proofs about that guide rest on. It also checks once more that no
+address has two zones in a town that receives houses. If either check ever failed, it would crash with
+exit code 101, and save nothing.
 
 **Only tested.**
-- That a run finishes without a panic. The proofs say nothing of one that doesn't.
 - Standardizing names. That a street's recognized spellings are one street is tested on streets drawn
   from the lists above. That spellings which the first release took for one street still are one is
   tested on every name that four of 19 awkward words can make. That the check on names never fails is
