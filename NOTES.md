@@ -1,10 +1,7 @@
 # Notes
 
 ## Open questions
-- **Should a `Z` line be able to give one of the guide's zones another center?** The ticket only says that a
-  repeat is fine. We reject the batch, with E39 at that line, since E30's stage has no code left. Taking the
-  new center would reroute every address in that zone, in any town, with no line in the account, against
-  rule 5. Keeping the old one would send the batch's houses to a center that it didn't ask for.
+None.
 
 ## Rules that must always hold
 1. No address is ever in two zones. A batch that would put one in two is rejected.
