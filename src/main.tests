@@ -207,6 +207,34 @@ test "a new guide that loses its last line is refused" with scenarios {
   })
 }
 
+test "a guide that should have one range says so in the singular" with scenarios {
+  with_tool(() => {
+    ranges: List<Text> = ["R|ELM ST|1|99|B|1", "C|BROOK|0", "R|MILL RD|1|99|B|2"]
+    write_file("guide", fixed(["G|1"]) + ashby_guide(6, ranges))
+    write_file("batch", next_batch([]))
+    expect run_command("guide batch out") == CommandResult {
+      exit_code: 2,
+      stderr: "rangecheck: guide line 1: the guide should have 1 range, but has 2\n",
+    }
+  })
+}
+
+test "a new guide that loses a town's line doesn't give its houses away" with scenarios {
+  with_two_towns(() => {
+    expect send("Brook", 3, []) == []
+
+    written = read_file("out/guide.txt") else panic("an accepted batch gives a guide")
+    write_file("copy", written.replace(fixed(["C|BROOK|3"]), ""))
+    write_file("next", next_batch([]))
+    expect run_command("copy next out2") == CommandResult {
+      exit_code: 2,
+      stderr: "rangecheck: guide line 1: the guide should have 2 towns, but has 1\n",
+    }
+
+    expect read_file("out2/guide.txt") is none and read_file("out2/rejections.txt") is none
+  })
+}
+
 test "a guide's count follows its ranges from batch to batch" with scenarios {
   with_tool(() => {
     write_file(
