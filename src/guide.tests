@@ -104,6 +104,29 @@ test "a new guide is refused if it's cut off anywhere before the end of its last
   expect parse(written[..0]).towns.is_empty()
 }
 
+test "a new guide whose G record is whole is refused if it's cut off anywhere" {
+  written = written_guide([each(0..3), each(0..3), each(0..3)])
+  for size in written.lines()[0].size..written.trim_end().size {
+    expect parse(written[..size]) fails BadGuide { .. }
+  }
+}
+
+test "a new guide is refused if it loses any lines that have a town or a range among them" {
+  lines = written_guide([each(0..3), each(0..3), each(0..3)]).lines()
+  for choice in 0..1 << (lines.size - 1) {
+    var kept = "{lines[0]}\n", has_lost = false
+    for at, line in lines[1..] {
+      if (choice >> at) % 2 == 1 {
+        kept.add("{line}\n")
+      } else if line[0] is 'C' | 'R' {
+        has_lost = true
+      }
+    }
+
+    if has_lost { expect parse(kept) fails BadGuide { .. } }
+  }
+}
+
 test "a new guide that has lost its start and a range is refused, unless no range is left" {
   written = written_guide([each(0..3), each(0..3), each(0..3)])
   first_range = written.find('R') else return
