@@ -15,8 +15,8 @@ None.
 7. No recognized spelling of a street lets an address have two zones. README.md lists them.
 8. Two spellings that are one street today stay one street.
 9. A street's name, once written in a guide, doesn't change when that guide is read again.
-10. A newly written guide that has lost a range, wherever it's cut, never yields another guide, so long
-    as it still has its `G` record.
+10. A newly written guide that has lost a town or a range, wherever it's cut, never yields another guide,
+    so long as its `G` record is whole.
 11. The next run can read every guide that the program writes, or wrote before, unless spellings that
     have been recognized since then clash or grow too long.
 12. No street that is still accepted changes its standard name.
@@ -44,10 +44,11 @@ None.
 - Two zones clash even if they share an answering center.
 - A guide that already gives an address two zones, in any town, is refused. A batch can't mend it.
 - A wrong count is reported at the `G` record's line, along with any clashes, unless a line is damaged
-  or out of place. Its words are always "should have N ranges, but has M", even if N is 1.
-- A guide with no `G` record stays readable, so a copy that loses that as well as a range reads as an older
-  guide. One that has lost its whole start is still refused for its missing zones, unless all that's left
-  is towns with no ranges.
+  or out of place. Its words are "should have 2 towns, but has 1" or "should have 1 range, but has 2". If
+  both counts are wrong, the ranges come first.
+- A guide with no `G` record stays readable, so a copy that loses that as well as a town or a range reads
+  as an older guide. So does one that loses a town and the `G` record's second count. One that has lost its
+  whole start is still refused for its missing zones, unless all that's left is towns with no ranges.
 - An old guide is refused if FOX RDG and FOX RIDGE now clash, or if spelling out a word such as MTN takes a
   name over 48 characters. The team mends those lines by hand.
 - An empty file is a guide with no towns, so any batch for it is rejected, with E20.

@@ -25,7 +25,7 @@ Trailing blanks, blank lines and CR LF are all allowed.
 
 | File | Letter | Record | Columns |
 |-|-|-|-|
-| Guide | `G` | The count, which comes first | 3-11 number of `R` records, over all towns |
+| Guide | `G` | The counts, which come first | 3-11 number of `R` records, over all towns, 13-21 number of `C` records |
 | Guide | `Z` | A zone | 3-7 zone, 9-48 answering center |
 | Guide | `C` | A town, whose ranges follow | 3-30 town, 32-37 last batch applied, or 0 |
 | Guide | `R` | A range | 3-50 street, 52-57 low, 59-64 high, 66 side, 68-72 zone |
@@ -38,9 +38,10 @@ Trailing blanks, blank lines and CR LF are all allowed.
 | Batch | `Z` | Add a zone, or repeat one of the guide's | as in a guide |
 | Batch | `T` | The trailer, which comes last | 3-8 batch number, 10-15 number of changes |
 
-Every new guide begins with a `G` record, and a guide that has fewer or more ranges than that says is
-refused. So **whoever adds or removes ranges by hand must correct the count.** Adding a town or a zone
-doesn't change it. A guide with no `G` record is still read, but **it can't be checked for lost lines.**
+Every new guide begins with a `G` record, such as `G 000000004 000000002`, and a guide that has fewer or
+more ranges or towns than that says is refused. So **whoever adds or removes ranges or towns by hand must
+correct the counts.** Zones aren't counted. A guide with no `G` record is still read, but **it can't be
+checked for lost lines.** One whose `G` record leaves columns 13-21 blank is checked only for its ranges.
 
 The order of the changes doesn't matter. Deletions and retirements are made first, and use the old
 street names. They may take part of a range, or span several. Then all the renamings happen at once,
@@ -170,8 +171,8 @@ bytes mean is defined in [src/layout.stet](src/layout.stet), by the columns abov
 every rule below:
 - **Names are taken as they're standardized,** and standardizing is only tested. So one real address can
   still have two zones, under spellings that aren't recognized as one street.
-- **The files are taken as they arrive,** and not all damage shows. The `G` record counts only ranges, so
-  a guide that has lost a `C` line can be accepted, with that town's ranges in the town above. A line that's
+- **The files are taken as they arrive,** and not all damage shows. An older guide that doesn't count
+  its towns can lose a `C` line and be accepted, with that town's ranges in the town above. A line that's
   cut in its last name is read with what's left, and an `M` line that has lost its town stays in the sender's.
 - **The run has to finish.** That it does, without a crash, is only tested.
 
@@ -188,11 +189,11 @@ every rule below:
   up there.
 - The batch is its town's next, its trailer has its number and counts its changes, and the new guide
   has that number.
-- The new guide begins with a `G` record that counts its ranges. If the old one had a count, it was true.
+- The new guide begins with a `G` record that counts its ranges and its towns. Any count in the old one was true.
 
 **The exact result.**
 - A guide is refused if, and only if, a line doesn't fit its columns or is out of place, a town or a zone is
-  listed twice, its `G` record's count is wrong, an address has two zones or a zone has no center.
+  listed twice, a count in its `G` record is wrong, an address has two zones or a zone has no center.
 - Nothing is added or dropped in reading a guide's zones, towns and addresses, or a batch's changes.
 - A batch is accepted if, and only if, it has none of the faults in the table of rejections.
 - A renamed street takes the name on its own `N` line, and no other street's name changes.
@@ -226,7 +227,7 @@ exit code 101, and save nothing.
   from the lists above. That spellings which the first release took for one street still are one is
   tested on every name that four of 19 awkward words can make. That the check on names never fails is
   tested on those too, on random punctuation, and on each direction, title and type.
-- That a new guide which loses its end, at any byte, and a range with it, yields no other guide. The
+- That a new guide which loses its end, at any byte, and a town or a range with it, yields no other guide. The
   proofs cover only a loss that leaves the `G` line whole. NOTES.md says what can get by without it.
 - Which new names look like a range, and which directions touch another word. It's proved that a line
   is refused once one is found on it.

@@ -249,7 +249,7 @@ fn parse_record(source: columns.Line) -> Record {
   claim if succeeds {
     result.entry() == entry
   } else {
-    entry is :damaged | :count(_) | :town(_, _) | :range(_)
+    entry is :damaged | :count(_, _) | :town(_, _) | :range(_)
   }
 
   line = source.number

@@ -18,6 +18,7 @@ pub table Field | width: Size | label: Str {
   batch         | 6           | "batch number"
   count         | 6           | "count"
   range_count   | 9           | "number of ranges"
+  town_count    | 9           | "number of towns"
 }
 
 // The field's columns, with the blank before them.
@@ -43,10 +44,10 @@ pub spec fn Field.is_filled_by(self, bytes: [u8]) -> Bool {
   bytes.size == 1 + @width and bytes[0] == ' ' and layout.is_printable(bytes)
 }
 
-pub fn count_line(ranges: Size) -> Text {
-  claim layout.spells(result, :count(ranges))
+pub fn count_line(ranges: Size, towns: Size) -> Text {
+  claim layout.spells(result, :count(ranges, towns))
 
-  "G{Field.range_count.with_number(ranges)}"
+  "G{Field.range_count.with_number(ranges)}{Field.town_count.with_number(towns)}"
 }
 
 pub fn zone_line(zone: Zone, center: Text) -> Text {
@@ -155,6 +156,11 @@ pub fn Fields.number(edit self, field: Field) -> Size {
   }
 
   fail Fault(:bad_number, "the {field.label} should be digits that end at column {@used}")
+}
+
+// For a record's last field, which is none if the line ends before its first column.
+pub fn Fields.optional_number(edit self, field: Field) -> Size? {
+  if @line.size < @used + 2 { none } else { @number(field) }
 }
 
 pub fn Fields.name(edit self, field: Field) -> Text {

@@ -4,7 +4,7 @@ part proofs/guide_reading, proofs/guide_writing
 import ./addresses { Address, Range, Zone, routes }
 import ./columns
 import ./faults { Fault }
-import ./layout { Entry, range_count, ranges_of, town_after }
+import ./layout { Entry, range_count, ranges_of, town_after, town_count }
 import ./routing { Routing, gives_one_zone_each }
 import ./writer { Writer }
 
@@ -50,11 +50,15 @@ pub spec fn is_flawless(entries: [Entry]) -> Bool {
 }
 
 pub spec fn is_miscounted(entries: [Entry]) -> Bool {
-  entries.first() is some(:count(stated)) and stated != range_count(entries)
+  entries.first() is some(:count(ranges, towns))
+    and (ranges != range_count(entries)
+      or (towns is some(stated) and stated != town_count(entries)))
 }
 
-pub spec fn begins_with_its_count(entries: [Entry]) -> Bool {
-  entries.first() is some(:count(stated)) and stated == range_count(entries)
+pub spec fn begins_with_its_counts(entries: [Entry]) -> Bool {
+  entries.first() is some(:count(ranges, some(towns)))
+    and ranges == range_count(entries)
+    and towns == town_count(entries)
 }
 
 pub spec fn is_in_order(entries: [Entry]) -> Bool {
@@ -67,7 +71,7 @@ pub spec fn is_in_order(entries: [Entry]) -> Bool {
 // town. It has no other lines.
 pub spec fn may_follow(entry: Entry, earlier: [Entry]) -> Bool {
   match entry {
-    :count(_) => earlier.size == 0
+    :count(_, _) => earlier.size == 0
     :zone(zone, _) => every each in earlier { not (each is :zone(other, _) and other == zone) }
     :town(name, _) => every each in earlier { not (each is :town(other, _) and other == name) }
     :range(_) => town_after(earlier) is not none
@@ -104,7 +108,9 @@ pub fn parse(file: [u8]) -> Guide {
 }
 
 type DraftTown { last_batch: BatchNumber, ranges: List<Range> = [], lines: List<Size> = [] }
-type StatedCount { line: Size, ranges: Size }
+
+// An older guide's G record doesn't count its towns.
+type StatedCount { line: Size, ranges: Size, towns: Size? }
 
 type Draft {
   stated: StatedCount? = none,  // A guide needn't have a G record.
@@ -120,12 +126,14 @@ fn Draft.add(edit self, line: columns.Line, is_first: Bool) {
 
   match line.letter() {
     'G' => {
-      ranges = line.parse((edit fields) => fields.number(:range_count))
+      (ranges, towns) = line.parse(
+        (edit fields) => (fields.number(:range_count), fields.optional_number(:town_count))
+      )
       if not is_first {
         fail Fault(:misplaced, "a G record has to be the guide's first")
       }
 
-      @stated = StatedCount { line: line.number, ranges }
+      @stated = StatedCount { line: line.number, ranges, towns }
     }
     'Z' => {
       (zone, center) = line.parse((edit fields) => (fields.number(:zone), fields.name(:center)))
@@ -196,26 +204,34 @@ fn Draft.into_guide(take self) -> Guide {
     towns[name] = Town { last_batch: town.last_batch, routing: checked }
   }
 
-  if @stated is some(stated) and stated.ranges != @range_count {
-    message = "the guide should have {stated.ranges} ranges, but has {@range_count}"
-    flaws.push(Flaw { line: stated.line, message })
+  if @stated is some(stated) {
+    flaws += miscount(stated.line, "range", stated.ranges, @range_count)
+    flaws += miscount(stated.line, "town", stated.towns, @towns.size)
   }
 
   if not flaws.is_empty() { fail BadGuide { flaws: flaws.sorted_by(flaw => flaw.line) } }
   Guide { centers: @centers, towns }
 }
 
+fn miscount(line: Size, noun: Str, stated: Size?, found: Size) -> List<Flaw> {
+  expected = stated else return []
+  if expected == found { return [] }
+  plural = if expected == 1 { "" } else { "s" }
+  [Flaw { line, message: "the guide should have {expected} {noun}{plural}, but has {found}" }]
+}
+
 // Zones and towns keep their order, and each town's ranges are sorted.
 pub fn Guide.file(self) -> Text {
   claim is_in_order(layout.entries_in(result)) and @is_stated_by(layout.entries_in(result))
-  claim begins_with_its_count(layout.entries_in(result))
+  claim begins_with_its_counts(layout.entries_in(result))
 
   total = @towns.map((_, town) => town.routing.ranges.size).sum()
-  var file = write_opening(total, @centers)
+  var file = write_opening(total, @towns.size, @centers)
   for name, town in @towns {
     invariant @is_begun_by(file.entries(), _rest)
-    invariant file.entries().first() == Entry.count(total)
+    invariant file.entries().first() == Entry.count(total, @towns.size)
     invariant range_count(file.entries()) + ranges_in(_rest) == total
+    invariant town_count(file.entries()) + _rest.size() == @towns.size
 
     add_town(edit file, name, town)
   }
@@ -223,11 +239,11 @@ pub fn Guide.file(self) -> Text {
   file.into_text()
 }
 
-fn write_opening(total: Size, centers: Map<Zone, Text>) -> Writer {
-  claim is_opening(result.entries(), total) and has_just_centers(result.entries(), centers)
+fn write_opening(ranges: Size, towns: Size, centers: Map<Zone, Text>) -> Writer {
+  claim is_opening(result.entries(), ranges, towns) and has_just_centers(result.entries(), centers)
 
   var file = Writer()
-  file.add_count(total)
+  file.add_count(ranges, towns)
   for zone, center in centers {
     invariant every done, name in centers {
       _rest.has(done) or file.entries().has(:zone(done, name))

@@ -5,15 +5,15 @@ fn flaws_of(rows: [Text]) -> List<Text> {
   []
 }
 
-test "a guide in standard form is written as it was read, with a count if it had none" {
-  written = "G 000000004\n" + sample_guide()
-  expect parse(each(sample_guide(), written)).file() == written
+test "a guide in standard form is written as it was read, with any count that it lacked" {
+  written = "G 000000004 000000002\n" + sample_guide()
+  expect parse(each(sample_guide(), "G 000000004\n" + sample_guide(), written)).file() == written
 }
 
 test "any other guide is standardized and sorted" {
   given = fixed(["C|Ashby|0", "R|Oak Avenue|0|100|O|1", "R|elm street|1|9|B|1", "Z|1|City"])
   expect parse(given).file()
-    == fixed(["G|2", "Z|1|CITY", "C|ASHBY|0", "R|ELM ST|1|9|B|1", "R|OAK AVE|1|99|O|1"])
+    == fixed(["G|2|1", "Z|1|CITY", "C|ASHBY|0", "R|ELM ST|1|9|B|1", "R|OAK AVE|1|99|O|1"])
 }
 
 test "each damaged line is named" {
@@ -33,7 +33,7 @@ test "a guide can't have an address in two zones, or a zone with no center" {
 
 test "fields that are full, and towns with no ranges, are written as they were read" {
   given = fixed([
-    "G|3",
+    "G|3|3",
     "Z|99999|{"C".repeat(40)}",
     "Z|0|C",
     "C|EMPTY|0",
@@ -52,10 +52,23 @@ test "the count is of every town's range lines, even one that repeats another" {
     "Z|1|A", "C|ASHBY|0", "R|ELM ST|1|9|B|1", "R|ELM ST|1|9|B|1", "C|BROOK|0", "R|OAK ST|1|9|B|1",
   ]
   expect flaws_of(["G|3"] + rows).is_empty()
-  expect parse(fixed(["G|3"] + rows)).file().starts_with("G 000000002\n")
+  expect parse(fixed(["G|3"] + rows)).file().starts_with("G 000000002 000000002\n")
 
-  wrong = each(0, 1, 2, 4, 999_999_999)
+  wrong = each(0, 2, 4, 999_999_999)
   expect flaws_of(["G|{wrong}"] + rows) == ["1: the guide should have {wrong} ranges, but has 3"]
+  expect flaws_of(["G|1"] + rows) == ["1: the guide should have 1 range, but has 3"]
+}
+
+test "the towns are counted too, with or without ranges, and each wrong count is reported" {
+  rows: List<Text> = ["Z|1|A", "C|ASHBY|0", "R|ELM ST|1|9|B|1", "C|BROOK|0"]
+  expect flaws_of(["G|1|2"] + rows).is_empty()
+  expect flaws_of(["G|2|1"] + rows) == [
+    "1: the guide should have 2 ranges, but has 1",
+    "1: the guide should have 1 town, but has 2",
+  ]
+
+  wrong = each(0, 3, 999_999_999)
+  expect flaws_of(["G|1|{wrong}"] + rows) == ["1: the guide should have {wrong} towns, but has 2"]
 }
 
 test "a wrong count is reported along with clashes, but not with a damaged line" {
@@ -74,6 +87,15 @@ test "the count is read like any other number" {
   expect flaws_of(["G 0000000000"]) == ["1: the record should end at column 11"]
 }
 
+test "so is the count of towns, unless its columns are blank" {
+  expect flaws_of(["G|0|{each("        1", "         ")}", "C|ASHBY|0"]).is_empty()
+  expect flaws_of(["G 000000000 {each("0", "00000000", "-00000000", "0        ")}"])
+    == ["1: the number of towns should be digits that end at column 21"]
+  expect flaws_of(["G 0000000000000000000"])
+    == ["1: column 12, before the number of towns, should be blank"]
+  expect flaws_of(["G 000000000 0000000000"]) == ["1: the record should end at column 21"]
+}
+
 test "a count has to be the first record" {
   expect flaws_of([each("Z|1|A", "C|ASHBY|0", "G|0"), "G|0"])
     == ["2: a G record has to be the guide's first"]
@@ -81,7 +103,7 @@ test "a count has to be the first record" {
 
 test "a town or a center may have a direction that touches another word" {
   expect parse(fixed(["Z|1|N.W.County", "C|S.E.Ashby|0"])).file()
-    == fixed(["G|0", "Z|1|N W COUNTY", "C|S E ASHBY|0"])
+    == fixed(["G|0|1", "Z|1|N W COUNTY", "C|S E ASHBY|0"])
 }
 
 // The program's own guide for three towns, which have these numbers of ranges.

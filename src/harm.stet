@@ -43,7 +43,7 @@ pub proof fn none_is_done(
 
 // The batch is whole and is its town's next, the new guide gives no address two zones or a zone
 // with no center, no zone's center changes, every address of the old one is safe, every moved house
-// arrives, and the new one counts its ranges. If the old one did too, it had lost none.
+// arrives, and the new one counts its ranges and its towns. Any count in the old one was true.
 pub spec fn is_avoided(before: [Entry], lines: [Entry], after: [Entry]) -> Bool {
   batch.is_whole(lines)
     and takes_its_turn(before, lines, after)
@@ -52,7 +52,7 @@ pub spec fn is_avoided(before: [Entry], lines: [Entry], after: [Entry]) -> Bool 
     and keeps_addresses_safe(before, lines, after)
     and moves_houses_safely(before, lines, after)
     and not guide.is_miscounted(before)
-    and guide.begins_with_its_count(after)
+    and guide.begins_with_its_counts(after)
 }
 
 pub spec fn takes_its_turn(before: [Entry], lines: [Entry], after: [Entry]) -> Bool {

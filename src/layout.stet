@@ -116,7 +116,7 @@ spec fn move_in(line: [u8]) -> Entry? {
 
 // What one line of either file says.
 pub type Entry =
-  | count(ranges: Int)
+  | count(ranges: Int, towns: Int?)
   | zone(Zone, center: Text)
   | town(Text, last_batch: Int)
   | range(Range)
@@ -145,7 +145,8 @@ pub spec fn spells(line: [u8], entry: Entry) -> Bool { is_trim(line) and entry_i
 spec fn intact_entry_in(line: [u8]) -> Entry? {
   if not is_printable(line) { return none }
   match try line.first() {
-    'G' if line.size <= 11 => Entry.count(try number_at(line, 3, 11))
+    'G' if line.size <= 11 => Entry.count(try number_at(line, 3, 11), none)
+    'G' if line.size <= 21 => Entry.count(try number_at(line, 3, 11), try number_at(line, 13, 21))
     'Z' if line.size <= 48 => Entry.zone(try number_at(line, 3, 7), try name_at(line, 9, 48))
     'C' if line.size <= 37 => Entry.town(try name_at(line, 3, 30), try number_at(line, 32, 37))
     'R' if line.size <= 72 => Entry.range(try range_in(line))
@@ -161,6 +162,8 @@ spec fn intact_entry_in(line: [u8]) -> Entry? {
 }
 
 pub spec fn range_count(entries: [Entry]) -> Int { entries.count(entry => entry is :range(_)) }
+
+pub spec fn town_count(entries: [Entry]) -> Int { entries.count(entry => entry is :town(_, _)) }
 
 // The town that a range would belong to, if it came after these lines.
 pub spec fn town_after(entries: [Entry]) -> Text? {

@@ -175,7 +175,7 @@ test "streets that only look alike can be in different zones" with scenarios {
     expect run_command("guide batch out")
       == CommandResult { stdout: "accepted: wrote guide.txt and account.txt\n" }
     expect read_file("out/guide.txt")
-      == fixed(["G|9"]) + ashby_guide(7, [
+      == fixed(["G|9|1"]) + ashby_guide(7, [
         "R|1ST ST|1|99|B|1",
         "R|AVENUE U S|1|99|B|2",
         "R|AVENUE US|1|99|B|1",
@@ -251,7 +251,7 @@ test "a guide's count follows its ranges from batch to batch" with scenarios {
     write_file("next", fixed(["H|Brook|1", "X|Mill Road|1|99|B|2", "T|1|1"]))
     expect run_command("out/guide.txt next out2").exit_code == 0
     expect read_file("out2/guide.txt")
-      == fixed(["G|3"]) + ashby_guide(7, [
+      == fixed(["G|3|2"]) + ashby_guide(7, [
         "R|ELM ST|1|40|B|1",
         "R|ELM ST|60|99|B|1",
         "R|OAK ST|1|99|O|2",

@@ -8,6 +8,7 @@ pub fn fixed(rows: [Text]) -> Text {
 fn line_of(fields: [Str]) -> Text {
   match fields {
     ["G", count] => "G {digits(count, 9)}"
+    ["G", ranges, towns] => "G {digits(ranges, 9)} {digits(towns, 9)}"
     ["Z", zone, center] => "Z {digits(zone, 5)} {center}"
     ["T", number, count] => "T {digits(number, 6)} {digits(count, 6)}"
     ["N", from, to] => "N {from.pad_end(48)} {to}"
@@ -24,7 +25,9 @@ fn digits(number: Str, width: Size) -> Text { number.pad_start(width, '0') }
 
 // The guide with the G record that the program would give it.
 pub fn counted(guide: Str) -> Text {
-  fixed(["G|{guide.lines().count(line => line.starts_with("R"))}"]) + guide
+  ranges = guide.lines().count(line => line.starts_with("R"))
+  towns = guide.lines().count(line => line.starts_with("C"))
+  fixed(["G|{ranges}|{towns}"]) + guide
 }
 
 pub fn sample_guide() -> Text {

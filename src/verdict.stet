@@ -34,7 +34,7 @@ pub spec fn Accepted.answer(self, current: Guide, changes: batch.Batch) -> Bool 
   any updated: Guide {
     update.is_applied(current, changes, updated)
       and guide.is_in_order(entries_in(@guide))
-      and guide.begins_with_its_count(entries_in(@guide))
+      and guide.begins_with_its_counts(entries_in(@guide))
       and updated.is_stated_by(entries_in(@guide))
       and accounts_for(@account, current, changes, updated)
   }

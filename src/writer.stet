@@ -19,10 +19,10 @@ pub fn Writer.new() -> Writer {
 
 pub spec fn Writer.entries(self) -> List<Entry> { layout.entries_in(@text) }
 
-pub fn Writer.add_count(edit self, ranges: Size) {
-  claim @entries() == (old self).entries() + [Entry.count(ranges)]
+pub fn Writer.add_count(edit self, ranges: Size, towns: Size) {
+  claim @entries() == (old self).entries() + [Entry.count(ranges, towns)]
 
-  @add_line(columns.count_line(ranges))
+  @add_line(columns.count_line(ranges, towns))
 }
 
 pub fn Writer.add_zone(edit self, zone: Zone, center: Text) {

@@ -23,7 +23,7 @@ BEGIN {
 }'
 
 "$PROGRAM" guide batch accepted
-test "$(head -n 1 accepted/guide.txt)" = 'G 000500000'
+test "$(head -n 1 accepted/guide.txt)" = 'G 000500000 000000001'
 test "$(grep -c '^R LONG RD .* B 00002$' accepted/guide.txt)" = 250000
 test "$(grep -c '^R NEW.* B 00001$' accepted/guide.txt)" = 250000
 grep -qx 'Change answering center: 1,000,000 addresses' accepted/account.txt
@@ -51,7 +51,7 @@ BEGIN {
 }'
 
 "$PROGRAM" guide moves moved
-test "$(head -n 1 moved/guide.txt)" = 'G 000500000'
+test "$(head -n 1 moved/guide.txt)" = 'G 000500000 000050001'
 grep -qx 'Change address only: 26,000,000 addresses' moved/account.txt
 
 # With one new number for them all, every move is at fault.

@@ -1,4 +1,4 @@
-G 000000006
+G 000000006 000000001
 Z 00001 CITY POLICE
 Z 00002 COUNTY SHERIFF
 C ASHBY                        000007

@@ -1,4 +1,4 @@
-G 000000004
+G 000000004 000000002
 Z 00001 CITY POLICE
 Z 00002 COUNTY SHERIFF
 C ASHBY                        000006

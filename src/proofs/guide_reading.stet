@@ -2,8 +2,13 @@
 part of guide
 
 spec fn Draft.is_stated_by(self, entries: [Entry]) -> Bool {
-  @stated?.ranges == (if entries.first() is some(:count(ranges)) { some(ranges) } else { none })
+  (if entries.first() is some(:count(ranges, towns)) {
+    @states(ranges, towns)
+  } else {
+    @stated is none
+  })
     and @range_count == range_count(entries)
+    and @towns.size == town_count(entries)
     and has_just_centers(entries, @centers)
     and town_after(entries) == @last_town()
     and (every name, town in @towns {
@@ -17,13 +22,18 @@ spec fn Draft.is_stated_by(self, entries: [Entry]) -> Bool {
 
 spec fn Draft.last_town(self) -> Text? { @towns.entry_list().last()?.key }
 
+spec fn Draft.states(self, ranges: Int, towns: Int?) -> Bool {
+  @stated is some(stated) and stated.ranges == ranges and stated.towns == towns
+}
+
 spec fn Draft.is_miscounted(self) -> Bool {
-  @stated is some(stated) and stated.ranges != @range_count
+  @stated is some(stated)
+    and (stated.ranges != @range_count or (stated.towns is some(towns) and towns != @towns.size))
 }
 
 spec fn Draft.has_room_for(self, entry: Entry, is_first: Bool) -> Bool {
   match entry {
-    :count(_) => is_first
+    :count(_, _) => is_first
     :zone(zone, _) => not @centers.has(zone)
     :town(name, _) => not @towns.has(name)
     :range(_) => @last_town() is not none
@@ -33,10 +43,11 @@ spec fn Draft.has_room_for(self, entry: Entry, is_first: Bool) -> Bool {
 
 // Whether this is the earlier draft with one more line in it.
 spec fn Draft.extends(self, earlier: Draft, entry: Entry) -> Bool {
-  if entry is not :count(_) and @stated != earlier.stated { return false }
+  if entry is not :count(_, _) and @stated != earlier.stated { return false }
   if @range_count != earlier.range_count + range_count([entry]) { return false }
+  if @towns.size != earlier.towns.size + town_count([entry]) { return false }
   match entry {
-    :count(ranges) => @stated?.ranges == ranges
+    :count(ranges, towns) => @states(ranges, towns)
       and identical(@centers, earlier.centers)
       and identical(@towns, earlier.towns)
     :zone(zone, center) => identical(@towns, earlier.towns)

@@ -1,12 +1,14 @@
 // Why a file that's written a town at a time ends up with just what the guide holds.
 part of guide
 
-spec fn is_opening(entries: [Entry], total: Int) -> Bool {
+spec fn is_opening(entries: [Entry], ranges: Int, towns: Int) -> Bool {
   is_in_order(entries)
-    and entries.first() is some(:count(stated))
-    and stated == total
-    and (every entry in entries { entry is :count(_) | :zone(_, _) })
+    and entries.first() is some(:count(stated_ranges, stated_towns))
+    and stated_ranges == ranges
+    and stated_towns == towns
+    and (every entry in entries { entry is :count(_, _) | :zone(_, _) })
     and range_count(entries) == 0
+    and town_count(entries) == 0
     and every name: Text { ranges_of(entries, name).size == 0 }
 }
 
@@ -41,6 +43,7 @@ spec fn adds_town(earlier: [Entry], entries: [Entry], name: Text, town: Town) ->
     and entries.has(heading)
     and (earlier.size == 0 or entries.first() == earlier.first())
     and range_count(entries) == range_count(earlier) + town.routing.ranges.size
+    and town_count(entries) == town_count(earlier) + 1
     and (every entry in earlier { entries.has(entry) })
     and (every entry in entries { entry is :range(_) or entry == heading or earlier.has(entry) })
     and (if ranges_of(earlier, name).size == 0 {

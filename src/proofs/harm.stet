@@ -18,7 +18,7 @@ spec fn Run.is_as_claimed(self) -> Bool {
     and update.is_sound(@current, @changes)
     and update.is_applied(@current, @changes, @updated)
     and guide.is_in_order(@after)
-    and guide.begins_with_its_count(@after)
+    and guide.begins_with_its_counts(@after)
     and @updated.is_stated_by(@after)
     and every entry in @after {
       if entry is :range(range) { layout.has_a_house(range.block) }

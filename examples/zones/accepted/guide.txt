@@ -1,4 +1,4 @@
-G 000000006
+G 000000006 000000002
 Z 00001 CITY POLICE
 Z 00002 COUNTY SHERIFF
 Z 00007 LAKE FIRE DISPATCH
