@@ -604,3 +604,77 @@ test "a town can't reroute another's houses by giving their zone a new center" w
     expect send("Ashby", 7, ["Z|2|Lake Fire Dispatch"]) == ["E39 0000002"]
   })
 }
+
+fn with_ashby(ranges: [Text], scene: fn()) {
+  scenarios.run(main, autostart: false, files: [("guide", counted(ashby_guide(6, ranges)))], scene)
+}
+
+test "a renaming can't put two houses at one address, even in one zone" with scenarios {
+  with_ashby(["R|ELM ST|1|9|B|1", "R|OAK ST|1|9|B|1"], () => {
+    expect send("Ashby", 7, ["N|OAK ST|ELM ST"]) == ["E42 0000002"]
+  })
+}
+
+test "renamings onto deleted and renamed houses are each rejected" with scenarios {
+  ranges: List<Text> = [
+    "R|ASH LN|1|9|B|1",
+    "R|ASH LN|21|29|B|1",
+    "R|BIRCH LN|9|25|O|1",
+    "R|ELM ST|1|9|B|1",
+    "R|OAK ST|1|9|B|2",
+  ]
+  with_ashby(ranges, () => {
+    expect send("Ashby", 7, [
+      "D|ELM ST|1|9|B|1",
+      "N|OAK ST|ELM ST",
+      "N|ASH LN|KING RD",
+      "N|BIRCH LN|KING RD",
+    ]) == ["E42 0000003", "E42 0000004", "E42 0000005"]
+  })
+}
+
+test "a renaming shares the blame with a move, but not with one that changes no name"
+    with scenarios {
+  with_ashby(
+    ["R|ASH LN|1|9|B|1", "R|ELM ST|1|9|B|1", "R|MILL RD|1|9|B|1", "R|OAK ST|1|9|B|1"],
+    () => {
+      expect send("Ashby", 7, [
+        "M|MILL RD|1|9|B|1|KING RD|9|1|",
+        "N|ASH LN|KING RD",
+        "N|ELM ST|ELM ST",
+        "N|OAK ST|ELM ST",
+      ]) == ["E42 0000002", "E42 0000003", "E42 0000005"]
+    },
+  )
+}
+
+test "streets still swap names, and merge where no houses meet" with scenarios {
+  ranges: List<Text> = [
+    "R|ASH LN|1|9|B|1",
+    "R|BIRCH LN|1|9|B|2",
+    "R|ELM ST|1|9|O|1",
+    "R|MILL RD|1|9|B|1",
+    "R|O'BRIEN RD|1|99|B|1",
+    "R|OAK ST|2|10|E|2",
+    "R|OBRIEN RD|91|120|B|1",
+  ]
+  with_ashby(ranges, () => {
+    expect send("Ashby", 7, [
+      "N|ASH LN|BIRCH LN",
+      "N|BIRCH LN|ASH LN",
+      "N|OAK ST|ELM ST",
+      "X|OBRIEN RD|91|99|B|1",
+      "N|OBRIEN RD|O'BRIEN RD",
+      "N|MILL RD|29.5 Rd",
+    ]) == []
+    expect read_file("out/guide.txt") == counted(ashby_guide(7, [
+      "R|29 5 RD|1|9|B|1",
+      "R|ASH LN|1|9|B|2",
+      "R|BIRCH LN|1|9|B|1",
+      "R|ELM ST|1|9|O|1",
+      "R|ELM ST|2|10|E|2",
+      "R|O'BRIEN RD|1|99|B|1",
+      "R|O'BRIEN RD|100|120|B|1",
+    ]))
+  })
+}
