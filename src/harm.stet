@@ -43,7 +43,8 @@ pub proof fn none_is_done(
 
 // The batch is whole and is its town's next, the new guide gives no address two zones or a zone
 // with no center, no zone's center changes, every address of the old one is safe, every moved house
-// arrives, and the new one counts its ranges and its towns. Any count in the old one was true.
+// arrives, no two houses come to share an address, and the new guide counts its ranges and its
+// towns. Any count in the old one was true.
 pub spec fn is_avoided(before: [Entry], lines: [Entry], after: [Entry]) -> Bool {
   batch.is_whole(lines)
     and takes_its_turn(before, lines, after)
@@ -51,6 +52,7 @@ pub spec fn is_avoided(before: [Entry], lines: [Entry], after: [Entry]) -> Bool 
     and keeps_centers_true(before, lines, after)
     and keeps_addresses_safe(before, lines, after)
     and moves_houses_safely(before, lines, after)
+    and keeps_houses_apart(before, lines)
     and not guide.is_miscounted(before)
     and guide.begins_with_its_counts(after)
 }
@@ -156,6 +158,22 @@ pub spec fn are_paired(before: [Entry], lines: [Entry], was: House, now: House) 
   }
 }
 
+// No two houses of the old guide end up at one address, whichever lines take them there.
+pub spec fn keeps_houses_apart(before: [Entry], lines: [Entry]) -> Bool {
+  every now: House {
+    every a: House {
+      every b: House {
+        if occupies(before, lines, a, now) and occupies(before, lines, b, now) { a == b }
+      }
+    }
+  }
+}
+
+pub spec fn occupies(before: [Entry], lines: [Entry], was: House, now: House) -> Bool {
+  covers(ranges_of(before, was.town), was.address) and ends_up(lines, was, now)
+}
+
+// A retired house ends up nowhere.
 pub spec fn ends_up(lines: [Entry], was: House, now: House) -> Bool {
   if not is_sender(lines, was.town) { return now == was }
   if is_moved(lines, was.address) {

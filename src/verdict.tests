@@ -117,6 +117,12 @@ fn model(
     if step is :move(span, _, _) and span.houses().any(house => occupants[moved[house]] > 1) {
       sharing.push(at + 2)
     }
+
+    if step is :rename(from, to) and from != to {
+      on_street = before.keys().filter(house => house.town == sender and house.street == from)
+      staying = on_street.filter(house => not retired.has(house) and not moved.has(house))
+      if staying.any(house => occupants[renamed(house, names)] > 1) { sharing.push(at + 2) }
+    }
   }
 
   if not sharing.is_empty() { return :rejected(sharing) }
