@@ -25,6 +25,7 @@ None.
 15. The account gives every moved house's true old and new address and center, if any of them changed.
 16. Every zone that a new guide's ranges use is listed in it exactly once.
 17. The account names every zone that is new to the guide as new, with its true center, and no other.
+18. No two houses of the old guide end up at one address, unless one is retired.
 
 ## Other rules
 - The columns and the rejection codes are this program's own. There's no other layout to match.
@@ -65,6 +66,9 @@ None.
   with the deletions and arrive with the insertions. The receiving town's batch number doesn't change.
 - A moved house may take a retired or an emptied address, and an insertion may overlap it in the same zone.
   Any other house of the old guide that would be at that address is E42, at each `M` line at fault.
+- An `N` line renames only the houses that aren't moved or retired, and none if the standard name stays as it
+  was. If one of those would meet another house, that's E42 and not E40, whatever their zones. An insertion
+  may overlap them in the same zone.
 - An `M` line's new town is the sender's own if it names the sender, or is blank once it's standardized, as
   a lone period is.
 - E37 goes by the last house and not by the range's end, so 90-100 odd may move to 999991.

@@ -45,8 +45,11 @@ checked for lost lines.** One whose `G` record leaves columns 13-21 blank is che
 
 The order of the changes doesn't matter. Deletions and retirements are made first, and use the old
 street names. They may take part of a range, or span several. Then all the renamings happen at once,
-so streets can swap names or merge. Insertions come last, and use the new names. Moved houses leave
-with the deletions and arrive with the insertions, so no `N` line renames them.
+so streets can swap names, or merge where no house numbers meet. Insertions come last, and use the new names.
+Moved houses leave with the deletions and arrive with the insertions, so no `N` line renames them.
+
+To merge two spellings of one street, retire the duplicates with `X` lines. A `D` line won't do, since its
+houses still count, under their street's new name.
 
 ## Moves
 An `M` line gives houses a new street, new numbers, another town or all three, and needs no `X` or `I`.
@@ -163,7 +166,7 @@ not every clash among them is listed.
 | E39 | A `Z` line's zone is on an earlier `Z` line, or has another center in the guide. |
 | E40 | An address would have two zones. |
 | E41 | An address would lose coverage without being retired. |
-| E42 | A moved house would share its address with another house of the old guide that isn't retired, even in the same zone. Every `M` line at fault is listed once, in a stage between E30's and E40's. |
+| E42 | A moved or renamed house would share its address with another house of the old guide that isn't retired, in any zone. Every `M` or `N` line at fault is listed once, in a stage between E30's and E40's. |
 
 ## What's proved
 The proofs run from the bytes that are read to the text that's handed over to be saved. What a file's

@@ -44,6 +44,8 @@ pub fn Batch.new_name(self, street: Str) -> Text {
   if @renamings.get(street) is some(renaming) { renaming.to } else { street }
 }
 
+pub fn Batch.new_names(self) -> Set<Text> { Set.of(@renamings.map((_, renaming) => renaming.to)) }
+
 pub fn Batch.renamed(self, block: Block) -> Block {
   // A renaming neither drops a house nor adds one.
   claim every address: Address {

@@ -106,7 +106,7 @@ fn bad_insertions(current: Guide, changes: Batch) -> List<Rejection> {
     == every insertion in changes.insertions { may_insert(current, changes, insertion) }
 
   zones = known_zones(current, changes)
-  names = new_names(changes)
+  names = changes.new_names()
   var found = List<Rejection>()
   for insertion in changes.insertions {
     found += bad_zone(insertion.line, insertion.range.zone, zones)
@@ -126,7 +126,7 @@ fn bad_destinations(current: Guide, changes: Batch) -> List<Rejection> {
   claim result.is_empty() == every move in changes.moves() { may_arrive(current, changes, move) }
 
   zones = known_zones(current, changes)
-  names = new_names(changes)
+  names = changes.new_names()
   var found = List<Rejection>()
   for move in changes.moves() {
     found += bad_zone(move.line, move.to.zone, zones)
@@ -156,10 +156,6 @@ fn known_zones(current: Guide, changes: Batch) -> Set<Zone> {
 fn bad_zone(line: Size, zone: Zone, known: Set<Zone>) -> List<Rejection> {
   if known.has(zone) { return [] }
   [Rejection(line, :unknown_zone, "zone {zone} has no answering center")]
-}
-
-fn new_names(changes: Batch) -> Set<Text> {
-  Set.of(changes.renamings.map((_, renaming) => renaming.to))
 }
 
 // This would bring the old name back, when the town most likely meant the renamed street.

@@ -1,4 +1,5 @@
-// Checks that no moved house would share its address with another house of the old guide.
+// Checks that no moved or renamed house would share its address with another house of the old
+// guide.
 import ./addresses { Address, Block, Range, covers }
 import ./batch { Batch }
 import ./faults { Rejection }
@@ -7,7 +8,26 @@ import ./index { Index }
 import ./moving { Move }
 
 pub spec fn is_avoided(current: Guide, changes: Batch) -> Bool {
-  every move in changes.moves() { has_room(current, changes, move) }
+  (every move in changes.moves() { has_room(current, changes, move) })
+    and current.towns.get(changes.header.town) is some(sender)
+    and merges_no_houses(sender.routing.ranges, changes)
+}
+
+// Houses that are neither moved nor retired still differ, under their streets' new names.
+pub spec fn merges_no_houses(ranges: [Range], changes: Batch) -> Bool {
+  every a: Address {
+    every b: Address {
+      if stays(ranges, changes, a)
+          and stays(ranges, changes, b)
+          and changes.new_address(a) == changes.new_address(b) {
+        a == b
+      }
+    }
+  }
+}
+
+pub spec fn stays(ranges: [Range], changes: Batch, address: Address) -> Bool {
+  covers(ranges, address) and not changes.vacates(address)
 }
 
 pub spec fn has_room(current: Guide, changes: Batch, move: Move) -> Bool {
@@ -25,9 +45,7 @@ pub spec fn has_resident(current: Guide, changes: Batch, town: Text, address: Ad
   known = current.towns.get(town) else return false
   if town != changes.header.town { return covers(known.routing.ranges, address) }
   any former: Address {
-    covers(known.routing.ranges, former)
-      and not changes.vacates(former)
-      and changes.new_address(former) == address
+    stays(known.routing.ranges, changes, former) and changes.new_address(former) == address
   }
 }
 
@@ -49,7 +67,7 @@ pub fn check(current: Guide, changes: Batch) {
     found += find_shared(moves, staying)
   }
 
-  faults.reject_if_any(found)
+  faults.reject_if_any(found + find_merged(current, changes))
 }
 
 fn residents(current: Guide, changes: Batch, town: Text) -> List<Range> {
@@ -87,7 +105,7 @@ fn find_shared(moves: [Move], staying: [Range]) -> List<Rejection> {
 
     block = arriving.ranges[at].block
     if occupied.overlaps_in(block).first() is some(shared) {
-      by_line[move.line] = rejection(move, shared, "a house that isn't moved or retired")
+      by_line[move.line] = rejection(move.line, move.town, shared, a_resident)
     }
 
     // An overlap's owner doesn't see it in its own pieces, so both moves are blamed here.
@@ -136,10 +154,81 @@ spec fn owns(move: Move, block: Block, arriving: Index, moves: [Move]) -> Bool {
 
 fn blame_once(edit by_line: Map<Size, Rejection>, move: Move, shared: Block, other: Move) {
   if not by_line.has(move.line) {
-    by_line[move.line] = rejection(move, shared, "a house that line {other.line} moves")
+    by_line[move.line] =
+      rejection(move.line, move.town, shared, "a house that line {other.line} moves")
   }
 }
 
-fn rejection(move: Move, shared: Block, other: Str) -> Rejection {
-  Rejection(move.line, :shared_address, "{shared} in {move.town} would be shared with {other}")
+// Gives one rejection for each renaming whose houses meet another street's, or a move's.
+fn find_merged(current: Guide, changes: Batch) -> List<Rejection> {
+  if changes.renamings.is_empty() { return [] }
+  sender = changes.header.town
+
+  // A renamed house can only meet another under one of the new names.
+  names = changes.new_names()
+  ranges = current.towns[sender].routing.ranges
+  staying =
+    changes.left_behind(ranges.filter(range => names.has(changes.new_name(range.block.street))))
+  occupied = Index.of(staying.map(range => Range { ..range, block: changes.renamed(range.block) }))
+  moves = changes.moves().filter(move => move.town == sender)
+  arriving = Index.of(moves.map(move => move.arrival()))
+  var by_line = Map<Size, Rejection>()
+  for at, range in staying {
+    street = range.block.street
+    block = occupied.ranges[at].block
+    for piece in occupied.split(block) {
+      owner = piece.owner else panic("every address of an indexed range has an owner")
+      other = staying[owner].block.street
+      if other != street {
+        blame_renaming(edit by_line, changes, street, piece.block, a_house_on(other, changes))
+        blame_renaming(edit by_line, changes, other, piece.block, a_house_on(street, changes))
+      }
+    }
+
+    for piece in arriving.split(block) {
+      if piece.owner is some(owner) {
+        blame_renaming(
+          edit by_line,
+          changes,
+          street,
+          piece.block,
+          "a house that line {moves[owner].line} moves",
+        )
+      }
+    }
+  }
+
+  by_line.values()
+}
+
+// The N line that gives this street another name, if any does.
+fn renaming_line(street: Text, changes: Batch) -> Size? {
+  renaming = try changes.renamings.get(street)
+  if renaming.to == street { none } else { renaming.line }
+}
+
+fn blame_renaming(
+  edit by_line: Map<Size, Rejection>,
+  changes: Batch,
+  street: Text,
+  shared: Block,
+  other: Str,
+) {
+  if renaming_line(street, changes) is some(line) and not by_line.has(line) {
+    by_line[line] = rejection(line, changes.header.town, shared, other)
+  }
+}
+
+fn a_house_on(street: Text, changes: Batch) -> Text {
+  if renaming_line(street, changes) is some(line) {
+    "a house that line {line} renames"
+  } else {
+    a_resident
+  }
+}
+
+const a_resident = "a house that isn't moved or retired"
+
+fn rejection(line: Size, town: Str, shared: Block, other: Str) -> Rejection {
+  Rejection(line, :shared_address, "{shared} in {town} would be shared with {other}")
 }

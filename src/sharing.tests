@@ -25,7 +25,10 @@ test "nor one that's deleted or renamed, or both" {
   expect rejections_of(["M|OAK AVE|1|9|O|1|ELM ST|1|1|", "D|ELM ST|1|9|B|1"])
     == ["E42 0000002 ELM ST 1-9 odd in ASHBY {resident}"]
   lines: List<Text> = ["M|OAK AVE|1|9|O|1|KING RD|1|1|", "N|ELM ST|KING RD", "D|ELM ST|1|9|B|1"]
-  expect rejections_of(lines[..each(2, 3)]) == ["E42 0000002 KING RD 1-9 odd in ASHBY {resident}"]
+  expect rejections_of(lines[..each(2, 3)]) == [
+    "E42 0000002 KING RD 1-9 odd in ASHBY {resident}",
+    "E42 0000003 KING RD 1-9 odd in ASHBY would be shared with a house that line 2 moves",
+  ]
 }
 
 test "an address is free once its house is retired, moved or renamed" {
@@ -56,4 +59,34 @@ test "every move at fault is named once, however many it meets" {
       "E42 0000003 KING RD 5-7 odd in ASHBY would be shared with a house that line 2 moves",
       "E42 0000004 KING RD 7-9 odd in ASHBY would be shared with a house that line 3 moves",
     ]
+}
+
+test "a renamed house can't join one that's untouched or deleted, or that keeps its name" {
+  others: List<List<Text>> = [
+    [],
+    ["D|ELM ST|1|100|B|1"],
+    ["D|OAK AVE|1|99|O|1"],
+    ["N|ELM ST|Elm Street"],
+  ]
+  expect rejections_of(["N|OAK AVE|ELM ST"] + each(others))
+    == ["E42 0000002 ELM ST 1-99 odd in ASHBY {resident}"]
+}
+
+test "two renamings that bring houses together are each named once" {
+  expect rejections_of(["N|OAK AVE|KING RD", "N|ELM ST|KING RD"]) == [
+    "E42 0000002 KING RD 1-99 odd in ASHBY would be shared with a house that line 3 renames",
+    "E42 0000003 KING RD 1-99 odd in ASHBY would be shared with a house that line 2 renames",
+  ]
+}
+
+test "streets merge once the houses that would meet are retired or moved, on either street" {
+  lines: List<Text> = ["N|OAK AVE|ELM ST", each("X|ELM ST|1|99|O|1", "X|OAK AVE|1|99|O|1")]
+  expect rejections_of(lines) == ["E42 0000002 ELM ST 2-98 even in ASHBY {resident}"]
+  expect rejections_of(
+    lines + [each("M|OAK AVE|2|98|E|2|ELM ST|102|2|", "M|ELM ST|2|98|E|1|ASH ST|2|1|")]
+  ) == []
+}
+
+test "a renamed house doesn't meet those that go to another town" {
+  expect rejections_of(["N|OAK AVE|KING RD", "M|ELM ST|1|9|B|1|KING RD|1|3|Bolton"]) == []
 }

@@ -109,7 +109,7 @@ test "no recognized spelling of a street lets an address have two zones" {
     expect run([listed], ["I|{other}|5|9|O|2"])
       == "E40 0000002 {clash} would be in zone 1 (the guide) and zone 2 (line 2)\n"
     expect run([listed, "R|ASH|5|9|O|2"], ["N|ASH|{other}"])
-      == "E40 0000002 {clash} would be in zone 1 (the guide) and zone 2 (line 2)\n"
+      == "E42 0000002 {clash} in ASHBY would be shared with a house that isn't moved or retired\n"
     expect run([listed, "R|{other}|5|9|O|2"], []) fails guide.BadGuide { .. }
   }
 }

@@ -29,8 +29,11 @@ test "an insertion can't give an address a second zone" {
 }
 
 test "nor can a renaming" {
-  expect outcome(["N|ELM ST|OAK AVE"])
-    == ["E40 0000002 OAK AVE 2-98 even would be in zone 1 (line 2) and zone 2 (the guide)"]
+  expect outcome(["N|ELM ST|OAK AVE"]) == [
+    "E42 0000002 OAK AVE 1-99 odd in ASHBY would be shared with a house that isn't moved or retired",
+  ]
+  expect outcome(["N|ELM ST|KING RD", "I|KING RD|2|98|E|2"])
+    == ["E40 0000003 KING RD 2-98 even would be in zone 1 (line 2) and zone 2 (line 3)"]
 }
 
 test "two zones of one center are still two zones" {
