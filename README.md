@@ -185,6 +185,8 @@ every rule below:
   those give. So no zone's center changes.
 - Every house of the old guide still has a zone, unless its own town retires it with an `X` line. It has the
   same zone, unless its own town names it on a `D`, an `X` or an `M` line.
+- No two houses of the old guide end up at one address, by any mix of renamings and moves, unless one is
+  retired.
 - Another town's houses keep their street names, numbers and zones.
 - A range holds just the houses between its ends, on its own side or sides.
 - Every house on an `M` line was in that line's old zone, and is in its new zone at the town, street and
@@ -235,7 +237,7 @@ exit code 101, and save nothing.
 - Which new names look like a range, and which directions touch another word. It's proved that a line
   is refused once one is found on it.
 - Which code, line number and words a rejection has, and what's said of a flawed guide. That includes
-  giving E42 to every `M` line at fault, and E39 to every such `Z` line.
+  giving E42 to every `M` or `N` line at fault, and E39 to every such `Z` line.
 - The words of the account's headings, and of `odd`, `even` and `both` on its lines.
 - The order of the lines in the new guide, its zones included, and under each heading of the account, and
   that neither lists an address twice.

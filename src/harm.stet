@@ -38,6 +38,7 @@ pub proof fn none_is_done(
     every_center_is_true(run)
     every_address_is_safe(run)
     every_move_is_safe(run)
+    houses_stay_apart(run)
   }
 }
 

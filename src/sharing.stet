@@ -1,5 +1,7 @@
 // Checks that no moved or renamed house would share its address with another house of the old
 // guide.
+part proofs/sharing
+
 import ./addresses { Address, Block, Range, covers }
 import ./batch { Batch }
 import ./faults { Rejection }
@@ -50,6 +52,7 @@ pub spec fn has_resident(current: Guide, changes: Batch, town: Text, address: Ad
 }
 
 pub fn check(current: Guide, changes: Batch) {
+  require current.towns.has(changes.header.town)
   claim succeeds == is_avoided(current, changes)
 
   var found = List<Rejection>()
@@ -161,39 +164,87 @@ fn blame_once(edit by_line: Map<Size, Rejection>, move: Move, shared: Block, oth
 
 // Gives one rejection for each renaming whose houses meet another street's, or a move's.
 fn find_merged(current: Guide, changes: Batch) -> List<Rejection> {
+  require current.towns.has(changes.header.town)
+  claim if result.is_empty() {
+    merges_no_houses(current.towns[changes.header.town].routing.ranges, changes)
+  }
+
+  claim if is_avoided(current, changes) { result.is_empty() }
+
   if changes.renamings.is_empty() { return [] }
-  sender = changes.header.town
 
   // A renamed house can only meet another under one of the new names.
   names = changes.new_names()
-  ranges = current.towns[sender].routing.ranges
+  ranges = current.towns[changes.header.town].routing.ranges
   staying =
     changes.left_behind(ranges.filter(range => names.has(changes.new_name(range.block.street))))
-  occupied = Index.of(staying.map(range => Range { ..range, block: changes.renamed(range.block) }))
-  moves = changes.moves().filter(move => move.town == sender)
+  moves = changes.moves().filter(move => move.town == changes.header.town)
+  prove every address: Address {
+    covers(staying, address)
+      == (stays(ranges, changes, address) and names.has(changes.new_name(address.street)))
+  }
+
+  prove are_apart(staying, changes) == merges_no_houses(ranges, changes)
+  prove if is_avoided(current, changes) { are_clear_of(moves, staying, changes) }
+
+  found = meet_moves(staying, moves, changes) + meet_each_other(staying, changes)
+  Map.of(found, each => (each.line, each)).values()
+}
+
+fn meet_moves(staying: [Range], moves: [Move], changes: Batch) -> List<Rejection> {
+  claim if are_clear_of(moves, staying, changes) { result.is_empty() }
+
   arriving = Index.of(moves.map(move => move.arrival()))
+  prove every range in staying {
+    every address: Address {
+      if are_clear_of(moves, staying, changes) and changes.renamed(range.block).has(address) {
+        not covers(arriving.ranges, address)
+      }
+    }
+  } by {
+    former = Address { ..address, street: range.block.street }
+    prove covers(staying, former) and changes.new_address(former) == address
+  }
+
+  staying.filter_map(range => {
+    line = try renaming_line(range.block.street, changes)
+    piece =
+      try arriving.split(changes.renamed(range.block)).first_where(each => each.owner is not none)
+    other = moves[try piece.owner]
+    rejection(line, changes.header.town, piece.block, "a house that line {other.line} moves")
+  })
+}
+
+fn meet_each_other(staying: [Range], changes: Batch) -> List<Rejection> {
+  claim result.is_empty() == are_apart(staying, changes)
+
+  occupied = Index.of(staying.map(range => Range { ..range, block: changes.renamed(range.block) }))
   var by_line = Map<Size, Rejection>()
   for at, range in staying {
-    street = range.block.street
-    block = occupied.ranges[at].block
-    for piece in occupied.split(block) {
-      owner = piece.owner else panic("every address of an indexed range has an owner")
-      other = staying[owner].block.street
-      if other != street {
-        blame_renaming(edit by_line, changes, street, piece.block, a_house_on(other, changes))
-        blame_renaming(edit by_line, changes, other, piece.block, a_house_on(street, changes))
+    invariant if are_apart(staying, changes) { by_line.is_empty() }
+    invariant if by_line.is_empty() {
+      every done in 0..at {
+        comes_from(staying[done].block.street, occupied.ranges[done].block, occupied, staying)
       }
     }
 
-    for piece in arriving.split(block) {
-      if piece.owner is some(owner) {
-        blame_renaming(
-          edit by_line,
-          changes,
-          street,
-          piece.block,
-          "a house that line {moves[owner].line} moves",
-        )
+    street = range.block.street
+    spec was_clear = by_line.is_empty()
+    pieces = occupied.split(occupied.ranges[at].block)
+    for count, piece in pieces {
+      invariant if are_apart(staying, changes) { by_line.is_empty() }
+      invariant if by_line.is_empty() {
+        was_clear
+          and every done in pieces[..count] { comes_from(street, done.block, occupied, staying) }
+      }
+
+      owner = piece.owner else panic("every address of an indexed range has an owner")
+      other = staying[owner].block.street
+      if other != street {
+        prove range.block.has(Address { street, number: piece.block.low })
+        prove staying[owner].block.has(Address { street: other, number: piece.block.low })
+        blame_renaming(edit by_line, changes, street, piece.block, other)
+        blame_renaming(edit by_line, changes, other, piece.block, street)
       }
     }
   }
@@ -212,19 +263,15 @@ fn blame_renaming(
   changes: Batch,
   street: Text,
   shared: Block,
-  other: Str,
+  other: Text,
 ) {
-  if renaming_line(street, changes) is some(line) and not by_line.has(line) {
-    by_line[line] = rejection(line, changes.header.town, shared, other)
-  }
-}
+  claim by_line.is_empty() == (old by_line.is_empty() and changes.new_name(street) == street)
 
-fn a_house_on(street: Text, changes: Batch) -> Text {
-  if renaming_line(street, changes) is some(line) {
-    "a house that line {line} renames"
-  } else {
-    a_resident
-  }
+  line = renaming_line(street, changes) else return
+  if by_line.has(line) { return }
+  house =
+    renaming_line(other, changes).map(its => "a house that line {its} renames") else a_resident
+  by_line[line] = rejection(line, changes.header.town, shared, house)
 }
 
 const a_resident = "a house that isn't moved or retired"

@@ -1,4 +1,4 @@
-// Why each house on an M line ends up at one address, which is its own.
+// Why each house on an M line ends up at one address, and no two houses end up at the same one.
 part of harm
 
 proof fn every_move_is_safe(run: Run) {
@@ -137,4 +137,55 @@ proof fn is_alone(run: Run, move: Move, was: House, now: House, other: House) {
     // The other house would be a resident, and the move meets none.
     prove sharing.has_resident(run.current, run.changes, now.town, now.address)
   }
+}
+
+proof fn houses_stay_apart(run: Run) {
+  require run.is_as_claimed()
+  claim keeps_houses_apart(run.before, run.lines)
+
+  prove every now: House {
+    every a: House {
+      every b: House {
+        if occupies(run.before, run.lines, a, now) and occupies(run.before, run.lines, b, now) {
+          a == b
+        }
+      }
+    }
+  } by {
+    if is_sender(run.lines, a.town) and is_moved(run.lines, a.address) {
+      moved_house_is_alone(run, a, b, now)
+    } else if is_sender(run.lines, b.town) and is_moved(run.lines, b.address) {
+      moved_house_is_alone(run, b, a, now)
+    } else if is_sender(run.lines, now.town) {
+      house_stays(run, a, now)
+      house_stays(run, b, now)
+    }
+  }
+}
+
+proof fn moved_house_is_alone(run: Run, was: House, other: House, now: House) {
+  require run.is_as_claimed(), is_sender(run.lines, was.town), is_moved(run.lines, was.address)
+  require ends_up(run.lines, was, now), occupies(run.before, run.lines, other, now)
+  claim other == was
+
+  is_carried(run.changes, run.lines, was, now)
+  if run.changes.moves().first_where(each => carries(run.changes, each, was, now)) is some(move) {
+    is_alone(run, move, was, now, other)
+  }
+}
+
+proof fn house_stays(run: Run, was: House, now: House) {
+  require run.changes.is_stated_by(run.lines), run.current.is_stated_by(run.before)
+  require is_sender(run.lines, was.town), not is_moved(run.lines, was.address)
+  require occupies(run.before, run.lines, was, now)
+  claim run.current.towns.get(was.town) is some(town)
+    and sharing.stays(town.routing.ranges, run.changes, was.address)
+    and run.changes.new_address(was.address) == now.address
+
+  lines_say_the_same(run.changes, run.lines, was.address)
+  cover_alike(
+    ranges_of(run.before, was.town),
+    run.current.towns[was.town].routing.ranges,
+    was.address,
+  )
 }
