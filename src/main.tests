@@ -274,6 +274,16 @@ test "a range that's typed with N for I doesn't rename its street" with scenario
   })
 }
 
+test "nor does one that has a second slip" with scenarios {
+  with_ashby(["R|ELM ST|1|99|B|1", "R|MILL RD|1|99|B|1", "R|OAK ST|1|99|B|1"], () => {
+    expect send("Ashby", 7, [
+      "N|Elm St|000101 000109 B",
+      "N|Mill Rd|101|109|Q|1",
+      "N|Oak St|   101    109",
+    ]) == ["E09 0000002", "E09 0000003", "E09 0000004"]
+  })
+}
+
 test "a street that was renamed to a range can be changed, and renamed back" with scenarios {
   with_tool(() => {
     name = "000101 000109 B 00001"
