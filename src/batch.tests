@@ -189,3 +189,17 @@ test "a line is read only under a letter whose columns it was written for" (
     expect read_as == letters
   }
 }
+
+type Printable = u8 where ' ' <= it <= '~'
+
+test "a range with N for its letter gets E09, whatever stands for its side and its zone" (
+  low: HouseNumber,
+  high: HouseNumber,
+  zeros: [Bool; 2],
+  slip: List<Printable>,
+) {
+  numbers = "{padded(low, 6, zeros[0])} {padded(high, 6, zeros[1])}"
+  rest = slip.map(byte => "{Char(byte)}").join("")
+  expect renaming_to(numbers + rest)
+    == "E09 0000002 the line looks like a range, which should begin with I, D or X\n"
+}
