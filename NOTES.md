@@ -53,8 +53,10 @@ None.
 - An old guide is refused if FOX RDG and FOX RIDGE now clash, or if spelling out a word such as MTN takes a
   name over 48 characters. The team mends those lines by hand.
 - An empty file is a guide with no towns, so any batch for it is rejected, with E20.
-- E09 is listed with the batch's E01 to E07, and only for a line that has none of those. A second header
-  or trailer, E08, is looked for once no line has any of them.
+- E09 is listed with the batch's E01 to E07, and a line gets just one of them. Numbers in columns 52-64 get E09
+  even if the rest is too long, as when `N` is typed for `M`, and only E01 or a fault before column 52 comes
+  first. A new name that's a range once it's standardized gets E09 only if its line has no other fault.
+- A second header or trailer, E08, is looked for once no line has E01 to E07 or E09.
 - A batch may retire an address and cover it again. The account then tells only the net change.
 - A retired address doesn't take its street's new name, so the account lists it under the old one.
 - A retired address that another street takes isn't listed as lost. If the batch retires ELM ST 1-9 and

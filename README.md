@@ -146,7 +146,7 @@ not every clash among them is listed.
 | E06 | The side isn't O, E or B. |
 | E07 | The range holds no house number. |
 | E08 | There's a second header or trailer. |
-| E09 | An `N` line looks like a range: its new name, once standardized, is digits, digits, O, E or B, and digits. Such a name is allowed in any other field. |
+| E09 | An `N` line looks like a range: columns 52-57 and 59-64 hold right-aligned numbers with a blank between them, whatever follows, or its new name, once standardized, is digits, digits, O, E or B, and digits. Such a name is allowed in any other field. |
 | E10 | The batch doesn't begin with a header. |
 | E11 | The batch doesn't end with a trailer. |
 | E12 | The trailer has another batch's number. |
@@ -234,8 +234,8 @@ exit code 101, and save nothing.
   tested on those too, on random punctuation, and on each direction, title and type.
 - That a new guide which loses its end, at any byte, and a town or a range with it, yields no other guide. The
   proofs cover only a loss that leaves the `G` line whole. NOTES.md says what can get by without it.
-- Which new names look like a range, and which directions touch another word. It's proved that a line
-  is refused once one is found on it.
+- Which new names look like a range once they're standardized, and which directions touch another word. It's
+  proved that a line is refused once one is found on it, and so is an `N` line with numbers in columns 52-64.
 - Which code, line number and words a rejection has, and what's said of a flawed guide. That includes
   giving E42 to every `M` or `N` line at fault, and E39 to every such `Z` line.
 - The words of the account's headings, and of `odd`, `even` and `both` on its lines.

@@ -261,18 +261,26 @@ fn parse_record(source: columns.Line) -> Record {
     'D' => :removal(Removal { line, range: fields.range(), fate: :deleted })
     'X' => :removal(Removal { line, range: fields.range(), fate: :retired })
     'M' => :removal(Removal { line, range: fields.range(), fate: parse_move(edit fields) })
-    'N' => :renaming(Renaming { line, from: fields.street(), to: fields.street() })
+    'N' => :renaming(Renaming { line, from: fields.street(), to: parse_new_name(edit fields) })
     'Z' => :listing(Listing { line, zone: fields.number(:zone), center: fields.name(:center) })
     'T' => :trailer(Trailer { line, number: fields.number(:batch), count: fields.number(:count) })
     else => fail Fault(:unknown_record, "a batch's records begin with H, I, D, X, M, N, Z or T")
   })
 
   // This comes last, so that a line's other faults keep their codes.
-  if record is :renaming(renaming) and names.looks_like_range(renaming.to) {
-    fail Fault(:range_as_name, "the line looks like a range, which should begin with I, D or X")
-  }
+  if record is :renaming(renaming) and names.looks_like_range(renaming.to) { fail range_as_name() }
 
   record
+}
+
+// A range's numbers give it away, whatever else is wrong with the columns after them.
+fn parse_new_name(edit fields: columns.Fields) -> Text {
+  if fields.has_numbers_next() { fail range_as_name() }
+  fields.street()
+}
+
+fn range_as_name() -> Fault {
+  Fault(:range_as_name, "the line looks like a range, which should begin with I, D or X")
 }
 
 fn parse_move(edit fields: columns.Fields) -> Fate {

@@ -110,7 +110,10 @@ test "a guide's count has no place in a batch" {
     == "E02 0000001 a batch's records begin with H, I, D, X, M, N, Z or T\n"
 }
 
-fn renaming_to(name: Str) -> Text { rejections_of(fixed(["H|A|7", "N|ELM ST|{name}", "T|7|1"])) }
+// The name doesn't go through `fixed`, since it may hold a |.
+fn renaming_to(name: Str) -> Text {
+  rejections_of(fixed(["H|A|7"]) + "N {"ELM ST".pad_end(48)} {name}\n" + fixed(["T|7|1"]))
+}
 
 test "a new name is refused if it's a range once it's standardized" {
   expect renaming_to(each("1 9 O 1", "9 1 e 1", " 1, 9.b  1.", "1234567 0 B 12345678901234567890"))
@@ -129,6 +132,14 @@ test "a new name that's only near to a range is allowed" {
     "1A 9 B 1",
     "1 -9 B 1",
     "1 9 B 1ST",
+    "29.5 Rd",
+    "000101",
+    "000101 00010",
+    "000101 00010 B",
+    "00101  000109 B",
+    "000101-000109 B",
+    "000101 00010A B",
+    "       000109 B",
   )
   expect renaming_to(name) == ""
 }
@@ -143,6 +154,18 @@ test "a line's other faults come before E09, and other lines' are listed with it
   ]
   expect rejections_of(fixed(rows)).lines().map(line => "{line[..11]}")
     == ["E05 0000002", "E03 0000003", "E09 0000004", "E07 0000005"]
+}
+
+test "a range's numbers get E09 before any later field's fault, and after an earlier one's" {
+  rows: List<Text> = [
+    "H|A|7",
+    "N{fixed(["M|ELM ST|1|9|B|1|KING RD|1|1|"])[1..].trim_end()}",
+    "N|OAK ST|000001 000009 N.W.5th Ave",
+    "N||1|9|B|1",
+    "N|ASH ST|000001 000009 Ñ",
+  ]
+  expect rejections_of(fixed(rows)).lines().map(line => "{line[..11]}")
+    == ["E09 0000002", "E09 0000003", "E05 0000004", "E01 0000005"]
 }
 
 test "a street can be renamed only once" {

@@ -163,6 +163,13 @@ pub fn Fields.optional_number(edit self, field: Field) -> Size? {
   if @line.size < @used + 2 { none } else { @number(field) }
 }
 
+// Whether a range's low and high numbers come next.
+pub fn Fields.has_numbers_next(self) -> Bool {
+  var ahead = copy self
+  _ = (ahead.number(:low), ahead.number(:high)) catch _ { return false }
+  true
+}
+
 pub fn Fields.name(edit self, field: Field) -> Text {
   spec found = layout.name_at(old @line, old @used + 2, old @used + 1 + field.width)
   claim if succeeds {

@@ -56,7 +56,10 @@ pub spec fn street_at(line: [u8], first: Int) -> Text? {
   if 1 <= street.size <= 48 { street } else { none }
 }
 
-spec fn new_street_in(line: [u8]) -> Text? { unless_a_range(try street_at(line, 52)) }
+spec fn new_street_in(line: [u8]) -> Text? {
+  if number_at(line, 52, 57) is not none and number_at(line, 59, 64) is not none { return none }
+  unless_a_range(try street_at(line, 52))
+}
 
 // A proof can't tell that `names` always returns, so to it these are none if it doesn't.
 fn tidied(written: [u8]) -> Text? { names.tidy(try written.utf8()) }
