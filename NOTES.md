@@ -26,6 +26,7 @@ None.
 16. Every zone that a new guide's ranges use is listed in it exactly once.
 17. The account names every zone that is new to the guide as new, with its true center, and no other.
 18. No two houses of the old guide end up at one address, unless one is retired.
+19. The account names every street that's new to a town, and no other.
 
 ## Other rules
 - The columns and the rejection codes are this program's own. There's no other layout to match.
@@ -84,6 +85,9 @@ None.
   as 5-5 odd.
 - The new guide has every town's names standardized and its ranges sorted. Neighboring ranges aren't
   merged.
+- A street is new to a town if the new guide has a range on it there and the old one had none, by standard
+  names. So one that comes back in a later batch is new again, and names that are swapped, or a street that's
+  retired and refilled in one batch, aren't.
 - A respelling isn't a renaming, so the account doesn't list it. That goes for a guide that was written
   before a spelling was recognized, too: its FOX RDG becomes FOX RIDGE, once.
 - A run that has saved OUT but can't print its summary warns, and still exits with 0 or 1.
