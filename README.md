@@ -66,6 +66,8 @@ In an annexation, the town that gives up the houses sends the batch. Here Brook 
 Both towns change in one new guide, so the houses are never without a zone. Ashby's batch number stays
 as it was. The files are in [examples/annexation](examples/annexation), and the account says:
 
+    New street in ASHBY: KING RD
+
     Change answering center: 200 addresses
       MILL RD 100-299 both: becomes KING RD 1100-1299 both in ASHBY, from COUNTY SHERIFF (zone 2) to CITY POLICE (zone 1)
 
@@ -86,11 +88,25 @@ the guide's zones in number order. The account begins with those that the old gu
 A `Z` line may repeat one of the guide's zones, but **it can't give that zone another center.** To send
 addresses to another center, put them in a zone that it answers.
 
+## New streets
+After any new zones, the account names each street that's new to a town, once, in the new guide's order:
+
+    New street in ASHBY: N PKWY
+    New street in BROOK: POND RD
+
+A street is new if the town has a range on it in the new guide and had none in the old, by standard names. It
+may come by an insertion, a move or a renaming. **Check each of these,** since the program can't tell if it's:
+- **A misspelling,** or another spelling of one of the town's streets. `N Parkway` isn't `North Parkway`, so one
+  real address could have two zones.
+- **A name that was cut short,** such as OLD MILL for OLD MILL RD.
+- **A misread abbreviation.** `PT Barnum Sq` becomes POINT BARNUM SQ.
+- **A name that the town has given up,** which callers may still use for other houses.
+
 ## Street spellings
 Every street field of both files is standardized, and the new guide, the account and the rejections use
 the standard form. **Only the spellings below are recognized. Any other counts as a different
-street,** so `Fox Rdge` wouldn't clash with `FOX RIDGE`. When the account shows a gain on a street
-that's new to the guide, check that it isn't an old one spelled another way.
+street,** so `Fox Rdge` wouldn't clash with `FOX RIDGE`. When the account names a
+[new street](#new-streets), check that it isn't an old one spelled another way.
 
 Capitals and extra blanks don't matter, and a period or a comma counts as a blank. A street is read as
 `[direction] name [type] [direction]`, from its end, and always keeps a word for its name. Below, each

@@ -2,9 +2,11 @@
 // the moves come from the batch, since the routing doesn't say which house went where.
 import ./addresses { Address, Block, Range, Zone, covers, routes }
 import ./batch { Batch }
+import ./guide { Guide }
 import ./index { Index, Piece }
 import ./moving { Move }
 import ./routing { Routing }
+import ./screening { has_street }
 
 // Addresses of the old guide that have a new street name, a new zone or no zone.
 pub data Change { was: Range, street: Text, zone: Zone? }
@@ -138,6 +140,51 @@ pub spec fn are_the_new_zones(
   (every zone: Zone {
     zones.has(zone) == (after.has(zone) and not before.has(zone))
   }) and every at in 1..zones.size { zones[at - 1] < zones[at] }
+}
+
+pub data NewStreet { town: Text, street: Text }
+
+// In the new guide's order, which is by town and then by name.
+pub fn new_streets(before: Guide, after: Guide) -> List<NewStreet> {
+  claim are_the_new_streets(result, before, after)
+
+  var found = List<NewStreet>()
+  for name, town in after.towns {
+    invariant every each: NewStreet {
+      found.has(each) == (not _rest.has(each.town) and is_new(each, before, after))
+    }
+
+    streets = streets_gained(before.towns[name].routing.ranges, town.routing.ranges)
+    found += streets.map(street => NewStreet { town: name, street })
+  }
+
+  found
+}
+
+pub spec fn are_the_new_streets(streets: [NewStreet], before: Guide, after: Guide) -> Bool {
+  every each: NewStreet { streets.has(each) == is_new(each, before, after) }
+}
+
+pub spec fn is_new(each: NewStreet, before: Guide, after: Guide) -> Bool {
+  after.towns.get(each.town) is some(now)
+    and has_street(now.routing.ranges, each.street)
+    and not (before.towns.get(each.town) is some(was)
+      and has_street(was.routing.ranges, each.street))
+}
+
+fn streets_gained(before: [Range], after: [Range]) -> List<Text> {
+  claim every street: Text {
+    result.has(street) == (has_street(after, street) and not has_street(before, street))
+  }
+
+  if before == after { return [] }
+  known = Set.of(before.map(range => range.block.street))
+  var gained = after
+    .filter(range => not known.has(range.block.street))
+    .map(range => range.block.street)
+    .sorted()
+  gained.dedup()
+  gained
 }
 
 // A range of the old guide, and the street on which to look for it in the new one.

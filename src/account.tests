@@ -70,3 +70,26 @@ test "a retired address that a moved house takes is listed only if its zone chan
   expect account_of(["X|ELM ST|1|11|O|1", "M|OAK AVE|1|9|O|1|ELM ST|1|2|"])
     == ["ELM ST 1-9 odd 1 > ELM ST 2", "ELM ST 11-11 odd 1 > ELM ST none", moved]
 }
+
+fn new_streets_after(lines: [Text]) -> List<Text> {
+  current = guide.parse(sample_guide())
+  updated = update.apply(current, batch.parse(next_batch(lines)))
+  new_streets(current, updated).map(each => "{each.town}: {each.street}")
+}
+
+test "a street is new to each town that had no range on it, however it comes" {
+  expect new_streets_after([
+    "M|OAK AVE|1|9|O|1|Oak Avenue|1|3|Bolton",
+    "M|OAK AVE|11|19|O|1|ELM ST|101|3|Bolton",
+    "M|OAK AVE|21|29|O|1|YEW ST|1|1|",
+    "I|Ash Street|1|9|O|1",
+    "I|ASH ST|2|8|E|2",
+    "N|ELM ST|KING RD",
+  ]) == ["ASHBY: ASH ST", "ASHBY: KING RD", "ASHBY: YEW ST", "BOLTON: OAK AVE"]
+}
+
+test "a name that the town had isn't new, and nor is one that ends up with no range" {
+  expect new_streets_after(["N|ELM ST|OAK AVE", "N|OAK AVE|ELM ST"]) == []
+  expect new_streets_after(["X|ELM ST|1|100|B|1", "I|Elm Street|201|209|B|2"]) == []
+  expect new_streets_after(["X|ELM ST|1|100|B|1", "N|ELM ST|KING RD"]) == []
+}

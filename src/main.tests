@@ -412,6 +412,9 @@ test "moved houses are at their new addresses, for each town's next batch" with 
     expect read_file("out/account.txt") == """
       BROOK, batch 3
 
+      New street in ASHBY: KING RD
+      New street in BROOK: POND RD
+
       Change answering center: 200 addresses
         MILL RD 100-299 both: becomes KING RD 1100-1299 both in ASHBY, from COUNTY SHERIFF (zone 2) to CITY POLICE (zone 1)
 
@@ -513,6 +516,9 @@ test "moves mix with retirements, insertions and renamings" with scenarios {
     expect read_file("out/account.txt") == """
       BROOK, batch 3
 
+      New street in BROOK: KING RD
+      New street in BROOK: POND RD
+
       Change answering center: 128 addresses
         MILL RD 100-199 both: becomes MILL RD 100-199 both in ASHBY, from COUNTY SHERIFF (zone 2) to CITY POLICE (zone 1)
         OAK ST 1-9 both: from COUNTY SHERIFF (zone 2) to CITY POLICE (zone 1)
@@ -556,6 +562,9 @@ test "a batch uses its own zones, and so does another town's next" with scenario
 
       New zone 7: LAKE FIRE DISPATCH
       New zone 12: CITY POLICE
+
+      New street in ASHBY: KING RD
+      New street in BROOK: PINE LN
 
       Change answering center: 200 addresses
         MILL RD 100-299 both: becomes KING RD 1100-1299 both in ASHBY, from COUNTY SHERIFF (zone 2) to LAKE FIRE DISPATCH (zone 7)
@@ -686,5 +695,44 @@ test "streets still swap names, and merge where no houses meet" with scenarios {
       "R|O'BRIEN RD|1|99|B|1",
       "R|O'BRIEN RD|100|120|B|1",
     ]))
+  })
+}
+
+test "the account names the streets that are new to each town, batch after batch" with scenarios {
+  with_tool(() => {
+    write_file(
+      "guide",
+      "G         2         3\n" + ashby_guide(6, [
+        "R|NORTH PKWY|1|99|B|1",
+        "C|BROOK|2",
+        "R|MILL RD|1|199|B|2",
+        "C|CARVER|0",
+      ]),
+    )
+    expect send("Brook", 3, ["M|MILL RD|1|99|B|2|N PKWY|1|2|ASHBY", "N|MILL RD|POND RD"]) == []
+    expect read_file("out/account.txt") == """
+      BROOK, batch 3
+
+      New street in ASHBY: N PKWY
+      New street in BROOK: POND RD
+
+      Change street name only: 100 addresses
+        MILL RD 100-199 both: renamed POND RD, stays in COUNTY SHERIFF (zone 2)
+
+      Change address only: 99 addresses
+        MILL RD 1-99 both: becomes N PKWY 1-99 both in ASHBY, stays in COUNTY SHERIFF (zone 2)
+
+      """
+
+    expect send("Carver", 1, ["I|POND RD|1|9|B|1"], "out/guide.txt batch out2") == []
+    expect read_file("out2/account.txt") == """
+      CARVER, batch 1
+
+      New street in CARVER: POND RD
+
+      Gain an answering center: 9 addresses
+        POND RD 1-9 both: from no zone to CITY POLICE (zone 1)
+
+      """
   })
 }

@@ -1,7 +1,7 @@
 // Puts an account into plain words, with the changes that matter most at the top.
 part wording
 
-import ./account { Account, Change }
+import ./account { Account, Change, NewStreet }
 import ./addresses { Address, Block, Range, Zone }
 import ./batch { Header }
 import ./moving { Move }
@@ -17,31 +17,41 @@ pub table Effect | heading: Str {
 
 pub data Entry { effect: Effect, block: Block, text: Text }
 
-// The text names the new zones. Then it has a line for each change, move and gain, under its
-// effect's heading, and no other.
+// The text names the new zones and the new streets. Then it has a line for each change, move and
+// gain, under its effect's heading, and no other.
 pub spec fn tells(
   text: [u8],
   header: Header,
   new_zones: [Zone],
+  new_streets: [NewStreet],
   found: Account,
   centers: Map<Zone, Text>,
 ) -> Bool {
   any entries: List<Entry> {
     are_entries_for(entries, header.town, found, centers)
-      and text == opening(header, new_zones, centers, entries) + sections(Effect.all, entries)
+      and text
+        == opening(header, new_zones, new_streets, centers, entries) + sections(Effect.all, entries)
   }
 }
 
-pub fn file(header: Header, new_zones: [Zone], found: Account, centers: Map<Zone, Text>) -> Text {
-  claim tells(result, header, new_zones, found, centers)
+pub fn file(
+  header: Header,
+  new_zones: [Zone],
+  new_streets: [NewStreet],
+  found: Account,
+  centers: Map<Zone, Text>,
+) -> Text {
+  claim tells(result, header, new_zones, new_streets, found, centers)
 
   entries = entries_for(header.town, found, centers)
   var text = "{header.town}, batch {header.number}\n"
   add_new_zones(edit text, new_zones, centers)
+  add_new_streets(edit text, new_streets)
   if entries.is_empty() { text.add("\nNo address's routing changes.\n") }
   for at, effect in Effect.all {
     invariant text.bytes
-      == opening(header, new_zones, centers, entries) + sections(Effect.all[..at], entries)
+      == opening(header, new_zones, new_streets, centers, entries)
+        + sections(Effect.all[..at], entries)
 
     add_section(edit text, effect, entries.filter(entry => entry.effect == effect))
   }
@@ -50,11 +60,19 @@ pub fn file(header: Header, new_zones: [Zone], found: Account, centers: Map<Zone
 }
 
 fn add_new_zones(edit text: Text, zones: [Zone], centers: Map<Zone, Text>) {
-  claim text.bytes == old text.bytes + announcement(zones, centers)
+  claim text.bytes == old text.bytes + zone_announcement(zones, centers)
 
   if zones.is_empty() { return }
   text.add("\n")
   for zone in zones { text.add("New zone {zone}: {centers[zone]}\n") }
+}
+
+fn add_new_streets(edit text: Text, streets: [NewStreet]) {
+  claim text.bytes == old text.bytes + street_announcement(streets)
+
+  if streets.is_empty() { return }
+  text.add("\n")
+  for each in streets { text.add("New street in {each.town}: {each.street}\n") }
 }
 
 fn entries_for(sender: Text, found: Account, centers: Map<Zone, Text>) -> List<Entry> {

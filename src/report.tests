@@ -2,9 +2,9 @@ fn elm(low: Int, high: Int, zone: Zone) -> Range {
   Range { block: Block { street: "ELM ST", low, high, sides: :odd }, zone }
 }
 
-fn lines_for(found: Account, new_zones: [Zone] = []) -> List<Text> {
+fn lines_for(found: Account, new_zones: [Zone] = [], new_streets: [NewStreet] = []) -> List<Text> {
   centers: Map<Zone, Text> = Map.of_pairs([(1, "CITY"), (2, "COUNTY"), (3, "COUNTY")])
-  file(Header { line: 1, town: "ASHBY", number: 7 }, new_zones, found, centers)
+  file(Header { line: 1, town: "ASHBY", number: 7 }, new_zones, new_streets, found, centers)
     .lines()
     .map(line => "{line}")
 }
@@ -23,6 +23,23 @@ test "new zones are a paragraph after the first line, even if no routing changes
       "Gain an answering center: 2 addresses",
       "  ELM ST 51-53 odd: from no zone to COUNTY (zone 3)",
     ]
+}
+
+test "new streets are a paragraph of their own, after any new zones and before the rest" {
+  found = Account { changes: [], gains: [elm(51, 53, 3)] }
+  streets: List<NewStreet> = [
+    NewStreet { town: "ASHBY", street: "ELM ST" },
+    NewStreet { town: "BROOK", street: "ASH ST" },
+  ]
+  rest: List<Text> = [
+    "New street in ASHBY: ELM ST",
+    "New street in BROOK: ASH ST",
+    "",
+    "Gain an answering center: 2 addresses",
+    "  ELM ST 51-53 odd: from no zone to COUNTY (zone 3)",
+  ]
+  expect lines_for(found, [], streets) == ["ASHBY, batch 7", ""] + rest
+  expect lines_for(found, [3], streets) == ["ASHBY, batch 7", "", "New zone 3: COUNTY", ""] + rest
 }
 
 test "each range is under the heading for what happens to its calls" {

@@ -1,5 +1,5 @@
 // From a batch's bytes to the contents of the files that answer it.
-import ./account { Account }
+import ./account { Account, NewStreet }
 import ./batch
 import ./faults { Rejected }
 import ./guide { Guide }
@@ -23,9 +23,10 @@ pub fn judge(current: Guide, batch_file: [u8]) -> Verdict {
   proof screening.no_house_moves_twice(changes)
   found = Account.of(current.towns[town].routing, changes, updated.towns[town].routing)
   new_zones = account.new_zones(current.centers, updated.centers)
+  new_streets = account.new_streets(current, updated)
   :accepted(Accepted {
     guide: updated.file(),
-    account: report.file(changes.header, new_zones, found, updated.centers),
+    account: report.file(changes.header, new_zones, new_streets, found, updated.centers),
   })
 }
 
@@ -47,7 +48,12 @@ pub spec fn accounts_for(text: [u8], current: Guide, changes: batch.Batch, updat
       found.is_true_of(before.routing.ranges, changes, after.routing.ranges)
         and any new_zones: List<Zone> {
           account.are_the_new_zones(new_zones, current.centers, updated.centers)
-            and report.tells(text, changes.header, new_zones, found, updated.centers)
+            and any new_streets: List<NewStreet> {
+              account.are_the_new_streets(new_streets, current, updated)
+                and report.tells(
+                  text, changes.header, new_zones, new_streets, found, updated.centers,
+                )
+            }
         }
     }
 }

@@ -144,9 +144,17 @@ fn model(
 
   notes += gained.map((house, zone) => note(centers, house, none, house, zone, is_moved: false))
   in_order = centers.into_list().sorted()
-  announced = in_order
+  var announced = in_order
     .filter(((zone, _)) => not old_centers.has(zone))
     .map(((zone, center)) => "New zone {zone}: {center}")
+  for town in town_names {
+    for street in streets {
+      is_on_it = zones.any((house, _) => house.town == town and house.street == street)
+      was_on_it = before.any((house, _) => house.town == town and house.street == street)
+      if is_on_it and not was_on_it { announced.push("New street in {town}: {street}") }
+    }
+  }
+
   :accepted(Outcome { centers: in_order, zones, announced, notes: notes.sorted() })
 }
 

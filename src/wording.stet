@@ -94,16 +94,24 @@ spec fn place(zone: Zone?, centers: Map<Zone, Text>) -> [u8] {
 spec fn opening(
   header: Header,
   new_zones: [Zone],
+  new_streets: [NewStreet],
   centers: Map<Zone, Text>,
   entries: [Entry],
 ) -> [u8] {
-  top = "{header.town}, batch {header.number}\n".bytes + announcement(new_zones, centers)
+  top = "{header.town}, batch {header.number}\n".bytes
+    + zone_announcement(new_zones, centers)
+    + street_announcement(new_streets)
   if entries.size == 0 { top + "\nNo address's routing changes.\n".bytes } else { top }
 }
 
-spec fn announcement(zones: [Zone], centers: Map<Zone, Text>) -> [u8] {
+spec fn zone_announcement(zones: [Zone], centers: Map<Zone, Text>) -> [u8] {
   if zones.size == 0 { return [] }
   "\n".bytes + zones.flat_map(zone => "New zone {zone}: {centers.get(zone) else ""}\n".bytes)
+}
+
+spec fn street_announcement(streets: [NewStreet]) -> [u8] {
+  if streets.size == 0 { return [] }
+  "\n".bytes + streets.flat_map(each => "New street in {each.town}: {each.street}\n".bytes)
 }
 
 spec fn sections(effects: [Effect], entries: [Entry]) -> [u8] {

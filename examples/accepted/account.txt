@@ -1,5 +1,7 @@
 ASHBY, batch 7
 
+New street in ASHBY: KING RD
+
 Lose their answering center: 5 addresses
   N OAK AVE 90-98 even: from COUNTY SHERIFF (zone 2) to no zone
 
