@@ -228,6 +228,7 @@ every rule below:
 houses stay in their zones, even though a call that gives one of those names may now reach another center.
 - It names as new just the zones that the new guide has and the old one didn't, once each, in number
   order, with their centers in the new guide.
+- It names as new just the streets that a town has a range on in the new guide, and had none on in the old.
 - It lists every house whose zone, street name, number or town changed, and no other, with its true old and
   new zone and center. The exception is a retired house whose address is filled again, by an insertion, a
   renaming or a move. That's told as a change of zone, if any, and never as a loss.
@@ -256,7 +257,7 @@ exit code 101, and save nothing.
   giving E42 to every `M` or `N` line at fault, and E39 to every such `Z` line.
 - The words of the account's headings, and of `odd`, `even` and `both` on its lines.
 - The order of the lines in the new guide, its zones included, and under each heading of the account, and
-  that neither lists an address twice.
+  that neither lists an address twice. Likewise the order of the new streets, and that each is named once.
 - That each file's text reaches the disk under its own name, that an existing OUT is left alone, and
   that OUT is whole or absent after a crash.
 

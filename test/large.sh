@@ -28,6 +28,14 @@ test "$(grep -c '^R LONG RD .* B 00002$' accepted/guide.txt)" = 250000
 test "$(grep -c '^R NEW.* B 00001$' accepted/guide.txt)" = 250000
 grep -qx 'Change answering center: 1,000,000 addresses' accepted/account.txt
 grep -qx 'Change street name only: 25,000,000 addresses' accepted/account.txt
+test "$(grep -c '^New street in ASHBY: NEW' accepted/account.txt)" = 50000
+
+# With one new name for all of the streets, every renaming is at fault.
+sed 's/ NEW[0-9]* Street$/ New Street/' batch > merging
+code=0
+"$PROGRAM" guide merging merged || code=$?
+test "$code" = 1
+test "$(grep -c '^E42' merged/rejections.txt)" = 50000
 
 # Without its deletions, every insertion clashes.
 sed -e '/^D/d' -e 's/^T .*/T 000001 300000/' batch > clashing
@@ -53,6 +61,7 @@ BEGIN {
 "$PROGRAM" guide moves moved
 test "$(head -n 1 moved/guide.txt)" = 'G 000500000 000050001'
 grep -qx 'Change address only: 26,000,000 addresses' moved/account.txt
+test "$(grep -c '^New street in TOWN' moved/account.txt)" = 50000
 
 # With one new number for them all, every move is at fault.
 awk '/^M/ { $0 = substr($0, 1, 122) "000001" substr($0, 129) } { print }' moves > crowded
