@@ -184,7 +184,6 @@ fn find_merged(current: Guide, changes: Batch) -> List<Rejection> {
       == (stays(ranges, changes, address) and names.has(changes.new_name(address.street)))
   }
 
-  prove are_apart(staying, changes) == merges_no_houses(ranges, changes)
   prove if is_avoided(current, changes) { are_clear_of(moves, staying, changes) }
 
   found = meet_moves(staying, moves, changes) + meet_each_other(staying, changes)
@@ -201,9 +200,6 @@ fn meet_moves(staying: [Range], moves: [Move], changes: Batch) -> List<Rejection
         not covers(arriving.ranges, address)
       }
     }
-  } by {
-    former = Address { ..address, street: range.block.street }
-    prove covers(staying, former) and changes.new_address(former) == address
   }
 
   staying.filter_map(range => {
@@ -241,6 +237,7 @@ fn meet_each_other(staying: [Range], changes: Batch) -> List<Rejection> {
       owner = piece.owner else panic("every address of an indexed range has an owner")
       other = staying[owner].block.street
       if other != street {
+        // Two houses would be at the piece's first address, so at least one of them is renamed.
         prove range.block.has(Address { street, number: piece.block.low })
         prove staying[owner].block.has(Address { street: other, number: piece.block.low })
         blame_renaming(edit by_line, changes, street, piece.block, other)
