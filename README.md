@@ -264,6 +264,7 @@ exit code 101, and save nothing.
 Whole runs are also compared with a model that keeps each address by itself, both for single batches
 and for three towns over hundreds of batches.
 
-The largest batch, 999,999 changes, takes about 7 seconds and 1.2 GB on a guide of a million ranges.
-Ranges that all overlap each other are much slower: 16,000 nested on one street take about 30 seconds, and
-16,000 moves that all overlap where they arrive take about 17 to be rejected.
+The largest batch, 999,999 changes, takes about 7 seconds and 1.2 GB on a guide of a million ranges, or
+up to 20 seconds and 1.4 GB if each is on a street of its own. Ranges that all overlap each other are much
+slower: 16,000 nested on one street take about 30 seconds. To be rejected, 16,000 moves that all overlap where
+they arrive take about 17, and as many such renamings about 35.
