@@ -26,6 +26,11 @@ diff -r "$examples/accepted" accepted
 expect_exit 1 "$PROGRAM" "$examples/guide.txt" "$examples/bad-batch.txt" rejected
 diff -r "$examples/rejected" rejected
 
+# README.md shows those two runs, with each line of their files.
+for shown in guide.txt good-batch.txt accepted/account.txt bad-batch.txt rejected/rejections.txt; do
+  while read -r line; do expect_text "$examples/../README.md" "$line"; done < "$examples/$shown"
+done
+
 expect_exit 0 "$PROGRAM" "$examples/annexation/guide.txt" "$examples/annexation/batch.txt" annexed
 diff -r "$examples/annexation/accepted" annexed
 
