@@ -2,25 +2,46 @@
 import server/scenarios {
   CommandResult, check_all_or_nothing, check_concurrent, read_file, run_command, write_file,
 }
-import ./samples { counted, fixed, next_batch, sample_guide }
+import ./samples { ashby_guide, counted, fixed, framed, next_batch, sample_guide, two_towns }
 
-fn with_tool(scene: fn()) {
-  current = sample_guide()
-  good = next_batch(["D|Oak Avenue|1|99|O|1", "I|Oak Avenue|1|99|O|2"])
-  bad = next_batch(["I|Oak Avenue|1|99|O|2"])
-  scenarios.run(
-    main,
-    autostart: false,
-    files: [("guide", current), ("good", good), ("bad", bad)],
-    scene,
-  )
+// Plays the scene on a machine whose only file is "guide".
+fn with_guide(current: Str, scene: fn()) {
+  scenarios.run(main, autostart: false, files: [("guide", current)], scene)
 }
+
+// Writes the file "batch", and runs the command with these operands.
+fn run_batch(
+  town: Str,
+  number: Int,
+  changes: [Text],
+  files: Str = "guide batch out",
+) -> CommandResult {
+  write_file("batch", framed(town, number, changes))
+  run_command(files)
+}
+
+// Runs a batch that has to get a verdict, and returns the code and the line of each rejection.
+fn send(town: Str, number: Int, changes: [Text], files: Str = "guide batch out") -> List<Text> {
+  ran = run_batch(town, number, changes, files)
+  folder = files.cut_last(' ').1 else panic("expected three operands")
+  rejections = read_file("{folder}/rejections.txt") else {
+    expect ran == CommandResult { stdout: "accepted: wrote guide.txt and account.txt\n" }
+    return []
+  }
+
+  reasons = rejections.lines().size.with_noun("reason", "reasons")
+  expect ran
+    == CommandResult { exit_code: 1, stdout: "rejected: wrote {reasons} to rejections.txt\n" }
+  rejections.lines().map(line => "{line[..11]}")
+}
+
+const good: List<Text> = ["D|Oak Avenue|1|99|O|1", "I|Oak Avenue|1|99|O|2"]
+const clashing: List<Text> = ["I|Oak Avenue|1|99|O|2"]
 
 test "an accepted batch gives a new guide and an account, and can't be applied again"
     with scenarios {
-  with_tool(() => {
-    expect run_command("guide good out")
-      == CommandResult { stdout: "accepted: wrote guide.txt and account.txt\n" }
+  with_guide(sample_guide(), () => {
+    expect send("ASHBY", 7, good) == []
     expect read_file("out/guide.txt")
       == counted(sample_guide())
         .replace(fixed(["C|ASHBY|6"]), fixed(["C|ASHBY|7"]))
@@ -31,16 +52,15 @@ test "an accepted batch gives a new guide and an account, and can't be applied a
     expect read_file("out/rejections.txt") is none
     expect read_file("guide") == sample_guide()
 
-    expect run_command("out/guide.txt good again").exit_code == 1
+    expect send("ASHBY", 7, good, "out/guide.txt batch again") == ["E21 0000001"]
     expect read_file("again/rejections.txt")
       == "E21 0000001 the guide is already at batch 7 for ASHBY\n"
   })
 }
 
 test "a rejected batch gives only its rejections" with scenarios {
-  with_tool(() => {
-    expect run_command("guide bad out")
-      == CommandResult { exit_code: 1, stdout: "rejected: wrote 1 reason to rejections.txt\n" }
+  with_guide(sample_guide(), () => {
+    expect send("ASHBY", 7, clashing) == ["E40 0000002"]
     expect read_file("out/rejections.txt")
       == "E40 0000002 OAK AVE 1-99 odd would be in zone 1 (the guide) and zone 2 (line 2)\n"
     expect read_file("out/guide.txt") is none and read_file("out/account.txt") is none
@@ -49,41 +69,44 @@ test "a rejected batch gives only its rejections" with scenarios {
 }
 
 test "a missing file or a flawed guide isn't blamed on the batch" with scenarios {
-  with_tool(() => {
+  with_guide(sample_guide(), () => {
     expect run_command("guide x out")
       == CommandResult { exit_code: 2, stderr: "rangecheck: \"x\": no such file or folder\n" }
     write_file("flawed", sample_guide() + fixed(["R|ELM ST|7|7|O|1"]))
-    expect run_command("flawed good out") == CommandResult {
+    expect run_batch("ASHBY", 7, good, "flawed batch out") == CommandResult {
       exit_code: 2,
       stderr: "rangecheck: guide line 10: line 9 puts ELM ST 7-7 odd in another zone\n",
     }
 
-    expect run_command("guide good").exit_code == 2
+    expect run_command("guide batch").exit_code == 2
     expect read_file("out/guide.txt") is none and read_file("out/rejections.txt") is none
   })
 }
 
 test "neither an input nor an earlier result is overwritten" with scenarios {
-  with_tool(() => {
-    expect run_command("guide good guide").exit_code == 3
+  with_guide(sample_guide(), () => {
+    expect run_batch("ASHBY", 7, good, "guide batch guide").exit_code == 3
     expect read_file("guide") == sample_guide()
-    expect run_command("guide good out").exit_code == 0
-    expect run_command("guide bad out")
+    expect send("ASHBY", 7, good) == []
+    expect run_batch("ASHBY", 7, clashing)
       == CommandResult { exit_code: 3, stderr: "rangecheck: \"out\": it already exists\n" }
     expect read_file("out/rejections.txt") is none
   })
 }
 
 test "whatever fails, the result is whole or absent" with scenarios {
-  with_tool(() => check_all_or_nothing("guide good out"))
+  with_guide(sample_guide(), () => {
+    write_file("good", next_batch(good))
+    check_all_or_nothing("guide good out")
+  })
 }
 
 test "two runs at once don't mix their results" with scenarios {
-  with_tool(() => check_concurrent("guide good out", "guide bad out"))
-}
-
-fn ashby_guide(last_batch: Int, ranges: [Text]) -> Text {
-  fixed(["Z|1|CITY POLICE", "Z|2|COUNTY SHERIFF", "C|ASHBY|{last_batch}"]) + fixed(ranges)
+  with_guide(sample_guide(), () => {
+    write_file("good", next_batch(good))
+    write_file("clashing", next_batch(clashing))
+    check_concurrent("guide good out", "guide clashing out")
+  })
 }
 
 test "an everyday spelling can't put a street's houses in a second zone" with scenarios {
@@ -93,32 +116,24 @@ test "an everyday spelling can't put a street's houses in a second zone" with sc
     ("1ST ST", "First Street"),
     ("N RIDGE", "North Rdg"),
   )
-  with_tool(() => {
-    write_file("guide", ashby_guide(6, ["R|{listed}|1|99|B|1"]))
-    write_file("batch", next_batch(["I|{inserted}|51|99|O|2"]))
-    expect run_command("guide batch out")
-      == CommandResult { exit_code: 1, stdout: "rejected: wrote 1 reason to rejections.txt\n" }
+  with_guide(ashby_guide(6, ["R|{listed}|1|99|B|1"]), () => {
+    expect send("Ashby", 7, ["I|{inserted}|51|99|O|2"]) == ["E40 0000002"]
     expect read_file("out/rejections.txt")
       == "E40 0000002 {listed} 51-99 odd would be in zone 1 (the guide) and zone 2 (line 2)\n"
   })
 }
 
 test "nor can the short spelling of a street's extension" with scenarios {
-  with_tool(() => {
-    write_file("guide", ashby_guide(6, ["R|West Street Extension|1|99|B|1"]))
-    write_file("batch", next_batch(["I|West St Ext|51|99|O|2"]))
-    expect run_command("guide batch out")
-      == CommandResult { exit_code: 1, stdout: "rejected: wrote 1 reason to rejections.txt\n" }
+  with_guide(ashby_guide(6, ["R|West Street Extension|1|99|B|1"]), () => {
+    expect send("Ashby", 7, ["I|West St Ext|51|99|O|2"]) == ["E40 0000002"]
     expect read_file("out/rejections.txt")
       == "E40 0000002 W ST EXT 51-99 odd would be in zone 1 (the guide) and zone 2 (line 2)\n"
   })
 }
 
 test "a guide is refused if two spellings put an address in two zones" with scenarios {
-  with_tool(() => {
-    write_file("guide", ashby_guide(6, ["R|MOUNTAIN VIEW WAY|1|99|B|1", "R|Mtn Vw Wy|1|99|O|2"]))
-    write_file("batch", next_batch([]))
-    expect run_command("guide batch out") == CommandResult {
+  with_guide(ashby_guide(6, ["R|MOUNTAIN VIEW WAY|1|99|B|1", "R|Mtn Vw Wy|1|99|O|2"]), () => {
+    expect run_batch("Ashby", 7, []) == CommandResult {
       exit_code: 2,
       stderr: "rangecheck: guide line 5: line 4 puts MOUNTAIN VIEW WAY 1-99 odd in another zone\n",
     }
@@ -126,30 +141,23 @@ test "a guide is refused if two spellings put an address in two zones" with scen
 }
 
 test "everyday spellings find their streets, in this batch and the next" with scenarios {
-  with_tool(() => {
-    write_file("guide", ashby_guide(6, [
-      "R|N 2ND AVE|1|99|B|1",
-      "R|Mill Crk Rd|1|99|B|1",
-      "R|OLD US ROUTE 20|1|99|B|1",
-      "R|U S 9|1|99|B|1",
-    ]))
-    write_file("batch", next_batch([
+  current = ashby_guide(6, [
+    "R|N 2ND AVE|1|99|B|1",
+    "R|Mill Crk Rd|1|99|B|1",
+    "R|OLD US ROUTE 20|1|99|B|1",
+    "R|U S 9|1|99|B|1",
+  ])
+  with_guide(current, () => {
+    expect send("Ashby", 7, [
       "D|North Second Avenue|51|99|O|1",
       "I|N 2nd Ave|51|99|O|2",
       "X|Mill Creek Road|2|10|E|1",
       "X|US 9|1|9|O|1",
       "N|Old U. S. Rte 20|Twentieth Street",
-    ]))
-    accepted = CommandResult { stdout: "accepted: wrote guide.txt and account.txt\n" }
-    expect run_command("guide batch out") == accepted
+    ]) == []
 
-    write_file("next", fixed([
-      "H|Ashby|8",
-      "X|20th St|1|99|B|1",
-      "X|North Second Avenue|51|99|O|2",
-      "T|8|2",
-    ]))
-    expect run_command("out/guide.txt next out2") == accepted
+    retirements: List<Text> = ["X|20th St|1|99|B|1", "X|North Second Avenue|51|99|O|2"]
+    expect send("Ashby", 8, retirements, "out/guide.txt batch out2") == []
     expect read_file("out2/account.txt")
       == "ASHBY, batch 8\n\nLose their answering center: 124 addresses\n"
         + "  20TH ST 1-99 both: from CITY POLICE (zone 1) to no zone\n"
@@ -158,22 +166,20 @@ test "everyday spellings find their streets, in this batch and the next" with sc
 }
 
 test "streets that only look alike can be in different zones" with scenarios {
-  with_tool(() => {
-    write_file("guide", ashby_guide(6, [
-      "R|AVENUE US|1|99|B|1",
-      "R|1ST ST|1|99|B|1",
-      "R|FOX RIDGE RD|1|99|B|1",
-      "R|FOX RIDGE|1|99|O|1",
-      "R|EAST ST|1|99|B|1",
-    ]))
-    write_file("batch", next_batch([
+  current = ashby_guide(6, [
+    "R|AVENUE US|1|99|B|1",
+    "R|1ST ST|1|99|B|1",
+    "R|FOX RIDGE RD|1|99|B|1",
+    "R|FOX RIDGE|1|99|O|1",
+    "R|EAST ST|1|99|B|1",
+  ])
+  with_guide(current, () => {
+    expect send("Ashby", 7, [
       "I|Avenue U S|1|99|B|2",
       "I|Twenty First St|1|99|B|2",
       "I|Fox Rdg|2|98|E|2",
       "I|E St|1|99|B|2",
-    ]))
-    expect run_command("guide batch out")
-      == CommandResult { stdout: "accepted: wrote guide.txt and account.txt\n" }
+    ]) == []
     expect read_file("out/guide.txt")
       == fixed(["G|9|1"]) + ashby_guide(7, [
         "R|1ST ST|1|99|B|1",
@@ -190,15 +196,12 @@ test "streets that only look alike can be in different zones" with scenarios {
 }
 
 test "a new guide that loses its last line is refused" with scenarios {
-  with_tool(() => {
-    write_file("guide", ashby_guide(6, ["R|ELM ST|1|99|B|1", "R|MILL RD|1|99|B|1"]))
-    write_file("batch", next_batch(["I|Oak Street|1|99|B|2"]))
-    expect run_command("guide batch out").exit_code == 0
+  with_guide(ashby_guide(6, ["R|ELM ST|1|99|B|1", "R|MILL RD|1|99|B|1"]), () => {
+    expect send("Ashby", 7, ["I|Oak Street|1|99|B|2"]) == []
 
     written = read_file("out/guide.txt") else panic("an accepted batch gives a guide")
     write_file("copy", written.trim_suffix(fixed(["R|OAK ST|1|99|B|2"])))
-    write_file("next", fixed(["H|Ashby|8", "T|8|0"]))
-    expect run_command("copy next out2") == CommandResult {
+    expect run_batch("Ashby", 8, [], "copy batch out2") == CommandResult {
       exit_code: 2,
       stderr: "rangecheck: guide line 1: the guide should have 3 ranges, but has 2\n",
     }
@@ -208,11 +211,9 @@ test "a new guide that loses its last line is refused" with scenarios {
 }
 
 test "a guide that should have one range says so in the singular" with scenarios {
-  with_tool(() => {
-    ranges: List<Text> = ["R|ELM ST|1|99|B|1", "C|BROOK|0", "R|MILL RD|1|99|B|2"]
-    write_file("guide", fixed(["G|1"]) + ashby_guide(6, ranges))
-    write_file("batch", next_batch([]))
-    expect run_command("guide batch out") == CommandResult {
+  ranges: List<Text> = ["R|ELM ST|1|99|B|1", "C|BROOK|0", "R|MILL RD|1|99|B|2"]
+  with_guide(fixed(["G|1"]) + ashby_guide(6, ranges), () => {
+    expect run_batch("Ashby", 7, []) == CommandResult {
       exit_code: 2,
       stderr: "rangecheck: guide line 1: the guide should have 1 range, but has 2\n",
     }
@@ -220,13 +221,12 @@ test "a guide that should have one range says so in the singular" with scenarios
 }
 
 test "a new guide that loses a town's line doesn't give its houses away" with scenarios {
-  with_two_towns(() => {
+  with_guide(two_towns(), () => {
     expect send("Brook", 3, []) == []
 
     written = read_file("out/guide.txt") else panic("an accepted batch gives a guide")
     write_file("copy", written.replace(fixed(["C|BROOK|3"]), ""))
-    write_file("next", next_batch([]))
-    expect run_command("copy next out2") == CommandResult {
+    expect run_batch("Ashby", 7, [], "copy batch out2") == CommandResult {
       exit_code: 2,
       stderr: "rangecheck: guide line 1: the guide should have 2 towns, but has 1\n",
     }
@@ -236,20 +236,14 @@ test "a new guide that loses a town's line doesn't give its houses away" with sc
 }
 
 test "a guide's count follows its ranges from batch to batch" with scenarios {
-  with_tool(() => {
-    write_file(
-      "guide",
-      "G         2\n" + ashby_guide(6, [
-        "R|ELM ST|1|99|B|1",
-        "C|BROOK|0",
-        "R|MILL RD|1|99|B|2",
-      ]),
-    )
-    write_file("batch", next_batch(["X|Elm Street|41|59|B|1", "I|Oak Street|1|99|O|2"]))
-    expect run_command("guide batch out").exit_code == 0
-
-    write_file("next", fixed(["H|Brook|1", "X|Mill Road|1|99|B|2", "T|1|1"]))
-    expect run_command("out/guide.txt next out2").exit_code == 0
+  current = "G         2\n" + ashby_guide(6, [
+    "R|ELM ST|1|99|B|1",
+    "C|BROOK|0",
+    "R|MILL RD|1|99|B|2",
+  ])
+  with_guide(current, () => {
+    expect send("Ashby", 7, ["X|Elm Street|41|59|B|1", "I|Oak Street|1|99|O|2"]) == []
+    expect send("Brook", 1, ["X|Mill Road|1|99|B|2"], "out/guide.txt batch out2") == []
     expect read_file("out2/guide.txt")
       == fixed(["G|3|2"]) + ashby_guide(7, [
         "R|ELM ST|1|40|B|1",
@@ -261,21 +255,18 @@ test "a guide's count follows its ranges from batch to batch" with scenarios {
 }
 
 test "a range that's typed with N for I doesn't rename its street" with scenarios {
-  with_tool(() => {
-    write_file("guide", ashby_guide(6, ["R|ELM ST|1|99|B|1", "R|MILL RD|1|99|B|1"]))
-    write_file("batch", next_batch([
-      "N|Elm Street|101|109|B|1",
-      "N|Mill Road|     2     10 E     1",
-    ]))
-    expect run_command("guide batch out")
-      == CommandResult { exit_code: 1, stdout: "rejected: wrote 2 reasons to rejections.txt\n" }
+  with_guide(ashby_guide(6, ["R|ELM ST|1|99|B|1", "R|MILL RD|1|99|B|1"]), () => {
+    expect send("Ashby", 7, ["N|Elm Street|101|109|B|1", "N|Mill Road|     2     10 E     1"])
+      == ["E09 0000002", "E09 0000003"]
     reason = "the line looks like a range, which should begin with I, D or X"
     expect read_file("out/rejections.txt") == "E09 0000002 {reason}\nE09 0000003 {reason}\n"
   })
 }
 
 test "nor does one that has a second slip" with scenarios {
-  with_ashby(["R|ELM ST|1|99|B|1", "R|MILL RD|1|99|B|1", "R|OAK ST|1|99|B|1"], () => {
+  current =
+    counted(ashby_guide(6, ["R|ELM ST|1|99|B|1", "R|MILL RD|1|99|B|1", "R|OAK ST|1|99|B|1"]))
+  with_guide(current, () => {
     expect send("Ashby", 7, [
       "N|Elm St|000101 000109 B",
       "N|Mill Rd|101|109|Q|1",
@@ -285,26 +276,18 @@ test "nor does one that has a second slip" with scenarios {
 }
 
 test "a street that was renamed to a range can be changed, and renamed back" with scenarios {
-  with_tool(() => {
-    name = "000101 000109 B 00001"
-    write_file("guide", ashby_guide(6, ["R|{name}|1|99|B|1"]))
-    write_file("batch", next_batch([
-      "X|{name}|1|9|B|1",
-      "N|{name}|Elm Street",
-      "I|1 9 B 1|1|9|B|2",
-    ]))
-    expect run_command("guide batch out").exit_code == 0
+  name = "000101 000109 B 00001"
+  with_guide(ashby_guide(6, ["R|{name}|1|99|B|1"]), () => {
+    expect send("Ashby", 7, ["X|{name}|1|9|B|1", "N|{name}|Elm Street", "I|1 9 B 1|1|9|B|2"]) == []
     expect read_file("out/guide.txt")
       == counted(ashby_guide(7, ["R|1 9 B 1|1|9|B|2", "R|ELM ST|10|99|B|1"]))
   })
 }
 
 test "a direction that touches the next word can't put its street in a second zone" with scenarios {
-  with_tool(() => {
-    write_file("guide", ashby_guide(6, ["R|NW 5TH AVE|1|99|B|1"]))
-    write_file("batch", next_batch(["I|N.W.5th Ave|51|99|O|2", "I|5th Ave.s.e.|1|9|B|1"]))
-    expect run_command("guide batch out")
-      == CommandResult { exit_code: 1, stdout: "rejected: wrote 2 reasons to rejections.txt\n" }
+  with_guide(ashby_guide(6, ["R|NW 5TH AVE|1|99|B|1"]), () => {
+    expect send("Ashby", 7, ["I|N.W.5th Ave|51|99|O|2", "I|5th Ave.s.e.|1|9|B|1"])
+      == ["E05 0000002", "E05 0000003"]
     expect read_file("out/rejections.txt")
       == "E05 0000002 set the direction in N.W.5th Ave apart with a blank\n"
         + "E05 0000003 set the direction in 5th Ave.s.e. apart with a blank\n"
@@ -312,10 +295,8 @@ test "a direction that touches the next word can't put its street in a second zo
 }
 
 test "a guide is refused if a direction touches the next word" with scenarios {
-  with_tool(() => {
-    write_file("guide", ashby_guide(6, ["R|S.E.Main St|1|99|B|1"]))
-    write_file("batch", next_batch([]))
-    expect run_command("guide batch out") == CommandResult {
+  with_guide(ashby_guide(6, ["R|S.E.Main St|1|99|B|1"]), () => {
+    expect run_batch("Ashby", 7, []) == CommandResult {
       exit_code: 2,
       stderr: "rangecheck: guide line 4: set the direction in S.E.Main St apart with a blank\n",
     }
@@ -323,24 +304,23 @@ test "a guide is refused if a direction touches the next word" with scenarios {
 }
 
 test "directions that are set apart still find their streets" with scenarios {
-  with_tool(() => {
-    write_file("guide", ashby_guide(6, [
-      "R|000101 000109 B 00001|1|99|B|1",
-      "R|MILL RD|1|99|B|1",
-      "R|NW 5TH AVE|1|99|B|1",
-      "R|PARK AVE NW|1|99|B|1",
-      "R|N WEST ST|1|99|B|1",
-      "R|N W 6TH AVE|1|99|B|1",
-    ]))
-    write_file("batch", next_batch([
+  current = ashby_guide(6, [
+    "R|000101 000109 B 00001|1|99|B|1",
+    "R|MILL RD|1|99|B|1",
+    "R|NW 5TH AVE|1|99|B|1",
+    "R|PARK AVE NW|1|99|B|1",
+    "R|N WEST ST|1|99|B|1",
+    "R|N W 6TH AVE|1|99|B|1",
+  ])
+  with_guide(current, () => {
+    expect send("Ashby", 7, [
       "N|000101 000109 B 00001|Elm Street",
       "N|Mill Road|100 E 200 S",
       "X|N.W. 5th Ave|1|9|B|1",
       "X|Park Ave.,N.W.|1|9|B|1",
       "X|N.West St|1|9|B|1",
       "X|N. W. 6th Ave|1|9|B|1",
-    ]))
-    expect run_command("guide batch out").exit_code == 0
+    ]) == []
     expect read_file("out/guide.txt") == counted(ashby_guide(7, [
       "R|100 E 200 S|1|99|B|1",
       "R|ELM ST|1|99|B|1",
@@ -354,17 +334,14 @@ test "directions that are set apart still find their streets" with scenarios {
 
 test "the account follows the houses when streets swap names, or take a retired one"
     with scenarios {
-  with_tool(() => {
-    write_file("guide", ashby_guide(6, ["R|ELM ST|1|9|B|1", "R|OAK ST|1|9|B|2"]))
-    write_file("swap", next_batch(["N|ELM ST|OAK ST", "N|OAK ST|ELM ST"]))
-    expect run_command("guide swap swapped").exit_code == 0
+  with_guide(ashby_guide(6, ["R|ELM ST|1|9|B|1", "R|OAK ST|1|9|B|2"]), () => {
+    expect send("Ashby", 7, ["N|ELM ST|OAK ST", "N|OAK ST|ELM ST"], "guide batch swapped") == []
     oak = "  OAK ST 1-9 both: renamed ELM ST, stays in COUNTY SHERIFF (zone 2)\n"
     expect read_file("swapped/account.txt")
       == "ASHBY, batch 7\n\nChange street name only: 18 addresses\n"
         + "  ELM ST 1-9 both: renamed OAK ST, stays in CITY POLICE (zone 1)\n{oak}"
 
-    write_file("take", next_batch(["X|ELM ST|1|9|B|1", "N|OAK ST|ELM ST"]))
-    expect run_command("guide take taken").exit_code == 0
+    expect send("Ashby", 7, ["X|ELM ST|1|9|B|1", "N|OAK ST|ELM ST"], "guide batch taken") == []
     expect read_file("taken/account.txt")
       == "ASHBY, batch 7\n\nChange answering center: 9 addresses\n"
         + "  ELM ST 1-9 both: from CITY POLICE (zone 1) to COUNTY SHERIFF (zone 2)\n"
@@ -372,38 +349,8 @@ test "the account follows the houses when streets swap names, or take a retired 
   })
 }
 
-fn with_two_towns(scene: fn()) {
-  current = counted(ashby_guide(6, [
-    "R|ELM ST|1|99|B|1",
-    "R|MILL RD|1|99|B|1",
-    "C|BROOK|2",
-    "R|MILL RD|100|399|B|2",
-    "R|OAK ST|1|99|B|2",
-  ]))
-  scenarios.run(main, autostart: false, files: [("guide", current)], scene)
-}
-
-// Runs a batch, and returns the code and the line of each rejection.
-fn send(town: Str, number: Int, changes: [Text], files: Str = "guide batch out") -> List<Text> {
-  write_file(
-    "batch",
-    fixed(["H|{town}|{number}"]) + fixed(changes) + fixed(["T|{number}|{changes.size}"]),
-  )
-  ran = run_command(files)
-  folder = files.cut_last(' ').1 else panic("expected three operands")
-  rejections = read_file("{folder}/rejections.txt") else {
-    expect ran == CommandResult { stdout: "accepted: wrote guide.txt and account.txt\n" }
-    return []
-  }
-
-  reasons = rejections.lines().size.with_noun("reason", "reasons")
-  expect ran
-    == CommandResult { exit_code: 1, stdout: "rejected: wrote {reasons} to rejections.txt\n" }
-  rejections.lines().map(line => "{line[..11]}")
-}
-
 test "moved houses are at their new addresses, for each town's next batch" with scenarios {
-  with_two_towns(() => {
+  with_guide(two_towns(), () => {
     expect send("Brook", 3, [
       "M|Mill Road|100|299|B|2|King Road|1100|1|Ashby",
       "M|Oak Street|0|10|O|2|Oak Street|200|2|",
@@ -441,7 +388,7 @@ test "moved houses are at their new addresses, for each town's next batch" with 
 }
 
 test "ranges shift along their street and swap places in one batch" with scenarios {
-  with_two_towns(() => {
+  with_guide(two_towns(), () => {
     expect send("Ashby", 7, [
       "M|Elm Street|1|99|B|1|Elm Street|11|1|",
       "I|Elm Street|1|10|B|2",
@@ -466,7 +413,7 @@ test "ranges shift along their street and swap places in one batch" with scenari
 }
 
 test "moves onto untouched, deleted and moved houses are each rejected" with scenarios {
-  with_two_towns(() => {
+  with_guide(two_towns(), () => {
     expect send("Brook", 3, [
       "M|Mill Road|100|199|B|2|Mill Road|99|1|Ashby",
       "D|Oak Street|1|9|B|2",
@@ -478,7 +425,7 @@ test "moves onto untouched, deleted and moved houses are each rejected" with sce
 }
 
 test "every move that doesn't fit the guide is reported in one run" with scenarios {
-  with_two_towns(() => {
+  with_guide(two_towns(), () => {
     expect send("Brook", 3, [
       "M|Mill Road|100|109|B|2|King Road|100|9|",
       "M|Mill Road|110|119|B|1|King Road|110|2|",
@@ -493,7 +440,7 @@ test "every move that doesn't fit the guide is reported in one run" with scenari
 }
 
 test "an insertion clashes with a move on the side where it arrives" with scenarios {
-  with_two_towns(() => {
+  with_guide(two_towns(), () => {
     expect send("Ashby", 7, [
       "M|Elm Street|1|9|O|1|King Road|2|1|",
       "I|King Road|1|9|O|2",
@@ -503,7 +450,7 @@ test "an insertion clashes with a move on the side where it arrives" with scenar
 }
 
 test "moves mix with retirements, insertions and renamings" with scenarios {
-  with_two_towns(() => {
+  with_guide(two_towns(), () => {
     expect send("Brook", 3, [
       "X|Oak Street|1|9|B|2",
       "M|Oak Street|11|19|B|2|Oak Street|1|1|",
@@ -544,7 +491,7 @@ fn zone_lines(path: Str) -> Text {
 }
 
 test "a batch uses its own zones, and so does another town's next" with scenarios {
-  with_two_towns(() => {
+  with_guide(two_towns(), () => {
     expect send("Brook", 3, [
       "Z|12|City Police",
       "M|Mill Road|100|299|B|2|King Road|1100|7|Ashby",
@@ -586,7 +533,7 @@ test "a batch uses its own zones, and so does another town's next" with scenario
 }
 
 test "a repeated zone isn't new, and a new one needn't be used" with scenarios {
-  with_two_towns(() => {
+  with_guide(two_towns(), () => {
     zones: List<Text> = ["Z|    1|city  police.", "Z|99999|Airport Tower"]
     expect send("Ashby", 7, zones) == []
     expect zone_lines("out/guide.txt")
@@ -615,21 +562,17 @@ test "a batch with zones is rejected at each line at fault" with scenarios {
     (["Z|1|City Police", "Z|7|City Police", "I|Elm St|1|9|O|7"], ["E40 0000004"]),
   ]
   (changes, rejections) = each(cases)
-  with_two_towns(() => { expect send("Ashby", 7, changes) == rejections })
+  with_guide(two_towns(), () => { expect send("Ashby", 7, changes) == rejections })
 }
 
 test "a town can't reroute another's houses by giving their zone a new center" with scenarios {
-  with_two_towns(() => {
+  with_guide(two_towns(), () => {
     expect send("Ashby", 7, ["Z|2|Lake Fire Dispatch"]) == ["E39 0000002"]
   })
 }
 
-fn with_ashby(ranges: [Text], scene: fn()) {
-  scenarios.run(main, autostart: false, files: [("guide", counted(ashby_guide(6, ranges)))], scene)
-}
-
 test "a renaming can't put two houses at one address, even in one zone" with scenarios {
-  with_ashby(["R|ELM ST|1|9|B|1", "R|OAK ST|1|9|B|1"], () => {
+  with_guide(counted(ashby_guide(6, ["R|ELM ST|1|9|B|1", "R|OAK ST|1|9|B|1"])), () => {
     expect send("Ashby", 7, ["N|OAK ST|ELM ST"]) == ["E42 0000002"]
   })
 }
@@ -642,7 +585,7 @@ test "renamings onto deleted and renamed houses are each rejected" with scenario
     "R|ELM ST|1|9|B|1",
     "R|OAK ST|1|9|B|2",
   ]
-  with_ashby(ranges, () => {
+  with_guide(counted(ashby_guide(6, ranges)), () => {
     expect send("Ashby", 7, [
       "D|ELM ST|1|9|B|1",
       "N|OAK ST|ELM ST",
@@ -654,17 +597,17 @@ test "renamings onto deleted and renamed houses are each rejected" with scenario
 
 test "a renaming shares the blame with a move, but not with one that changes no name"
     with scenarios {
-  with_ashby(
-    ["R|ASH LN|1|9|B|1", "R|ELM ST|1|9|B|1", "R|MILL RD|1|9|B|1", "R|OAK ST|1|9|B|1"],
-    () => {
-      expect send("Ashby", 7, [
-        "M|MILL RD|1|9|B|1|KING RD|9|1|",
-        "N|ASH LN|KING RD",
-        "N|ELM ST|ELM ST",
-        "N|OAK ST|ELM ST",
-      ]) == ["E42 0000002", "E42 0000003", "E42 0000005"]
-    },
-  )
+  ranges: List<Text> = [
+    "R|ASH LN|1|9|B|1", "R|ELM ST|1|9|B|1", "R|MILL RD|1|9|B|1", "R|OAK ST|1|9|B|1",
+  ]
+  with_guide(counted(ashby_guide(6, ranges)), () => {
+    expect send("Ashby", 7, [
+      "M|MILL RD|1|9|B|1|KING RD|9|1|",
+      "N|ASH LN|KING RD",
+      "N|ELM ST|ELM ST",
+      "N|OAK ST|ELM ST",
+    ]) == ["E42 0000002", "E42 0000003", "E42 0000005"]
+  })
 }
 
 test "streets still swap names, and merge where no houses meet" with scenarios {
@@ -677,7 +620,7 @@ test "streets still swap names, and merge where no houses meet" with scenarios {
     "R|OAK ST|2|10|E|2",
     "R|OBRIEN RD|91|120|B|1",
   ]
-  with_ashby(ranges, () => {
+  with_guide(counted(ashby_guide(6, ranges)), () => {
     expect send("Ashby", 7, [
       "N|ASH LN|BIRCH LN",
       "N|BIRCH LN|ASH LN",
@@ -699,16 +642,9 @@ test "streets still swap names, and merge where no houses meet" with scenarios {
 }
 
 test "the account names the streets that are new to each town, batch after batch" with scenarios {
-  with_tool(() => {
-    write_file(
-      "guide",
-      "G         2         3\n" + ashby_guide(6, [
-        "R|NORTH PKWY|1|99|B|1",
-        "C|BROOK|2",
-        "R|MILL RD|1|199|B|2",
-        "C|CARVER|0",
-      ]),
-    )
+  current = "G         2         3\n"
+    + ashby_guide(6, ["R|NORTH PKWY|1|99|B|1", "C|BROOK|2", "R|MILL RD|1|199|B|2", "C|CARVER|0"])
+  with_guide(current, () => {
     expect send("Brook", 3, ["M|MILL RD|1|99|B|2|N PKWY|1|2|ASHBY", "N|MILL RD|POND RD"]) == []
     expect read_file("out/account.txt") == """
       BROOK, batch 3

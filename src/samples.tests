@@ -44,7 +44,25 @@ pub fn sample_guide() -> Text {
   ])
 }
 
-// The next batch for the sample guide's first town. Its changes begin on line 2.
-pub fn next_batch(changes: [Text]) -> Text {
-  fixed(["H|ASHBY|7"]) + fixed(changes) + fixed(["T|7|{changes.size}"])
+// A guide with two zones, whose first town is Ashby. Its rows begin on line 4.
+pub fn ashby_guide(last_batch: Int, rows: [Text]) -> Text {
+  fixed(["Z|1|CITY POLICE", "Z|2|COUNTY SHERIFF", "C|ASHBY|{last_batch}"]) + fixed(rows)
 }
+
+pub fn two_towns() -> Text {
+  counted(ashby_guide(6, [
+    "R|ELM ST|1|99|B|1",
+    "R|MILL RD|1|99|B|1",
+    "C|BROOK|2",
+    "R|MILL RD|100|399|B|2",
+    "R|OAK ST|1|99|B|2",
+  ]))
+}
+
+// The changes between a header and a trailer, so they begin on line 2.
+pub fn framed(town: Str, number: Int, changes: [Text]) -> Text {
+  fixed(["H|{town}|{number}"]) + fixed(changes) + fixed(["T|{number}|{changes.size}"])
+}
+
+// The next batch for the sample guide's first town.
+pub fn next_batch(changes: [Text]) -> Text { framed("ASHBY", 7, changes) }

@@ -2,7 +2,7 @@
 import random { Rng }
 import ./guide
 import ./names { standard_street }
-import ./samples { counted, fixed, next_batch }
+import ./samples { ashby_guide, counted, next_batch }
 import ./verdict
 
 // A word is its spellings, with | between them and the standard one first. Commas separate words.
@@ -84,13 +84,9 @@ fn Street.spelled(self, edit rng: Rng, gaps: Str = " | |  |. |,") -> Text {
   }
 }
 
-fn guide_file(last_batch: Int, ranges: [Text]) -> Text {
-  fixed(["Z|1|CITY", "Z|2|COUNTY", "C|ASHBY|{last_batch}"]) + fixed(ranges)
-}
-
 // The new guide and its account, or the rejections.
 fn run(ranges: [Text], changes: [Text]) -> Text {
-  match verdict.judge(guide.parse(guide_file(6, ranges)), next_batch(changes)) {
+  match verdict.judge(guide.parse(ashby_guide(6, ranges)), next_batch(changes)) {
     :accepted(files) => files.guide + files.account
     :rejected(rejected) => rejected.file()
   }
@@ -153,7 +149,7 @@ test "every field takes any spelling, and a respelling isn't a renaming" {
 
     written = "R|{street.standard()}|1|9|B|1"
     unchanged =
-      counted(guide_file(7, [written])) + "ASHBY, batch 7\n\nNo address's routing changes.\n"
+      counted(ashby_guide(7, [written])) + "ASHBY, batch 7\n\nNo address's routing changes.\n"
     expect run(["R|{street.spelled(edit rng)}|1|9|B|1"], changes) == unchanged
     expect run([written], []) == unchanged
   }

@@ -1,6 +1,6 @@
 // Compares the files with a model that keeps every address by itself, in very small towns.
 import random { Rng }
-import ./samples { fixed, next_batch }
+import ./samples { fixed, framed, next_batch }
 
 const streets: List<Text> = ["ASH", "ELM", "OAK"]
 const usual_centers: List<Text> = ["CITY", "COUNTY", "COUNTY"]
@@ -406,9 +406,7 @@ test "towns that share street names keep their own ranges, batch after batch" {
 
     if with_listings { add_random_listings(edit rng, edit steps) }
     next = last_batches[sender] + 1
-    sent = fixed(["H|{sender}|{next}"])
-      + fixed(steps.map(step => step.row()))
-      + fixed(["T|{next}|{steps.size}"])
+    sent = framed(sender, next, steps.map(step => step.row()))
     verdict = judge(guide.parse(file), sent)
     expect read_back(verdict, sender) == model(Map.of_pairs(centers_in(file)), zones, sender, steps)
     :accepted(files) = verdict else continue
