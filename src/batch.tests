@@ -98,7 +98,7 @@ test "faults in the header and the trailer have their own codes" {
   expect rejections_of(fixed(["H|A|7", "T|7|0"])) == ""
 }
 
-test "every damaged line is reported" {
+test "every damaged line of a batch is reported" {
   expect rejections_of(fixed(["H|A|7", "R|ELM ST|1|9|O|1", "N|ELM ST|", "T|7|2"])).lines() == [
     "E02 0000002 a batch's records begin with H, I, D, X, M, N, Z or T",
     "E05 0000003 the street is blank",

@@ -10,13 +10,13 @@ test "a guide in standard form is written as it was read, with any count that it
   expect parse(each(sample_guide(), "G 000000004\n" + sample_guide(), written)).file() == written
 }
 
-test "any other guide is standardized and sorted" {
+test "a guide that isn't in standard form is standardized and sorted" {
   given = fixed(["C|Ashby|0", "R|Oak Avenue|0|100|O|1", "R|elm street|1|9|B|1", "Z|1|City"])
   expect parse(given).file()
     == fixed(["G|2|1", "Z|1|CITY", "C|ASHBY|0", "R|ELM ST|1|9|B|1", "R|OAK AVE|1|99|O|1"])
 }
 
-test "each damaged line is named" {
+test "each damaged line of a guide is named" {
   expect flaws_of(["R|ELM ST|1|9|B|1", "Z|1|A", "Z|1|B", "C|ASHBY|0", "C|Ashby|1", "H|ASHBY|1"])
     == [
       "1: a range has to follow its town's C record",
@@ -47,7 +47,7 @@ test "fields that are full, and towns with no ranges, are written as they were r
   expect parse(given.trim_end()).file() == given
 }
 
-test "the count is of every town's range lines, even one that repeats another" {
+test "a guide's count is of every town's range lines, even one that repeats another" {
   rows: List<Text> = [
     "Z|1|A", "C|ASHBY|0", "R|ELM ST|1|9|B|1", "R|ELM ST|1|9|B|1", "C|BROOK|0", "R|OAK ST|1|9|B|1",
   ]
@@ -59,7 +59,7 @@ test "the count is of every town's range lines, even one that repeats another" {
   expect flaws_of(["G|1"] + rows) == ["1: the guide should have 1 range, but has 3"]
 }
 
-test "the towns are counted too, with or without ranges, and each wrong count is reported" {
+test "a guide's towns are counted, with or without ranges, and each wrong count is reported" {
   rows: List<Text> = ["Z|1|A", "C|ASHBY|0", "R|ELM ST|1|9|B|1", "C|BROOK|0"]
   expect flaws_of(["G|1|2"] + rows).is_empty()
   expect flaws_of(["G|2|1"] + rows) == [
@@ -80,14 +80,14 @@ test "a wrong count is reported along with clashes, but not with a damaged line"
   expect flaws_of(rows + ["R|ELM ST|9|9|X|2"]) == ["7: the side in column 66 should be O, E or B"]
 }
 
-test "the count is read like any other number" {
+test "the count of ranges is read like any other number" {
   expect flaws_of([each("G         0", "G 000000000  \r", "\u{feff}G 000000000")]).is_empty()
   expect flaws_of([each("G", "G 0", "G 00000000", "G -00000000")])
     == ["1: the number of ranges should be digits that end at column 11"]
   expect flaws_of(["G 0000000000"]) == ["1: the record should end at column 11"]
 }
 
-test "so is the count of towns, unless its columns are blank" {
+test "the count of towns is read like any other number, unless its columns are blank" {
   expect flaws_of(["G|0|{each("        1", "         ")}", "C|ASHBY|0"]).is_empty()
   expect flaws_of(["G 000000000 {each("0", "00000000", "-00000000", "0        ")}"])
     == ["1: the number of towns should be digits that end at column 21"]

@@ -123,7 +123,7 @@ test "an everyday spelling can't put a street's houses in a second zone" with sc
   })
 }
 
-test "nor can the short spelling of a street's extension" with scenarios {
+test "the short spelling of a street's extension can't put it in a second zone" with scenarios {
   with_guide(ashby_guide(6, ["R|West Street Extension|1|99|B|1"]), () => {
     expect send("Ashby", 7, ["I|West St Ext|51|99|O|2"]) == ["E40 0000002"]
     expect read_file("out/rejections.txt")
@@ -263,7 +263,7 @@ test "a range that's typed with N for I doesn't rename its street" with scenario
   })
 }
 
-test "nor does one that has a second slip" with scenarios {
+test "a range with N for I and a second slip doesn't rename its street" with scenarios {
   current =
     counted(ashby_guide(6, ["R|ELM ST|1|99|B|1", "R|MILL RD|1|99|B|1", "R|OAK ST|1|99|B|1"]))
   with_guide(current, () => {
@@ -303,7 +303,7 @@ test "a guide is refused if a direction touches the next word" with scenarios {
   })
 }
 
-test "directions that are set apart still find their streets" with scenarios {
+test "directions that are set apart find their streets" with scenarios {
   current = ashby_guide(6, [
     "R|000101 000109 B 00001|1|99|B|1",
     "R|MILL RD|1|99|B|1",
@@ -610,7 +610,7 @@ test "a renaming shares the blame with a move, but not with one that changes no 
   })
 }
 
-test "streets still swap names, and merge where no houses meet" with scenarios {
+test "streets swap names, and merge where no houses meet" with scenarios {
   ranges: List<Text> = [
     "R|ASH LN|1|9|B|1",
     "R|BIRCH LN|1|9|B|2",

@@ -133,7 +133,7 @@ const scraps = [
   "n", "E", "s", "t", "U", "Dr", "av", "Saint", "1", "'", "~", " ", " ", ".", ".", ",",
 ]
 
-test "so is one with any punctuation, and a tidy name is its own tidy form" {
+test "standardizing or tidying a name twice changes nothing more, whatever its punctuation" {
   var rng = random.new(1)
   for _ in 0..30_000 {
     given = List.filled_by(rng.below(12), _ => scraps[rng.below(scraps.size)]).join("")
@@ -143,7 +143,7 @@ test "so is one with any punctuation, and a tidy name is its own tidy form" {
   }
 }
 
-test "so is one with any direction, title or type, wherever that stands" {
+test "a standard name is its own standard form, with any direction, title or type anywhere" {
   words = street_types.keys()
     + Direction.all.flat_map(each => ["{each.name}", "{each.short}"])
     + Title.all.flat_map(each => ["{each.name}", "{each.short}"])

@@ -21,7 +21,7 @@ test "a moved house can't join one that's untouched, even in its zone or another
     ]
 }
 
-test "nor one that's deleted or renamed, or both" {
+test "a moved house can't join one that's deleted or renamed, or both" {
   expect rejections_of(["M|OAK AVE|1|9|O|1|ELM ST|1|1|", "D|ELM ST|1|9|B|1"])
     == ["E42 0000002 ELM ST 1-9 odd in ASHBY {resident}"]
   lines: List<Text> = ["M|OAK AVE|1|9|O|1|KING RD|1|1|", "N|ELM ST|KING RD", "D|ELM ST|1|9|B|1"]

@@ -110,7 +110,7 @@ test "no recognized spelling of a street lets an address have two zones" {
   }
 }
 
-test "nor does one whose words only periods part, which is the same street or is refused" {
+test "a spelling with only periods between its words is the same street, or is refused" {
   var rng = random.new(3), refused = 0
   for _ in 0..rounds {
     street = random_street(edit rng)

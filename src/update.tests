@@ -28,7 +28,7 @@ test "an insertion can't give an address a second zone" {
     == ["E40 0000003 ASH ST 5-5 odd would be in zone 1 (line 2) and zone 2 (line 3)"]
 }
 
-test "nor can a renaming" {
+test "a renaming can't give an address a second zone" {
   expect outcome(["N|ELM ST|OAK AVE"]) == [
     "E42 0000002 OAK AVE 1-99 odd in ASHBY would be shared with a house that isn't moved or retired",
   ]
@@ -49,7 +49,7 @@ test "a deletion has to be covered again in full, on each side" {
   ]
 }
 
-test "a retirement needn't be" {
+test "a retirement needn't be covered again" {
   expect outcome(["X|ELM ST|11|100|B|1", "X|OAK AVE|1|99|O|1"])
     == ["ELM ST 1-10 both 1", "OAK AVE 2-98 even 2"]
 }

@@ -24,7 +24,7 @@ test "a street that would read back as another is never written" {
   expect tasks.isolated(() => written_streets(["ELM ST", street])) fails tasks.StopReport { .. }
 }
 
-test "nor is such a town or center" {
+test "a town or a center that would read back as another is never written" {
   sim.allow_panics(1)
   name: Text = each("Ashby", "ST. MARY", " ASHBY", "", "X".repeat(41))
   field = each(Field.town, Field.center)
