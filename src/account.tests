@@ -24,6 +24,11 @@ test "an address that ends up as it was isn't listed" {
     == ["ELM ST 81-100 both 1 > ELM ST none"]
 }
 
+test "neighboring retirements within one range are one change" {
+  expect account_of(["X|ELM ST|1|10|B|1", "X|ELM ST|11|20|B|1"])
+    == ["ELM ST 1-20 both 1 > ELM ST none"]
+}
+
 test "a renamed address is neither lost nor gained" {
   expect account_of([
     "N|ELM ST|KING RD",

@@ -3,7 +3,7 @@
 import server/scenarios {
   CommandResult, check_all_or_nothing, check_concurrent, read_file, run_command, write_file,
 }
-import ./samples { counted, fixed, framed, next_batch, sample_guide }
+import ./samples { counted, five_streets, fixed, framed, next_batch, sample_guide }
 
 // Plays the scene on a machine whose only file is "guide".
 pub fn with_guide(current: Str, scene: fn()) {
@@ -59,6 +59,22 @@ test "an accepted batch gives a new guide and an account, and can't be applied a
   })
 }
 
+test "both files may have trailing blanks, blank lines and CR LF" with scenarios {
+  gap = "  \r\n\r\n"
+  changes: List<Text> = ["I|Elm Street|2|98|E|2", "D|Elm Street|1|99|B|1", "I|Elm Street|0|100|O|1"]
+  with_guide(five_streets().replace("\n", gap), () => {
+    write_file("batch", framed("Ashby", 7, changes).replace("\n", gap))
+    expect run_command("guide batch out").exit_code == 0
+    expect run_command("out/guide.txt batch out2").exit_code == 1
+    expect read_file("out2/rejections.txt")
+      == "E21 0000001 the guide is already at batch 7 for ASHBY\n"
+    expect run_command("guide batch out").exit_code == 3
+    expect read_file("out/account.txt")
+      == "ASHBY, batch 7\n\nChange answering center: 49 addresses\n"
+        + "  ELM ST 2-98 even: from CITY POLICE (zone 1) to COUNTY SHERIFF (zone 2)\n"
+  })
+}
+
 test "a rejected batch gives only its rejections" with scenarios {
   with_guide(sample_guide(), () => {
     expect send("ASHBY", 7, clashing) == ["E40 0000002"]
@@ -66,6 +82,29 @@ test "a rejected batch gives only its rejections" with scenarios {
       == "E40 0000002 OAK AVE 1-99 odd would be in zone 1 (the guide) and zone 2 (line 2)\n"
     expect read_file("out/guide.txt") is none and read_file("out/account.txt") is none
     expect read_file("guide") == sample_guide()
+  })
+}
+
+test "a batch's losses and clashes are reported in one run" with scenarios {
+  with_guide(five_streets(), () => {
+    expect send("Ashby", 7, [
+      "D|Elm Street|1|99|B|1",
+      "I|Elm Street|1|97|O|2",
+      "I|Oak Street|25|31|O|1",
+    ]) == ["E41 0000002", "E41 0000002", "E40 0000004"]
+  })
+}
+
+test "a batch's damaged lines are reported before any that doesn't fit the guide" with scenarios {
+  with_guide(five_streets(), () => {
+    expect send("Ashby", 7, [
+      "I|Elm\tStreet|101|109|B|1",
+      "R|Elm Street|101|109|B|1",
+      "I|Elm Street|101|109|Q|1",
+      "X|Elm Street|4|4|O|1",
+      "N|Mill Road|1|9|B|1|King Road|1|1|",
+      "I|Elm Street|101|109|B|9",
+    ]) == ["E01 0000002", "E02 0000003", "E06 0000004", "E07 0000005", "E09 0000006"]
   })
 }
 

@@ -59,6 +59,18 @@ pub fn two_towns() -> Text {
   ]))
 }
 
+pub fn five_streets() -> Text {
+  counted(ashby_guide(6, [
+    "R|ASH LN|1|9|O|1",
+    "R|BIRCH LN|2|10|E|2",
+    "R|ELM ST|1|99|B|1",
+    "R|MILL RD|1|99|B|1",
+    "R|OAK ST|5|25|O|2",
+    "C|BROOK|2",
+    "R|MILL RD|100|399|B|2",
+  ]))
+}
+
 // The changes between a header and a trailer, so they begin on line 2.
 pub fn framed(town: Str, number: Int, changes: [Text]) -> Text {
   fixed(["H|{town}|{number}"]) + fixed(changes) + fixed(["T|{number}|{changes.size}"])

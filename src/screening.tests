@@ -44,6 +44,12 @@ test "an address can't be both deleted and retired, but its neighbor across the 
   expect rejections_of(next_batch(["D|ELM ST|1|9|O|1", "X|ELM ST|1|9|E|1"])) == []
 }
 
+test "of two removals that start together, the later line is blamed, whatever their letters" {
+  lines: List<Text> = ["D|ELM ST|1|9|O|1", "X|ELM ST|1|9|O|1", "M|ELM ST|1|9|O|1|FIR ST|1|1|"]
+  expect rejections_of(next_batch([each(lines), each(lines)]))
+    == ["E33 0000003 line 2 also removes ELM ST 1-9 odd"]
+}
+
 test "an insertion can't use a name that the batch does away with" {
   expect rejections_of(next_batch(["I|ELM ST|101|199|O|1", "N|ELM ST|KING RD"]))
     == ["E36 0000002 line 3 renames ELM ST, so insert under KING RD"]

@@ -90,3 +90,25 @@ test "streets merge once the houses that would meet are retired or moved, on eit
 test "a renamed house doesn't meet those that go to another town" {
   expect rejections_of(["N|OAK AVE|KING RD", "M|ELM ST|1|9|B|1|KING RD|1|3|Bolton"]) == []
 }
+
+test "a line that meets both names the house that stays, and not the moved one" {
+  expect rejections_of(["M|ELM ST|1|9|O|1|OAK AVE|95|1|", "M|ELM ST|11|19|O|1|OAK AVE|99|1|"]) == [
+    "E42 0000002 OAK AVE 95-99 odd in ASHBY {resident}",
+    "E42 0000003 OAK AVE 99-99 odd in ASHBY {resident}",
+  ]
+}
+
+test "a renaming that meets only moves names the first in its last range that meets one" {
+  expect rejections_of([
+    "N|OAK AVE|KING RD",
+    "M|ELM ST|1|1|O|1|KING RD|1|1|",
+    "M|ELM ST|3|3|O|1|KING RD|20|1|",
+    "M|ELM ST|5|5|O|1|KING RD|10|1|",
+  ])
+    == [
+      "E42 0000002 KING RD 10-10 even in ASHBY would be shared with a house that line 5 moves",
+      "E42 0000003 KING RD 1-1 odd in ASHBY {resident}",
+      "E42 0000004 KING RD 20-20 even in ASHBY {resident}",
+      "E42 0000005 KING RD 10-10 even in ASHBY {resident}",
+    ]
+}

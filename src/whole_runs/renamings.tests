@@ -1,7 +1,7 @@
 // Runs the command on batches with N lines.
 import server/scenarios { read_file }
 import /src/main { send, with_guide }
-import /src/samples { ashby_guide, counted }
+import /src/samples { ashby_guide, counted, five_streets }
 
 test "streets swap names, and merge where no houses meet" with scenarios {
   ranges: List<Text> = [
@@ -70,6 +70,27 @@ test "a renaming shares the blame with a move, but not with one that changes no 
       "N|ELM ST|ELM ST",
       "N|OAK ST|ELM ST",
     ]) == ["E42 0000002", "E42 0000003", "E42 0000005"]
+  })
+}
+
+test "renamings and moves that share addresses in two towns are reported in one run"
+    with scenarios {
+  with_guide(five_streets(), () => {
+    expect send("Ashby", 7, [
+      "N|Ash Lane|Oak Street",
+      "N|Birch Lane|Oak Street",
+      "M|Elm Street|1|3|O|1|Oak Street|1|1|",
+      "M|Mill Road|1|9|B|1|Mill Road|399|2|Brook",
+      "M|Mill Road|11|19|B|1|Mill Road|407|2|Brook",
+      "M|Elm Street|11|19|O|1|Oak Street|1|2|Brook",
+    ]) == ["E42 0000002", "E42 0000004", "E42 0000005", "E42 0000006"]
+    expect read_file("out/rejections.txt") == """
+      E42 0000002 OAK ST 5-9 odd in ASHBY would be shared with a house that isn't moved or retired
+      E42 0000004 OAK ST 1-3 odd in ASHBY would be shared with a house that isn't moved or retired
+      E42 0000005 MILL RD 399-399 odd in BROOK would be shared with a house that isn't moved or retired
+      E42 0000006 MILL RD 407-407 odd in BROOK would be shared with a house that line 5 moves
+
+      """
   })
 }
 

@@ -1,7 +1,7 @@
 // Runs the command on batches with Z lines.
-import server/scenarios { read_file }
-import /src/main { send, with_guide }
-import /src/samples { fixed, two_towns }
+import server/scenarios { CommandResult, read_file }
+import /src/main { run_batch, send, with_guide }
+import /src/samples { ashby_guide, counted, five_streets, fixed, two_towns }
 
 fn zone_lines(path: Str) -> Text {
   written = read_file(path) else panic("an accepted batch gives a guide")
@@ -86,5 +86,27 @@ test "a batch with zones is rejected at each line at fault" with scenarios {
 test "a town can't reroute another's houses by giving their zone a new center" with scenarios {
   with_guide(two_towns(), () => {
     expect send("Ashby", 7, ["Z|2|Lake Fire Dispatch"]) == ["E39 0000002"]
+  })
+}
+
+test "a zone's new center is reported with an unknown street, and before shared addresses"
+    with scenarios {
+  with_guide(five_streets(), () => {
+    expect send("Ashby", 7, [
+      "Z|2|Lake Fire Dispatch",
+      "N|Yew Street|Fir Street",
+      "N|Mill Road|Elm Street",
+      "N|Ash Lane|Oak Street",
+      "D|Birch Lane|2|10|E|2",
+    ]) == ["E39 0000002", "E34 0000003"]
+  })
+}
+
+test "a batch can't supply a zone that its guide lacks" with scenarios {
+  with_guide(counted(ashby_guide(6, ["R|ELM ST|1|99|B|1", "R|OAK ST|1|99|B|3"])), () => {
+    expect run_batch("Ashby", 7, ["Z|3|Lake Fire Dispatch"]) == CommandResult {
+      exit_code: 2,
+      stderr: "rangecheck: guide line 6: zone 3 has no Z record\n",
+    }
   })
 }
