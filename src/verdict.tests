@@ -15,7 +15,7 @@ type Step =
   | retire(Span)
   | rename(Text, Text)
   | move(Span, first: House, zone: Int)
-  | list(zone: Int, center: Text)
+  | add_zone(zone: Int, center: Text)
 
 fn Span.houses(self) -> List<House> {
   var houses = List<House>()
@@ -37,7 +37,7 @@ fn Step.row(self) -> Text {
     :delete(span) => span.row("D")
     :retire(span) => span.row("X")
     :rename(from, to) => "N|{from}|{to}"
-    :list(zone, center) => "Z|{zone}|{center}"
+    :add_zone(zone, center) => "Z|{zone}|{center}"
     :move(span, first, zone) => {
       // The sender's own town is sometimes named, and sometimes left blank.
       town = if first.town == span.town and zone > 0 { "" } else { first.town }
@@ -54,8 +54,10 @@ data Outcome {
   notes: List<Text>,
 }
 
-// A rejection has the lines that get E42.
-type Answer = accepted(Outcome) | rejected(List<Int>)
+type Answer =
+  | accepted(Outcome)
+  | shares_addresses(lines: List<Int>)  // These lines get E42.
+  | has_another_fault
 
 fn model(
   old_centers: Map<Int, Text>,
@@ -63,103 +65,169 @@ fn model(
   sender: Text,
   steps: [Step],
 ) -> Answer {
-  var centers = copy old_centers, listed = Set<Int>()
-  var left = copy before, retired = Set<House>(), names = Map<(Text, Text), Text>()
+  centers = centers_after(old_centers, steps) else return :has_another_fault
+  plan = Plan.of(before, sender, steps) else return :has_another_fault
+  if not plan.may_add(centers) { return :has_another_fault }
+
+  sharing = plan.lines_that_share(steps)
+  if not sharing.is_empty() { return :shares_addresses(sharing) }
+
+  zones = plan.zones_after() else return :has_another_fault
+  if not plan.is_covered_by(zones) { return :has_another_fault }
+
+  :accepted(Outcome {
+    centers: centers.into_list().sorted(),
+    zones,
+    announced: new_zone_lines(old_centers, centers) + new_street_lines(before, zones),
+    notes: plan.notes(centers, zones),
+  })
+}
+
+// This is none if a zone is on two lines, or would get another center.
+fn centers_after(old_centers: Map<Int, Text>, steps: [Step]) -> Map<Int, Text>? {
+  var centers = copy old_centers, seen = Set<Int>()
   for step in steps {
+    :add_zone(zone, center) = step else continue
+    if seen.has(zone) or centers.get_or_insert(zone, center) != center { return none }
+    seen.add(zone)
+  }
+
+  centers
+}
+
+// What a batch asks for, house by house.
+data Plan {
+  before: Map<House, Int>,
+  sender: Text,
+  left: Map<House, Int>,  // what no step deletes, retires or moves
+  retired: Set<House> = Set(),
+  moved: Map<House, House> = Map(),
+  added: List<(House, Int)> = [],          // what's inserted, and where moved houses arrive
+  names: Map<(Text, Text), Text> = Map(),  // each new name, by its town and its old name
+}
+
+// This is none if a step names a house or a street that isn't there, or that another step has used.
+fn Plan.of(before: Map<House, Int>, sender: Text, steps: [Step]) -> Plan? {
+  var plan = Plan { before, sender, left: before }
+  for step in steps {
+    if step is :delete(span) | :retire(span) | :move(span, _, _) {
+      for house in span.houses() {
+        if plan.left.swap_remove(house) != span.zone { return none }
+      }
+    }
+
     match step {
-      :delete(span) | :retire(span) | :move(span, _, _) => for house in span.houses() {
-        if left.swap_remove(house) != span.zone { return :rejected([]) }
-        if step is :retire(_) { retired.add(house) }
-      }
+      :insert(span) => plan.added += span.houses().map(house => (house, span.zone))
+      :retire(span) => plan.retired.extend(span.houses())
+      :move(span, first, zone) => plan.move(span.houses(), first, zone)
       :rename(from, to) => {
-        is_known = before.any((house, _) => house.town == sender and house.street == from)
-        if names.has((sender, from)) or not is_known { return :rejected([]) }
-        names[(sender, from)] = to
+        if plan.names.has((sender, from)) or not has_street(before, sender, from) { return none }
+        plan.names[(sender, from)] = to
       }
-      :list(zone, center) => {
-        if listed.has(zone) or centers.get_or_insert(zone, center) != center {
-          return :rejected([])
-        }
-
-        listed.add(zone)
-      }
-      :insert(_) => {}
+      :delete(_) | :add_zone(_, _) => {}
     }
   }
 
-  var added = List<(House, Int)>(), moved = Map<House, House>()
-  for step in steps {
-    if step is :insert(span) { added += span.houses().map(house => (house, span.zone)) }
-    :move(span, first, zone) = step else continue
-    houses = span.houses()
-    for house in houses {
-      moved[house] = House { ..first, number: first.number + house.number - houses[0].number }
-      added.push((moved[house], zone))
-    }
+  plan
+}
+
+fn Plan.move(edit self, houses: [House], first: House, zone: Int) {
+  for house in houses {
+    @moved[house] = House { ..first, number: first.number + house.number - houses[0].number }
+    @added.push((@moved[house], zone))
+  }
+}
+
+fn has_street(zones: Map<House, Int>, town: Text, street: Text) -> Bool {
+  zones.any((house, _) => house.town == town and house.street == street)
+}
+
+// Whether everything that's added has a known zone, and a name that the batch doesn't do away with.
+fn Plan.may_add(self, centers: Map<Int, Text>) -> Bool {
+  @added.all(((house, zone)) => {
+    is_renamed_away =
+      @names.has((house.town, house.street)) and not @names.values().has(house.street)
+    centers.has(zone) and not is_renamed_away
+  })
+}
+
+fn Plan.renamed(self, house: House) -> House {
+  House { ..house, street: @names.get((house.town, house.street)) else house.street }
+}
+
+// A retired house keeps its address, which is where the account looks for it.
+fn Plan.next_address(self, house: House) -> House {
+  if @retired.has(house) { house } else { @moved.get(house) else @renamed(house) }
+}
+
+fn Plan.lines_that_share(self, steps: [Step]) -> List<Int> {
+  var occupants = Map<House, Int>(), lines = List<Int>()
+  for house, _ in @before {
+    if not @retired.has(house) { occupants.increment(@next_address(house)) }
   }
 
-  for (house, zone) in added {
-    if not centers.has(zone) { return :rejected([]) }
-    if names.has((house.town, house.street)) and not names.values().has(house.street) {
-      return :rejected([])
-    }
-  }
-
-  var occupants = Map<House, Int>()
-  for house, _ in before {
-    if not retired.has(house) {
-      occupants.increment(moved.get(house) else renamed(house, names))
-    }
-  }
-
-  var sharing = List<Int>()
   for at, step in steps {
-    if step is :move(span, _, _) and span.houses().any(house => occupants[moved[house]] > 1) {
-      sharing.push(at + 2)
-    }
-
-    if step is :rename(from, to) and from != to {
-      on_street = before.keys().filter(house => house.town == sender and house.street == from)
-      staying = on_street.filter(house => not retired.has(house) and not moved.has(house))
-      if staying.any(house => occupants[renamed(house, names)] > 1) { sharing.push(at + 2) }
+    if @houses_sent_by(step).any(house => occupants[@next_address(house)] > 1) {
+      lines.push(at + 2)
     }
   }
 
-  if not sharing.is_empty() { return :rejected(sharing) }
+  lines
+}
 
-  placed = left.map((house, zone) => (renamed(house, names), zone)) + added
+fn Plan.houses_sent_by(self, step: Step) -> List<House> {
+  match step {
+    :move(span, _, _) => span.houses()
+    :rename(from, to) if from != to => {
+      on_street = @before.keys().filter(house => house.town == @sender and house.street == from)
+      on_street.filter(house => not @retired.has(house) and not @moved.has(house))
+    }
+    else => []
+  }
+}
+
+// This is none if an address would have two zones.
+fn Plan.zones_after(self) -> Map<House, Int>? {
+  placed = @left.map((house, zone) => (@renamed(house), zone)) + @added
   zones = Map.of_pairs(placed)
-  if placed.any(((house, zone)) => zones[house] != zone) { return :rejected([]) }
+  if placed.all(((house, zone)) => zones[house] == zone) { zones } else { none }
+}
 
+fn Plan.is_covered_by(self, zones: Map<House, Int>) -> Bool {
+  @before.all((house, _) => @retired.has(house) or zones.has(@next_address(house)))
+}
+
+fn new_zone_lines(old_centers: Map<Int, Text>, centers: Map<Int, Text>) -> List<Text> {
+  zones = centers.keys().filter(zone => not old_centers.has(zone))
+  zones.sorted().map(zone => "New zone {zone}: {centers[zone]}")
+}
+
+fn new_street_lines(before: Map<House, Int>, after: Map<House, Int>) -> List<Text> {
+  var lines = List<Text>()
+  for town in town_names {
+    for street in streets {
+      if has_street(after, town, street) and not has_street(before, town, street) {
+        lines.push("New street in {town}: {street}")
+      }
+    }
+  }
+
+  lines
+}
+
+fn Plan.notes(self, centers: Map<Int, Text>, zones: Map<House, Int>) -> List<Text> {
   var notes = List<Text>(), gained = copy zones
-  for house, zone in before {
-    next = if retired.has(house) { house } else { moved.get(house) else renamed(house, names) }
-    if not zones.has(next) and not retired.has(house) { return :rejected([]) }
+  for house, zone in @before {
+    next = @next_address(house)
     if next != house or zones.get(next) != zone {
-      notes.push(note(centers, house, zone, next, zones.get(next), is_moved: moved.has(house)))
+      notes.push(note(centers, house, zone, next, zones.get(next), is_moved: @moved.has(house)))
     }
 
     gained.swap_remove(next)
   }
 
   notes += gained.map((house, zone) => note(centers, house, none, house, zone, is_moved: false))
-  in_order = centers.into_list().sorted()
-  var announced = in_order
-    .filter(((zone, _)) => not old_centers.has(zone))
-    .map(((zone, center)) => "New zone {zone}: {center}")
-  for town in town_names {
-    for street in streets {
-      is_on_it = zones.any((house, _) => house.town == town and house.street == street)
-      was_on_it = before.any((house, _) => house.town == town and house.street == street)
-      if is_on_it and not was_on_it { announced.push("New street in {town}: {street}") }
-    }
-  }
-
-  :accepted(Outcome { centers: in_order, zones, announced, notes: notes.sorted() })
-}
-
-fn renamed(house: House, names: Map<(Text, Text), Text>) -> House {
-  House { ..house, street: names.get((house.town, house.street)) else house.street }
+  notes.sorted()
 }
 
 fn note(
@@ -210,7 +278,8 @@ fn read_back(verdict: Verdict, sender: Text) -> Answer {
     })
     :rejected(rejected) => {
       sharing = rejected.file().lines().filter(line => line.starts_with("E42"))
-      :rejected(sharing.map(line => number(line[4..11])))
+      if sharing.is_empty() { return :has_another_fault }
+      :shares_addresses(sharing.map(line => number(line[4..11])))
     }
   }
 }
@@ -336,22 +405,25 @@ fn random_steps_with_moves(edit rng: Rng, zones: Map<House, Int>, town: Text) ->
 }
 
 // Now and then a zone is listed twice, or with an unusual center.
-fn add_random_listings(edit rng: Rng, edit steps: List<Step>) {
+fn add_random_zones(edit rng: Rng, edit steps: List<Step>) {
   for zone, center in usual_centers {
-    if rng.below(10) > 0 { steps.push(:list(zone, center)) }
+    if rng.below(10) > 0 { steps.push(:add_zone(zone, center)) }
   }
 
-  if rng.below(10) == 0 { steps.push(:list(rng.below(3), usual_centers[rng.below(3)])) }
+  if rng.below(10) == 0 {
+    steps.push(:add_zone(rng.below(3), usual_centers[rng.below(3)]))
+  }
+
   rng.shuffle(edit steps)
 }
 
 test "the verdict, the new guide and the account agree with the model" {
   var rng = random.new(each(1..=4)), accepted = 0
   with_moves = each(false, true)
-  with_listings = each(false, true)
+  with_zone_lines = each(false, true)
   rounds = 1000
   for _ in 0..rounds {
-    missing = if with_listings { some(rng.below(3)) } else { none }
+    missing = if with_zone_lines { some(rng.below(3)) } else { none }
     centers = Map.of([0, 1, 2].filter(zone => zone != missing), zone => (zone, usual_centers[zone]))
     var rows = centers.map((zone, center) => "Z|{zone}|{center}")
     var zones = Map<House, Int>()
@@ -373,7 +445,7 @@ test "the verdict, the new guide and the account agree with the model" {
       random_steps(edit rng, zones, "ASHBY")
     }
 
-    if with_listings { add_random_listings(edit rng, edit steps) }
+    if with_zone_lines { add_random_zones(edit rng, edit steps) }
     verdict = judge(guide.parse(fixed(rows)), next_batch(steps.map(step => step.row())))
     expect read_back(verdict, "ASHBY") == model(centers, zones, "ASHBY", steps)
     if verdict is :accepted(files) {
@@ -389,8 +461,8 @@ test "the verdict, the new guide and the account agree with the model" {
 test "towns that share street names keep their own ranges, batch after batch" {
   var rng = random.new(each(1..=4)), accepted = 0
   with_moves = each(false, true)
-  with_listings = each(false, true)
-  first_zones = if with_listings { "" } else { fixed(["Z|0|CITY", "Z|1|COUNTY", "Z|2|COUNTY"]) }
+  with_zone_lines = each(false, true)
+  first_zones = if with_zone_lines { "" } else { fixed(["Z|0|CITY", "Z|1|COUNTY", "Z|2|COUNTY"]) }
   var file = first_zones + fixed(town_names.map(name => "C|{name}|0"))
   var zones = Map<House, Int>(), last_batches = Map.of(town_names, name => (name, 0))
   rounds = 300
@@ -404,7 +476,7 @@ test "towns that share street names keep their own ranges, batch after batch" {
       random_steps(edit rng, zones, sender)
     }
 
-    if with_listings { add_random_listings(edit rng, edit steps) }
+    if with_zone_lines { add_random_zones(edit rng, edit steps) }
     next = last_batches[sender] + 1
     sent = framed(sender, next, steps.map(step => step.row()))
     verdict = judge(guide.parse(file), sent)
