@@ -16,7 +16,7 @@ pub data Change { was: Range, street: Text, zone: Zone? }
 pub data Account { changes: List<Change>, moves: List<Move> = [], gains: List<Range> }
 
 pub fn Account.of(before: Routing, applied: Batch, after: Routing) -> Account {
-  proved require moving.are_apart(applied.moves())
+  proved require moving.move_no_house_twice(applied.moves())
   claim result.is_true_of(before.ranges, applied, after.ranges)
 
   sender = applied.header.town
@@ -196,7 +196,7 @@ fn Lookup.target(self) -> Range {
 
 // Leaves out the houses that a move gives another address.
 fn follow(before: [Range], applied: Batch) -> List<Lookup> {
-  proved require moving.are_apart(applied.moves())
+  proved require moving.move_no_house_twice(applied.moves())
   claim every lookup in result {
     every address: Address {
       if lookup.was.block.has(address) {

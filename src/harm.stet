@@ -1,6 +1,6 @@
 // What a run must never do to a caller, said only of the files' lines. It names nothing that the
 // program works out, such as a Batch's new names, so a slip there can't change these too.
-part proofs/harm, proofs/moved_houses
+part proofs/harm, proofs/new_addresses
 
 import ./addresses { Address, Range, Zone, covers, routes }
 import ./batch { Batch }

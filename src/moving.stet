@@ -8,7 +8,7 @@ pub data Destination { street: Text, first: HouseNumber, zone: Zone }
 pub data Move { line: Size, range: Range, to: Destination, town: Text }
 
 // No house is moved twice.
-pub spec fn are_apart(moves: [Move]) -> Bool {
+pub spec fn move_no_house_twice(moves: [Move]) -> Bool {
   every address: Address {
     every a in moves {
       every b in moves {

@@ -1,5 +1,5 @@
 // Puts an account into plain words, with the changes that matter most at the top.
-part wording
+part report_spec
 
 import ./account { Account, Change, NewStreet }
 import ./addresses { Address, Block, Range, Zone }
@@ -15,7 +15,8 @@ pub table Effect | heading: Str {
   new_address    | "Change address only"
 }
 
-pub data Entry { effect: Effect, block: Block, text: Text }
+// One line of the account, which goes under its effect's heading.
+pub data Item { effect: Effect, block: Block, text: Text }
 
 // The text names the new zones and the new streets. Then it has a line for each change, move and
 // gain, under its effect's heading, and no other.
@@ -27,10 +28,10 @@ pub spec fn tells(
   found: Account,
   centers: Map<Zone, Text>,
 ) -> Bool {
-  any entries: List<Entry> {
-    are_entries_for(entries, header.town, found, centers)
+  any items: List<Item> {
+    are_items_for(items, header.town, found, centers)
       and text
-        == opening(header, new_zones, new_streets, centers, entries) + sections(Effect.all, entries)
+        == opening(header, new_zones, new_streets, centers, items) + sections(Effect.all, items)
   }
 }
 
@@ -43,17 +44,16 @@ pub fn file(
 ) -> Text {
   claim tells(result, header, new_zones, new_streets, found, centers)
 
-  entries = entries_for(header.town, found, centers)
+  items = items_for(header.town, found, centers)
   var text = "{header.town}, batch {header.number}\n"
   add_new_zones(edit text, new_zones, centers)
   add_new_streets(edit text, new_streets)
-  if entries.is_empty() { text.add("\nNo address's routing changes.\n") }
+  if items.is_empty() { text.add("\nNo address's routing changes.\n") }
   for at, effect in Effect.all {
     invariant text.bytes
-      == opening(header, new_zones, new_streets, centers, entries)
-        + sections(Effect.all[..at], entries)
+      == opening(header, new_zones, new_streets, centers, items) + sections(Effect.all[..at], items)
 
-    add_section(edit text, effect, entries.filter(entry => entry.effect == effect))
+    add_section(edit text, effect, items.filter(item => item.effect == effect))
   }
 
   text
@@ -75,46 +75,46 @@ fn add_new_streets(edit text: Text, streets: [NewStreet]) {
   for each in streets { text.add("New street in {each.town}: {each.street}\n") }
 }
 
-fn entries_for(sender: Text, found: Account, centers: Map<Zone, Text>) -> List<Entry> {
-  claim are_entries_for(result, sender, found, centers)
+fn items_for(sender: Text, found: Account, centers: Map<Zone, Text>) -> List<Item> {
+  claim are_items_for(result, sender, found, centers)
 
-  var entries = found.changes.map(change => change_entry(change, centers))
-    + found.moves.map(move => move_entry(move, sender, centers))
-    + found.gains.map(gain => gain_entry(gain, centers))
-  entries.sort_by(entry => (entry.block.street[..], entry.block.low))
-  entries
+  var items = found.changes.map(change => change_item(change, centers))
+    + found.moves.map(move => move_item(move, sender, centers))
+    + found.gains.map(gain => gain_item(gain, centers))
+  items.sort_by(item => (item.block.street[..], item.block.low))
+  items
 }
 
-fn add_section(edit text: Text, effect: Effect, entries: [Entry]) {
-  claim text.bytes == old text.bytes + section(effect, entries)
+fn add_section(edit text: Text, effect: Effect, items: [Item]) {
+  claim text.bytes == old text.bytes + section(effect, items)
 
-  if entries.is_empty() { return }
-  count = entries.sum(entry => entry.block.address_count())
+  if items.is_empty() { return }
+  count = items.sum(item => item.block.address_count())
   text.add("\n{effect.heading}: {count.with_noun("address", "addresses")}\n")
   spec headed = text.bytes
-  for at, entry in entries {
-    invariant text.bytes == headed + entries[..at].flat_map(line_for)
+  for at, item in items {
+    invariant text.bytes == headed + items[..at].flat_map(line_for)
 
-    text.add("  {entry.block}: {entry.text}\n")
+    text.add("  {item.block}: {item.text}\n")
   }
 }
 
-fn change_entry(change: Change, centers: Map<Zone, Text>) -> Entry {
+fn change_item(change: Change, centers: Map<Zone, Text>) -> Item {
   claim result.tells_change(change, centers)
 
   renaming = if change.street == change.was.block.street { "" } else { "renamed {change.street}, " }
-  Entry {
+  Item {
     effect: effect_on_calls(change.was.zone, change.zone, centers) else :new_name,
     block: change.was.block,
     text: renaming + rerouting(change.was.zone, change.zone, centers),
   }
 }
 
-fn move_entry(move: Move, sender: Text, centers: Map<Zone, Text>) -> Entry {
+fn move_item(move: Move, sender: Text, centers: Map<Zone, Text>) -> Item {
   claim result.tells_move(move, sender, centers)
 
   town = if move.town == sender { "" } else { " in {move.town}" }
-  Entry {
+  Item {
     effect: effect_on_calls(move.range.zone, move.to.zone, centers) else :new_address,
     block: move.departure(),
     text: "becomes {move.arrival().block}{town}, "
@@ -122,10 +122,10 @@ fn move_entry(move: Move, sender: Text, centers: Map<Zone, Text>) -> Entry {
   }
 }
 
-fn gain_entry(gain: Range, centers: Map<Zone, Text>) -> Entry {
+fn gain_item(gain: Range, centers: Map<Zone, Text>) -> Item {
   claim result.tells_gain(gain, centers)
 
-  Entry {
+  Item {
     effect: :gain,
     block: gain.block,
     text: "from no zone to {destination(gain.zone, centers)}",

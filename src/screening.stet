@@ -27,7 +27,7 @@ pub fn check_turn(current: Guide, header: batch.Header) {
 pub spec fn fits(current: Guide, ranges: [Range], changes: Batch) -> Bool {
   (every insertion in changes.insertions { may_insert(current, changes, insertion) })
     and (every removal in changes.removals { is_listed(removal.range, ranges) })
-    and are_apart(changes.removals)
+    and remove_no_address_twice(changes.removals)
     and (every move in changes.moves() { may_arrive(current, changes, move) })
     and may_list(current.centers, changes.listings)
     and every street, _ in changes.renamings { has_street(ranges, street) }
@@ -67,7 +67,7 @@ pub spec fn is_listed(range: Range, ranges: [Range]) -> Bool {
   }
 }
 
-pub spec fn are_apart(removals: [Removal]) -> Bool {
+pub spec fn remove_no_address_twice(removals: [Removal]) -> Bool {
   every address: Address {
     every i, a in removals {
       every j, b in removals {
@@ -78,8 +78,8 @@ pub spec fn are_apart(removals: [Removal]) -> Bool {
 }
 
 pub proof fn no_house_moves_twice(changes: Batch) {
-  require are_apart(changes.removals)
-  claim moving.are_apart(changes.moves())
+  require remove_no_address_twice(changes.removals)
+  claim moving.move_no_house_twice(changes.moves())
 }
 
 pub spec fn has_street(ranges: [Range], street: Str) -> Bool {
@@ -190,12 +190,12 @@ fn bad_removals(town: Routing, changes: Batch) -> List<Rejection> {
 }
 
 fn repeated_removals(changes: Batch) -> List<Rejection> {
-  claim result.is_empty() == are_apart(changes.removals)
+  claim result.is_empty() == remove_no_address_twice(changes.removals)
 
   removed = Index.of(changes.removals.map(removal => removal.range))
   var found = List<Rejection>()
   for at, removal in changes.removals {
-    invariant if are_apart(changes.removals) { found.is_empty() }
+    invariant if remove_no_address_twice(changes.removals) { found.is_empty() }
     invariant if found.is_empty() {
       every done in 0..at { owns(removed, done, changes.removals[done].range.block) }
     }

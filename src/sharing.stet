@@ -212,12 +212,12 @@ fn meet_moves(staying: [Range], moves: [Move], changes: Batch) -> List<Rejection
 }
 
 fn meet_each_other(staying: [Range], changes: Batch) -> List<Rejection> {
-  claim result.is_empty() == are_apart(staying, changes)
+  claim result.is_empty() == differ_once_renamed(staying, changes)
 
   occupied = Index.of(staying.map(range => Range { ..range, block: changes.renamed(range.block) }))
   var by_line = Map<Size, Rejection>()
   for at, range in staying {
-    invariant if are_apart(staying, changes) { by_line.is_empty() }
+    invariant if differ_once_renamed(staying, changes) { by_line.is_empty() }
     invariant if by_line.is_empty() {
       every done in 0..at {
         comes_from(staying[done].block.street, occupied.ranges[done].block, occupied, staying)
@@ -228,7 +228,7 @@ fn meet_each_other(staying: [Range], changes: Batch) -> List<Rejection> {
     spec was_clear = by_line.is_empty()
     pieces = occupied.split(occupied.ranges[at].block)
     for count, piece in pieces {
-      invariant if are_apart(staying, changes) { by_line.is_empty() }
+      invariant if differ_once_renamed(staying, changes) { by_line.is_empty() }
       invariant if by_line.is_empty() {
         was_clear
           and every done in pieces[..count] { comes_from(street, done.block, occupied, staying) }

@@ -200,7 +200,7 @@ fn reroute(before: Routing, changes: Batch) -> Routing {
     screening.is_listed(removal.range, before.ranges)
   }
 
-  proved require screening.are_apart(changes.removals)
+  proved require screening.remove_no_address_twice(changes.removals)
   claim succeeds
     == (would_give_one_zone_each(before.ranges, changes)
       and would_keep_coverage(before.ranges, changes))

@@ -9,7 +9,7 @@ spec fn are_clear_of(moves: [Move], staying: [Range], changes: Batch) -> Bool {
   }
 }
 
-spec fn are_apart(staying: [Range], changes: Batch) -> Bool {
+spec fn differ_once_renamed(staying: [Range], changes: Batch) -> Bool {
   every a: Address {
     every b: Address {
       if covers(staying, a)

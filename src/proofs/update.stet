@@ -22,7 +22,7 @@ proof fn removal_is_harmless(
   after: [Range],
   removal: batch.Removal,
 ) {
-  require changes.removals.has(removal), screening.are_apart(changes.removals)
+  require changes.removals.has(removal), screening.remove_no_address_twice(changes.removals)
   require screening.is_listed(removal.range, before), keeps_coverage(before, changes, after)
   claim is_harmless(removal, changes, after)
 }

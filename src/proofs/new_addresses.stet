@@ -110,7 +110,7 @@ proof fn has_one_address(
   other: House,
 ) {
   require changes.is_stated_by(lines),
-    moving.are_apart(changes.moves()),
+    moving.move_no_house_twice(changes.moves()),
     carries(changes, move, was, now)
   require is_moved(lines, was.address), ends_up(lines, was, other)
   claim other == now

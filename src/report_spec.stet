@@ -1,30 +1,30 @@
 // What an account has to say, for the claims in report.stet.
 part of report
 
-spec fn are_entries_for(
-  entries: [Entry],
+spec fn are_items_for(
+  items: [Item],
   sender: Text,
   found: Account,
   centers: Map<Zone, Text>,
 ) -> Bool {
-  entries.size == found.changes.size + found.moves.size + found.gains.size
+  items.size == found.changes.size + found.moves.size + found.gains.size
     and (every change in found.changes {
-      any entry in entries { entry.tells_change(change, centers) }
+      any item in items { item.tells_change(change, centers) }
     })
     and (every move in found.moves {
-      any entry in entries { entry.tells_move(move, sender, centers) }
+      any item in items { item.tells_move(move, sender, centers) }
     })
     and (every gain in found.gains {
-      any entry in entries { entry.tells_gain(gain, centers) }
+      any item in items { item.tells_gain(gain, centers) }
     })
-    and every entry in entries {
-      (any change in found.changes { entry.tells_change(change, centers) })
-        or (any move in found.moves { entry.tells_move(move, sender, centers) })
-        or any gain in found.gains { entry.tells_gain(gain, centers) }
+    and every item in items {
+      (any change in found.changes { item.tells_change(change, centers) })
+        or (any move in found.moves { item.tells_move(move, sender, centers) })
+        or any gain in found.gains { item.tells_gain(gain, centers) }
     }
 }
 
-spec fn Entry.tells_change(self, change: Change, centers: Map<Zone, Text>) -> Bool {
+spec fn Item.tells_change(self, change: Change, centers: Map<Zone, Text>) -> Bool {
   opaque
 
   renaming = if change.street == change.was.block.street {
@@ -40,7 +40,7 @@ spec fn Entry.tells_change(self, change: Change, centers: Map<Zone, Text>) -> Bo
 }
 
 // Each block has just the move's houses, and begins with its first, so a reader can pair them off.
-spec fn Entry.tells_move(self, move: Move, sender: Text, centers: Map<Zone, Text>) -> Bool {
+spec fn Item.tells_move(self, move: Move, sender: Text, centers: Map<Zone, Text>) -> Bool {
   opaque
 
   town = if move.town == sender { "".bytes } else { " in {move.town}".bytes }
@@ -59,7 +59,7 @@ spec fn Entry.tells_move(self, move: Move, sender: Text, centers: Map<Zone, Text
     }
 }
 
-spec fn Entry.tells_gain(self, gain: Range, centers: Map<Zone, Text>) -> Bool {
+spec fn Item.tells_gain(self, gain: Range, centers: Map<Zone, Text>) -> Bool {
   opaque
 
   @block == gain.block
@@ -96,12 +96,12 @@ spec fn opening(
   new_zones: [Zone],
   new_streets: [NewStreet],
   centers: Map<Zone, Text>,
-  entries: [Entry],
+  items: [Item],
 ) -> [u8] {
   top = "{header.town}, batch {header.number}\n".bytes
     + zone_announcement(new_zones, centers)
     + street_announcement(new_streets)
-  if entries.size == 0 { top + "\nNo address's routing changes.\n".bytes } else { top }
+  if items.size == 0 { top + "\nNo address's routing changes.\n".bytes } else { top }
 }
 
 spec fn zone_announcement(zones: [Zone], centers: Map<Zone, Text>) -> [u8] {
@@ -114,23 +114,20 @@ spec fn street_announcement(streets: [NewStreet]) -> [u8] {
   "\n".bytes + streets.flat_map(each => "New street in {each.town}: {each.street}\n".bytes)
 }
 
-spec fn sections(effects: [Effect], entries: [Entry]) -> [u8] {
-  effects.flat_map(effect => section(effect, entries.filter(entry => entry.effect == effect)))
+spec fn sections(effects: [Effect], items: [Item]) -> [u8] {
+  effects.flat_map(effect => section(effect, items.filter(item => item.effect == effect)))
 }
 
-spec fn section(effect: Effect, entries: [Entry]) -> [u8] {
+spec fn section(effect: Effect, items: [Item]) -> [u8] {
   opaque
 
-  if entries.size == 0 { return [] }
-  count = entries.sum(entry => entry.block.address_count())
+  if items.size == 0 { return [] }
+  count = items.sum(item => item.block.address_count())
   noun = if count == 1 { " address\n" } else { " addresses\n" }
-  "\n{effect.heading}: ".bytes
-    + decimal_with_commas(count)
-    + noun.bytes
-    + entries.flat_map(line_for)
+  "\n{effect.heading}: ".bytes + decimal_with_commas(count) + noun.bytes + items.flat_map(line_for)
 }
 
-spec fn line_for(entry: Entry) -> [u8] {
-  block = entry.block
-  "  {block.street} {block.low}-{block.high} {block.sides.name}: {entry.text}\n".bytes
+spec fn line_for(item: Item) -> [u8] {
+  block = item.block
+  "  {block.street} {block.low}-{block.high} {block.sides.name}: {item.text}\n".bytes
 }
