@@ -4,43 +4,8 @@ part proofs/harm, proofs/new_addresses
 
 import ./addresses { Address, Range, Zone, covers, routes }
 import ./batch { Batch }
-import ./guide { Guide }
+import ./guide
 import ./layout { Entry, entries_in, ranges_of }
-import ./moving { Move }
-import ./routing
-import ./screening
-import ./sharing
-import ./update
-import ./verdict
-
-pub proof fn none_is_done(
-  guide_file: [u8],
-  batch_file: [u8],
-  current: Guide,
-  files: verdict.Accepted,
-) {
-  require guide_file.size <= Size.max_items(), batch_file.size <= Size.max_items()
-  require guide.is_flawless(entries_in(guide_file)), current.is_stated_by(entries_in(guide_file))
-  require batch.parse(batch_file) returns changes
-    and update.is_sound(current, changes)
-    and files.answer(current, changes)
-  claim is_avoided(entries_in(guide_file), entries_in(batch_file), entries_in(files.guide))
-
-  (before, lines, after) = (entries_in(guide_file), entries_in(batch_file), entries_in(files.guide))
-  given = batch.parse(batch_file)
-  prove every updated: Guide {
-    if update.is_applied(current, given, updated) and updated.is_stated_by(after) {
-      is_avoided(before, lines, after)
-    }
-  } by {
-    run = Run { before, lines, after, current, changes: given, updated }
-    new_guide_is_flawless(run)
-    every_center_is_true(run)
-    every_address_is_safe(run)
-    every_move_is_safe(run)
-    houses_stay_apart(run)
-  }
-}
 
 // The batch is whole and is its town's next, the new guide gives no address two zones or a zone
 // with no center, no zone's center changes, every address of the old one is safe, every moved house
@@ -132,7 +97,7 @@ pub spec fn moves_houses_safely(before: [Entry], lines: [Entry], after: [Entry])
   }
 }
 
-// A house on an M line was in the line's old zone, and has an address of its own in the new one.
+// A house on an M line was in the line's old zone, and has just one address, in the new zone.
 pub spec fn arrives_safely(
   before: [Entry],
   lines: [Entry],
@@ -144,18 +109,10 @@ pub spec fn arrives_safely(
     routes(ranges_of(before, was.town), was.address, range.zone) and any now: House {
       sends(line, was, now)
         and routes(ranges_of(after, now.town), now.address, to.zone)
-        and are_paired(before, lines, was, now)
+        and every other: House {
+          if ends_up(lines, was, other) { other == now }
+        }
     }
-  }
-}
-
-// The house ends up nowhere else, and no other house of the old guide ends up there.
-pub spec fn are_paired(before: [Entry], lines: [Entry], was: House, now: House) -> Bool {
-  every other: House {
-    (if ends_up(lines, was, other) { other == now })
-      and if covers(ranges_of(before, other.town), other.address) and ends_up(lines, other, now) {
-        other == was
-      }
   }
 }
 

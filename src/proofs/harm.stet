@@ -1,14 +1,50 @@
 // How the claims about reading, updating and writing add up to the ones about the files.
 part of harm
 
+import ../moving { Move }
+import ../routing
+import ../screening
+import ../sharing
+import ../update
+import ../verdict
+
+pub proof fn none_is_done(
+  guide_file: [u8],
+  batch_file: [u8],
+  current: guide.Guide,
+  files: verdict.Accepted,
+) {
+  require guide_file.size <= Size.max_items(), batch_file.size <= Size.max_items()
+  require guide.is_flawless(entries_in(guide_file)), current.is_stated_by(entries_in(guide_file))
+  require batch.parse(batch_file) returns changes
+    and update.is_sound(current, changes)
+    and files.answer(current, changes)
+  claim is_avoided(entries_in(guide_file), entries_in(batch_file), entries_in(files.guide))
+
+  (before, lines, after) = (entries_in(guide_file), entries_in(batch_file), entries_in(files.guide))
+  given = batch.parse(batch_file)
+  prove every updated: guide.Guide {
+    if update.is_applied(current, given, updated) and updated.is_stated_by(after) {
+      is_avoided(before, lines, after)
+    }
+  } by {
+    run = Run { before, lines, after, current, changes: given, updated }
+    new_guide_is_flawless(run)
+    every_center_is_true(run)
+    every_address_is_safe(run)
+    every_move_is_safe(run)
+    houses_stay_apart(run)
+  }
+}
+
 // The lines of an accepted run's files, and the values that the program had for them.
 spec data Run {
   before: List<Entry>,
   lines: List<Entry>,
   after: List<Entry>,
-  current: Guide,
+  current: guide.Guide,
   changes: Batch,
-  updated: Guide,
+  updated: guide.Guide,
 }
 
 spec fn Run.is_as_claimed(self) -> Bool {

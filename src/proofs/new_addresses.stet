@@ -1,4 +1,5 @@
-// Why each house on an M line ends up at one address, and no two houses end up at the same one.
+// Why each house on an M line ends up at one address, and no moves or renamings take two houses to
+// the same one.
 part of harm
 
 proof fn every_move_is_safe(run: Run) {
@@ -61,14 +62,6 @@ proof fn house_arrives(run: Run, line: Entry, move: Move, was: House) {
     if ends_up(run.lines, was, other) { other == now }
   } by {
     has_one_address(run.changes, run.lines, move, was, now, other)
-  }
-
-  prove every other: House {
-    if covers(ranges_of(run.before, other.town), other.address) and ends_up(run.lines, other, now) {
-      other == was
-    }
-  } by {
-    is_alone(run, move, was, now, other)
   }
 }
 
