@@ -1,49 +1,72 @@
-// What a batch did to each address, worked out by comparing a town's old and new routing. Only
-// the moves come from the batch, since the routing doesn't say which house went where.
+// What a batch did: the zones and the streets that it added, and what became of each address. It's
+// worked out by comparing the old guide with the new. Only the renamings and the moves come from
+// the batch, since the guides don't say which house went where.
 import ./addresses { Address, Block, Range, Zone, covers, routes }
 import ./batch { Batch }
 import ./guide { Guide }
 import ./index { Index, Piece }
 import ./moving { Move }
-import ./routing { Routing }
 import ./screening { has_street }
 
 // Addresses of the old guide that have a new street name, a new zone or no zone.
 pub data Change { was: Range, street: Text, zone: Zone? }
 
-// `moves` has those that change addresses. Their houses are neither among the changes nor the
-// gains.
-pub data Account { changes: List<Change>, moves: List<Move> = [], gains: List<Range> }
+pub data NewStreet { town: Text, street: Text }
 
-pub fn Account.of(before: Routing, applied: Batch, after: Routing) -> Account {
+pub data Account {
+  new_zones: List<Zone> = [],
+  new_streets: List<NewStreet> = [],
+  changes: List<Change> = [],
+  moves: List<Move> = [],  // those that change addresses, whose houses aren't changes or gains
+  gains: List<Range> = [],
+}
+
+pub fn Account.of(current: Guide, applied: Batch, updated: Guide) -> Account {
   proved require moving.move_no_house_twice(applied.moves())
-  claim result.is_true_of(before.ranges, applied, after.ranges)
+  claim result.is_true_of(current, applied, updated)
 
   sender = applied.header.town
+  before = current.towns[sender].routing.ranges
+  after = updated.towns[sender].routing.ranges
   moves = applied.moves().filter(move => move.changes_addresses(sender))
   arrivals = moves.filter(move => move.town == sender).map(move => move.arrival())
-  lookups = follow(before.ranges, applied)
+  lookups = follow(before, applied)
   targets = lookups.map(lookup => lookup.target())
   prove every address: Address {
-    covers(targets, address) == is_successor(before.ranges, applied, address)
+    covers(targets, address) == is_successor(before, applied, address)
   } by {
     if targets.find_where(target => target.block.has(address)) is some(at) {
       former = Address { ..address, street: lookups[at].was.block.street }
       prove lookups[at].was.block.has(former)
-      prove covers(before.ranges, former) and successor(applied, former) == address
+      prove covers(before, former) and successor(applied, former) == address
     }
   }
 
   prove every address: Address { covers(arrivals, address) == is_moved_into(applied, address) }
 
   Account {
-    changes: changes_in(lookups, Index.of(after.ranges)),
+    new_zones: new_zones(current.centers, updated.centers),
+    new_streets: new_streets(current, updated),
+    changes: changes_in(lookups, Index.of(after)),
     moves,
-    gains: Index.of(targets + arrivals).subtract_from(after.ranges),
+    gains: Index.of(targets + arrivals).subtract_from(after),
   }
 }
 
-pub spec fn Account.is_true_of(self, before: [Range], applied: Batch, after: [Range]) -> Bool {
+pub spec fn Account.is_true_of(self, current: Guide, applied: Batch, updated: Guide) -> Bool {
+  are_the_new_zones(@new_zones, current.centers, updated.centers)
+    and are_the_new_streets(@new_streets, current, updated)
+    and current.towns.get(applied.header.town) is some(before)
+    and updated.towns.get(applied.header.town) is some(after)
+    and @follows_each_house(before.routing.ranges, applied, after.routing.ranges)
+}
+
+pub spec fn Account.follows_each_house(
+  self,
+  before: [Range],
+  applied: Batch,
+  after: [Range],
+) -> Bool {
   // Each change is true of all its addresses, and is a real change.
   changes_are_true = every change in @changes {
     change.is_real() and every address: Address {
@@ -125,7 +148,7 @@ pub spec fn lists(changes: [Change], address: Address) -> Bool {
 
 pub spec fn Change.is_real(self) -> Bool { @street != @was.block.street or @zone != @was.zone }
 
-pub fn new_zones(before: Map<Zone, Text>, after: Map<Zone, Text>) -> List<Zone> {
+fn new_zones(before: Map<Zone, Text>, after: Map<Zone, Text>) -> List<Zone> {
   claim are_the_new_zones(result, before, after)
 
   after.keys().filter(zone => not before.has(zone)).sorted()
@@ -142,10 +165,8 @@ pub spec fn are_the_new_zones(
   }) and every at in 1..zones.size { zones[at - 1] < zones[at] }
 }
 
-pub data NewStreet { town: Text, street: Text }
-
 // In the new guide's order, which is by town and then by name.
-pub fn new_streets(before: Guide, after: Guide) -> List<NewStreet> {
+fn new_streets(before: Guide, after: Guide) -> List<NewStreet> {
   claim are_the_new_streets(result, before, after)
 
   var found = List<NewStreet>()
@@ -218,8 +239,15 @@ fn follow(before: [Range], applied: Batch) -> List<Lookup> {
   in_place =
     moves.filter(move => not move.changes_addresses(applied.header.town)).map(move => move.range)
   staying = applied.left_behind(before)
+
+  // Selecting by the X lines would cut a range at each line's ends. Subtracting everything else
+  // leaves neighboring retirements in one piece, so that they share a line of the account.
   retired = Index.of(staying + moves.map(move => move.range)).subtract_from(before)
-  rezoned = Index.of(in_place).select_from(before)
+
+  // A move that keeps its town, street and numbers can only change the zone, so it's told as a
+  // change. Like retired houses, these don't take their street's new name.
+  moved_in_place = Index.of(in_place).select_from(before)
+
   prove every address: Address {
     if covers(moved, address) { applied.vacates(address) }
   }
@@ -238,18 +266,18 @@ fn follow(before: [Range], applied: Batch) -> List<Lookup> {
 
   prove every address: Address {
     if covers(before, address) and not is_readdressed(applied, address) {
-      covers(staying, address) or covers(retired + rezoned, address)
+      covers(staying, address) or covers(retired + moved_in_place, address)
     }
   } by {
     if before.first_where(range => range.block.has(address)) is some(range) {
       prove covers(staying, address)
         or routes(retired, address, range.zone)
-        or routes(rezoned, address, range.zone)
+        or routes(moved_in_place, address, range.zone)
     }
   }
 
   staying.map(was => Lookup { was, street: applied.new_name(was.block.street) })
-    + (retired + rezoned).map(was => Lookup { was, street: was.block.street })
+    + (retired + moved_in_place).map(was => Lookup { was, street: was.block.street })
 }
 
 fn changes_in(lookups: [Lookup], now: Index) -> List<Change> {

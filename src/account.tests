@@ -6,7 +6,7 @@ fn account_of(lines: [Text]) -> List<Text> {
   current = guide.parse(sample_guide())
   applied = batch.parse(next_batch(lines))
   updated = update.apply(current, applied)
-  account = Account.of(current.towns["ASHBY"].routing, applied, updated.towns["ASHBY"].routing)
+  account = Account.of(current, applied, updated)
   account.changes.map(change => {
     zone = change.zone.map(known => "{known}") else "none"
     "{change.was.block} {change.was.zone} > {change.street} {zone}"

@@ -20,38 +20,24 @@ pub data Item { effect: Effect, block: Block, text: Text }
 
 // The text names the new zones and the new streets. Then it has a line for each change, move and
 // gain, under its effect's heading, and no other.
-pub spec fn tells(
-  text: [u8],
-  header: Header,
-  new_zones: [Zone],
-  new_streets: [NewStreet],
-  found: Account,
-  centers: Map<Zone, Text>,
-) -> Bool {
+pub spec fn tells(text: [u8], header: Header, found: Account, centers: Map<Zone, Text>) -> Bool {
   any items: List<Item> {
     are_items_for(items, header.town, found, centers)
-      and text
-        == opening(header, new_zones, new_streets, centers, items) + sections(Effect.all, items)
+      and text == opening(header, found, centers, items) + sections(Effect.all, items)
   }
 }
 
-pub fn file(
-  header: Header,
-  new_zones: [Zone],
-  new_streets: [NewStreet],
-  found: Account,
-  centers: Map<Zone, Text>,
-) -> Text {
-  claim tells(result, header, new_zones, new_streets, found, centers)
+pub fn file(header: Header, found: Account, centers: Map<Zone, Text>) -> Text {
+  claim tells(result, header, found, centers)
 
   items = items_for(header.town, found, centers)
   var text = "{header.town}, batch {header.number}\n"
-  add_new_zones(edit text, new_zones, centers)
-  add_new_streets(edit text, new_streets)
+  add_new_zones(edit text, found.new_zones, centers)
+  add_new_streets(edit text, found.new_streets)
   if items.is_empty() { text.add("\nNo address's routing changes.\n") }
   for at, effect in Effect.all {
     invariant text.bytes
-      == opening(header, new_zones, new_streets, centers, items) + sections(Effect.all[..at], items)
+      == opening(header, found, centers, items) + sections(Effect.all[..at], items)
 
     add_section(edit text, effect, items.filter(item => item.effect == effect))
   }

@@ -2,23 +2,19 @@ fn elm(low: Int, high: Int, zone: Zone) -> Range {
   Range { block: Block { street: "ELM ST", low, high, sides: :odd }, zone }
 }
 
-fn lines_for(found: Account, new_zones: [Zone] = [], new_streets: [NewStreet] = []) -> List<Text> {
+fn lines_for(found: Account) -> List<Text> {
   centers: Map<Zone, Text> = Map.of_pairs([(1, "CITY"), (2, "COUNTY"), (3, "COUNTY")])
-  file(Header { line: 1, town: "ASHBY", number: 7 }, new_zones, new_streets, found, centers)
-    .lines()
-    .map(line => "{line}")
+  file(Header { line: 1, town: "ASHBY", number: 7 }, found, centers).lines().map(line => "{line}")
 }
 
 test "a batch that changes nothing says so" {
-  expect lines_for(Account { changes: [], gains: [] })
-    == ["ASHBY, batch 7", "", "No address's routing changes."]
+  expect lines_for(Account {}) == ["ASHBY, batch 7", "", "No address's routing changes."]
 }
 
 test "new zones are a paragraph after the first line, even if no routing changes" {
   top: List<Text> = ["ASHBY, batch 7", "", "New zone 1: CITY", "New zone 3: COUNTY", ""]
-  expect lines_for(Account { changes: [], gains: [] }, [1, 3])
-    == top + ["No address's routing changes."]
-  expect lines_for(Account { changes: [], gains: [elm(51, 53, 3)] }, [1, 3])
+  expect lines_for(Account { new_zones: [1, 3] }) == top + ["No address's routing changes."]
+  expect lines_for(Account { new_zones: [1, 3], gains: [elm(51, 53, 3)] })
     == top + [
       "Gain an answering center: 2 addresses",
       "  ELM ST 51-53 odd: from no zone to COUNTY (zone 3)",
@@ -26,8 +22,7 @@ test "new zones are a paragraph after the first line, even if no routing changes
 }
 
 test "new streets are a paragraph of their own, after any new zones and before the rest" {
-  found = Account { changes: [], gains: [elm(51, 53, 3)] }
-  streets: List<NewStreet> = [
+  new_streets: List<NewStreet> = [
     NewStreet { town: "ASHBY", street: "ELM ST" },
     NewStreet { town: "BROOK", street: "ASH ST" },
   ]
@@ -38,8 +33,10 @@ test "new streets are a paragraph of their own, after any new zones and before t
     "Gain an answering center: 2 addresses",
     "  ELM ST 51-53 odd: from no zone to COUNTY (zone 3)",
   ]
-  expect lines_for(found, [], streets) == ["ASHBY, batch 7", ""] + rest
-  expect lines_for(found, [3], streets) == ["ASHBY, batch 7", "", "New zone 3: COUNTY", ""] + rest
+  found = Account { new_streets, gains: [elm(51, 53, 3)] }
+  expect lines_for(found) == ["ASHBY, batch 7", ""] + rest
+  expect lines_for(Account { ..found, new_zones: [3] })
+    == ["ASHBY, batch 7", "", "New zone 3: COUNTY", ""] + rest
 }
 
 test "each range is under the heading for what happens to its calls" {

@@ -91,16 +91,10 @@ spec fn place(zone: Zone?, centers: Map<Zone, Text>) -> [u8] {
   "{centers.get(known) else ""} (zone {known})".bytes
 }
 
-spec fn opening(
-  header: Header,
-  new_zones: [Zone],
-  new_streets: [NewStreet],
-  centers: Map<Zone, Text>,
-  items: [Item],
-) -> [u8] {
+spec fn opening(header: Header, found: Account, centers: Map<Zone, Text>, items: [Item]) -> [u8] {
   top = "{header.town}, batch {header.number}\n".bytes
-    + zone_announcement(new_zones, centers)
-    + street_announcement(new_streets)
+    + zone_announcement(found.new_zones, centers)
+    + street_announcement(found.new_streets)
   if items.size == 0 { top + "\nNo address's routing changes.\n".bytes } else { top }
 }
 

@@ -1,5 +1,5 @@
 // From a batch's bytes to the contents of the files that answer it.
-import ./account { Account, NewStreet }
+import ./account { Account }
 import ./batch
 import ./faults { Rejected }
 import ./guide { Guide }
@@ -7,7 +7,6 @@ import ./layout { entries_in }
 import ./report
 import ./screening
 import ./update
-import ./addresses { Zone }
 
 pub data Accepted { guide: Text, account: Text }
 pub type Verdict = accepted(Accepted) | rejected(Rejected)
@@ -19,14 +18,11 @@ pub fn judge(current: Guide, batch_file: [u8]) -> Verdict {
 
   changes = batch.parse(batch_file) catch rejected { return :rejected(rejected) }
   updated = update.apply(current, changes) catch rejected { return :rejected(rejected) }
-  town = changes.header.town
   proof screening.no_house_moves_twice(changes)
-  found = Account.of(current.towns[town].routing, changes, updated.towns[town].routing)
-  new_zones = account.new_zones(current.centers, updated.centers)
-  new_streets = account.new_streets(current, updated)
+  found = Account.of(current, changes, updated)
   :accepted(Accepted {
     guide: updated.file(),
-    account: report.file(changes.header, new_zones, new_streets, found, updated.centers),
+    account: report.file(changes.header, found, updated.centers),
   })
 }
 
@@ -42,18 +38,8 @@ pub spec fn Accepted.answer(self, current: Guide, changes: batch.Batch) -> Bool 
 }
 
 pub spec fn accounts_for(text: [u8], current: Guide, changes: batch.Batch, updated: Guide) -> Bool {
-  current.towns.get(changes.header.town) is some(before)
-    and updated.towns.get(changes.header.town) is some(after)
-    and any found: Account {
-      found.is_true_of(before.routing.ranges, changes, after.routing.ranges)
-        and any new_zones: List<Zone> {
-          account.are_the_new_zones(new_zones, current.centers, updated.centers)
-            and any new_streets: List<NewStreet> {
-              account.are_the_new_streets(new_streets, current, updated)
-                and report.tells(
-                  text, changes.header, new_zones, new_streets, found, updated.centers,
-                )
-            }
-        }
-    }
+  any found: Account {
+    found.is_true_of(current, changes, updated)
+      and report.tells(text, changes.header, found, updated.centers)
+  }
 }
