@@ -1,10 +1,11 @@
+import ./batch_reader
 import ./guide
 import ./samples { next_batch, sample_guide }
 import ./update
 
 fn account_of(lines: [Text]) -> List<Text> {
   current = guide.parse(sample_guide())
-  applied = batch.parse(next_batch(lines))
+  applied = batch_reader.parse(next_batch(lines))
   updated = update.apply(current, applied)
   account = Account.of(current, applied, updated)
   account.changes.map(change => {
@@ -78,7 +79,7 @@ test "a retired address that a moved house takes is listed only if its zone chan
 
 fn new_streets_after(lines: [Text]) -> List<Text> {
   current = guide.parse(sample_guide())
-  updated = update.apply(current, batch.parse(next_batch(lines)))
+  updated = update.apply(current, batch_reader.parse(next_batch(lines)))
   new_streets(current, updated).map(each => "{each.town}: {each.street}")
 }
 

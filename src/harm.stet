@@ -3,7 +3,7 @@
 part proofs/harm, proofs/new_addresses
 
 import ./addresses { Address, Range, Zone, covers, routes }
-import ./batch { Batch }
+import ./batch_reader
 import ./guide
 import ./layout { Entry, entries_in, ranges_of }
 
@@ -12,7 +12,7 @@ import ./layout { Entry, entries_in, ranges_of }
 // arrives, no two houses come to share an address, and the new guide counts its ranges and its
 // towns. Any count in the old one was true.
 pub spec fn is_avoided(before: [Entry], lines: [Entry], after: [Entry]) -> Bool {
-  batch.is_whole(lines)
+  batch_reader.is_whole(lines)
     and takes_its_turn(before, lines, after)
     and guide.is_flawless(after)
     and keeps_centers_true(before, lines, after)

@@ -1,8 +1,9 @@
+import ./batch_reader
 import ./samples { fixed, next_batch, sample_guide }
 
 fn rejections_of(file: Str) -> List<Text> {
   current = guide.parse(sample_guide())
-  changes = batch.parse(file)
+  changes = batch_reader.parse(file)
   {
     check_turn(current, changes.header)
     check_changes(current, changes)

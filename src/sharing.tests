@@ -1,9 +1,10 @@
+import ./batch_reader
 import ./samples { next_batch, sample_guide }
 
 fn rejections_of(changes: [Text]) -> List<Text> {
   check(
     guide.parse(sample_guide()),
-    batch.parse(next_batch(changes)),
+    batch_reader.parse(next_batch(changes)),
   ) catch faults.Rejected(rejected) {
     return rejected.file().lines().map(line => "{line}")
   }

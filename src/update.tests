@@ -1,9 +1,10 @@
+import ./batch_reader
 import ./samples { fixed, next_batch, sample_guide }
 
 // The town's new ranges, or else the rejections.
 fn outcome(changes: [Text]) -> List<Text> {
   current = guide.parse(sample_guide())
-  updated = apply(current, batch.parse(next_batch(changes))) catch rejected {
+  updated = apply(current, batch_reader.parse(next_batch(changes))) catch rejected {
     return rejected.file().lines().map(line => "{line}")
   }
 
@@ -104,8 +105,10 @@ test "an insertion may overlap arriving houses only in their zone" {
 }
 
 test "houses that go to another town leave its own, and its batch number, alone" {
-  changes =
-    batch.parse(next_batch(["M|ELM ST|1|100|B|1|ELM ST|101|2|Bolton", "I|ELM ST|101|109|O|1"]))
+  changes = batch_reader.parse(next_batch([
+    "M|ELM ST|1|100|B|1|ELM ST|101|2|Bolton",
+    "I|ELM ST|101|109|O|1",
+  ]))
   updated = apply(guide.parse(sample_guide()), changes)
   expect updated.towns["BOLTON"].routing.ranges.map(range => "{range.block} {range.zone}")
     == ["ELM ST 1-100 both 3", "ELM ST 101-200 both 2"]
@@ -114,7 +117,7 @@ test "houses that go to another town leave its own, and its batch number, alone"
 
 fn zones_after(zones: [Text], changes: [Text]) -> List<Text> {
   current = guide.parse(fixed(zones) + fixed(["C|ASHBY|6"]))
-  written = apply(current, batch.parse(next_batch(changes))).file()
+  written = apply(current, batch_reader.parse(next_batch(changes))).file()
   guide.parse(written).centers.map((zone, center) => "{zone} {center}")
 }
 

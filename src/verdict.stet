@@ -1,6 +1,7 @@
 // From a batch's bytes to the contents of the files that answer it.
 import ./account { Account }
 import ./batch
+import ./batch_reader
 import ./faults { Rejected }
 import ./guide { Guide }
 import ./layout { entries_in }
@@ -13,10 +14,10 @@ pub type Verdict = accepted(Accepted) | rejected(Rejected)
 
 pub fn judge(current: Guide, batch_file: [u8]) -> Verdict {
   claim (result is :accepted(_))
-    == (batch.parse(batch_file) returns given and update.is_sound(current, given))
-  claim if result is :accepted(files) { files.answer(current, batch.parse(batch_file)) }
+    == (batch_reader.parse(batch_file) returns given and update.is_sound(current, given))
+  claim if result is :accepted(files) { files.answer(current, batch_reader.parse(batch_file)) }
 
-  changes = batch.parse(batch_file) catch rejected { return :rejected(rejected) }
+  changes = batch_reader.parse(batch_file) catch rejected { return :rejected(rejected) }
   updated = update.apply(current, changes) catch rejected { return :rejected(rejected) }
   proof screening.no_house_moves_twice(changes)
   found = Account.of(current, changes, updated)

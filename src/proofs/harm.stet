@@ -1,6 +1,7 @@
 // How the claims about reading, updating and writing add up to the ones about the files.
 part of harm
 
+import ../batch { Batch }
 import ../moving { Move }
 import ../routing
 import ../screening
@@ -16,13 +17,13 @@ pub proof fn none_is_done(
 ) {
   require guide_file.size <= Size.max_items(), batch_file.size <= Size.max_items()
   require guide.is_flawless(entries_in(guide_file)), current.is_stated_by(entries_in(guide_file))
-  require batch.parse(batch_file) returns changes
+  require batch_reader.parse(batch_file) returns changes
     and update.is_sound(current, changes)
     and files.answer(current, changes)
   claim is_avoided(entries_in(guide_file), entries_in(batch_file), entries_in(files.guide))
 
   (before, lines, after) = (entries_in(guide_file), entries_in(batch_file), entries_in(files.guide))
-  given = batch.parse(batch_file)
+  given = batch_reader.parse(batch_file)
   prove every updated: guide.Guide {
     if update.is_applied(current, given, updated) and updated.is_stated_by(after) {
       is_avoided(before, lines, after)

@@ -1,0 +1,204 @@
+// Reads a batch's file: a header, the changes, and a trailer that counts them.
+part proofs/batch_reader
+
+import ./batch { Batch, Fate, Header, Insertion, Listing, Removal, Renaming }
+import ./columns
+import ./faults { Fault, Rejected, Rejection }
+import ./guide { BatchNumber }
+import ./layout { Entry }
+import ./moving { Destination }
+import ./names
+
+data Trailer { line: Size, number: BatchNumber, count: Size }
+
+type Record =
+  | header(Header)
+  | insertion(Insertion)
+  | removal(Removal)
+  | renaming(Renaming)
+  | listing(Listing)
+  | trailer(Trailer)
+
+spec fn Record.entry(self) -> Entry {
+  match self {
+    :header(header) => :header(header.town, header.number)
+    :insertion(insertion) => :insertion(insertion.range)
+    :removal(removal) => match removal.fate {
+      :deleted => :deletion(removal.range)
+      :retired => :retirement(removal.range)
+      :moved(to, town) => :move(removal.range, to, town)
+    }
+    :renaming(renaming) => :renaming(renaming.from, renaming.to)
+    :listing(listing) => :zone(listing.zone, listing.center)
+    :trailer(trailer) => :trailer(trailer.number, trailer.count)
+  }
+}
+
+// A header, then changes that rename no street twice, then its own trailer, which counts them.
+pub spec fn is_whole(entries: [Entry]) -> Bool {
+  entries.first() is some(:header(_, number))
+    and entries.last() is some(:trailer(repeated, count))
+    and repeated == number
+    and count == entries.size - 2
+    and (every at in 1..entries.size - 1 {
+      entries[at] is :insertion(_)
+        | :deletion(_)
+        | :retirement(_)
+        | :move(_, _, _)
+        | :renaming(_, _)
+        | :zone(_, _)
+    })
+    and every later in 0..entries.size {
+      every earlier in 0..later {
+        if entries[earlier] is :renaming(a, _) and entries[later] is :renaming(b, _) { a != b }
+      }
+    }
+}
+
+pub fn parse(file: [u8]) -> Batch {
+  spec entries = layout.entries_in(file)
+  claim succeeds == is_whole(entries)
+  claim if succeeds { result.is_stated_by(entries) }
+
+  var records = List<Record>(), rejections = List<Rejection>()
+  for at, line in columns.lines_of(file) {
+    invariant if rejections.is_empty() { records.map(record => record.entry()) == entries[..at] }
+    invariant if is_whole(entries) { rejections.is_empty() }
+
+    records.push(parse_record(line)) catch fault {
+      rejections.push(Rejection { line: line.number, fault })
+    }
+  }
+
+  faults.reject_if_any(rejections)
+  batch = assemble(records)
+  proof is_stated_by_its_records(batch, records)
+  batch
+}
+
+fn parse_record(source: columns.Line) -> Record {
+  spec entry = layout.entry_in(source.bytes)
+  claim if succeeds {
+    result.entry() == entry
+  } else {
+    entry is :damaged | :count(_, _) | :town(_, _) | :range(_)
+  }
+
+  line = source.number
+  record = source.parse((edit fields) => match source.letter() {
+    'H' => Record.header(Header { line, town: fields.name(:town), number: fields.number(:batch) })
+    'I' => :insertion(Insertion { line, range: fields.range() })
+    'D' => :removal(Removal { line, range: fields.range(), fate: :deleted })
+    'X' => :removal(Removal { line, range: fields.range(), fate: :retired })
+    'M' => :removal(Removal { line, range: fields.range(), fate: parse_move(edit fields) })
+    'N' => :renaming(Renaming { line, from: fields.street(), to: parse_new_name(edit fields) })
+    'Z' => :listing(Listing { line, zone: fields.number(:zone), center: fields.name(:center) })
+    'T' => :trailer(Trailer { line, number: fields.number(:batch), count: fields.number(:count) })
+    else => fail Fault(:unknown_record, "a batch's records begin with H, I, D, X, M, N, Z or T")
+  })
+
+  // This comes last, so that a line's other faults keep their codes.
+  if record is :renaming(renaming) and names.looks_like_range(renaming.to) { fail range_as_name() }
+
+  record
+}
+
+// A range's numbers give it away, whatever else is wrong with the columns after them.
+fn parse_new_name(edit fields: columns.Fields) -> Text {
+  if fields.has_numbers_next() { fail range_as_name() }
+  fields.street()
+}
+
+fn range_as_name() -> Fault {
+  Fault(:range_as_name, "the line looks like a range, which should begin with I, D or X")
+}
+
+fn parse_move(edit fields: columns.Fields) -> Fate {
+  to = Destination {
+    street: fields.street(),
+    first: fields.number(:first),
+    zone: fields.number(:zone),
+  }
+
+  :moved(to, fields.optional_name(:town))
+}
+
+// Whether the batch has each change that's among these records, and no other.
+spec fn has_just(changes: Batch, records: [Record]) -> Bool {
+  (every insertion: Insertion {
+    changes.insertions.has(insertion) == records.has(:insertion(insertion))
+  })
+    and (every removal: Removal {
+      changes.removals.has(removal) == records.has(:removal(removal))
+    })
+    and (every listing: Listing {
+      changes.listings.has(listing) == records.has(:listing(listing))
+    })
+    and (every from, renaming in changes.renamings { renaming.from == from })
+    and every renaming: Renaming {
+      (changes.renamings.get(renaming.from) == renaming) == records.has(:renaming(renaming))
+    }
+}
+
+spec fn change_count(changes: Batch) -> Int {
+  changes.insertions.size + changes.removals.size + changes.renamings.size + changes.listings.size
+}
+
+fn assemble(records: [Record]) -> Batch {
+  // A batch is accepted only if its trailer is its own, and counts the changes that it ends up
+  // with.
+  claim if succeeds {
+    records.last() is some(:trailer(trailer))
+      and trailer.number == result.header.number
+      and trailer.count == records.size - 2
+      and trailer.count == change_count(result)
+  }
+
+  claim if succeeds {
+    records.first() == :header(result.header) and has_just(result, records)
+  }
+
+  spec entries = records.map(record => record.entry())
+  claim succeeds == is_whole(entries)
+
+  some(:header(header)) = records.first()
+    else fail Rejected.only(faults.whole_file, :no_header, "the batch doesn't begin with a header")
+  some(:trailer(trailer)) = records.last()
+    else fail Rejected.only(faults.whole_file, :no_trailer, "the batch doesn't end with a trailer")
+
+  changes = records[1..records.size - 1]
+  var batch = Batch { header }
+  for at, change in changes {
+    invariant batch.header == header and at == change_count(batch)
+
+    // No renaming has replaced another, since a second one for a street ends the loop.
+    invariant has_just(batch, changes[..at])
+
+    match change {
+      :insertion(insertion) => batch.insertions.push(insertion)
+      :removal(removal) => batch.removals.push(removal)
+      :listing(listing) => batch.listings.push(listing)
+      :renaming(renaming) => if batch.renamings.put(renaming.from, renaming) is some(earlier) {
+        message = "line {earlier.line} also renames {renaming.from}"
+        fail Rejected.only(renaming.line, :renamed_twice, message)
+      }
+      :header(Header { line, .. }) | :trailer(Trailer { line, .. }) => fail Rejected.only(
+        line,
+        :misplaced,
+        "a file holds one batch, with one header and one trailer",
+      )
+    }
+  }
+
+  if trailer.number != header.number {
+    message = "the trailer is for batch {trailer.number}, but this is batch {header.number}"
+    fail Rejected.only(trailer.line, :wrong_trailer, message)
+  }
+
+  if trailer.count != changes.size {
+    message = "the trailer's count is {trailer.count}, but the batch has {changes.size}"
+    fail Rejected.only(trailer.line, :wrong_count, message)
+  }
+
+  batch
+}
