@@ -85,7 +85,7 @@ fn parse_record(source: columns.Line) -> Record {
   }
 
   line = source.number
-  record = source.parse((edit fields) => match source.letter() {
+  source.parse((edit fields) => match source.letter() {
     'H' => Record.header(Header { line, town: fields.name(:town), number: fields.number(:batch) })
     'I' => :insertion(Insertion { line, range: fields.range() })
     'D' => :removal(Removal { line, range: fields.range(), fate: :deleted })
@@ -96,21 +96,19 @@ fn parse_record(source: columns.Line) -> Record {
     'T' => :trailer(Trailer { line, number: fields.number(:batch), count: fields.number(:count) })
     else => fail Fault(:unknown_record, "a batch's records begin with H, I, D, X, M, N, Z or T")
   })
-
-  // This comes last, so that a line's other faults keep their codes.
-  if record is :renaming(renaming) and names.looks_like_range(renaming.to) { fail range_as_name() }
-
-  record
 }
 
-// A range's numbers give it away, whatever else is wrong with the columns after them.
+// A range with N typed for its letter would rename a whole street, so it's refused on either of two
+// signs. Numbers in a range's own columns are enough, whatever follows them. A name that only reads
+// as a range is a weaker sign, so the line's other faults are looked for first.
 fn parse_new_name(edit fields: columns.Fields) -> Text {
-  if fields.has_numbers_next() { fail range_as_name() }
-  fields.street()
-}
+  if not fields.has_numbers_next() {
+    name = fields.street()
+    fields.check_end()
+    if not names.looks_like_range(name) { return name }
+  }
 
-fn range_as_name() -> Fault {
-  Fault(:range_as_name, "the line looks like a range, which should begin with I, D or X")
+  fail Fault(:range_as_name, "the line looks like a range, which should begin with I, D or X")
 }
 
 fn parse_move(edit fields: columns.Fields) -> Fate {

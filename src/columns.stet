@@ -113,15 +113,18 @@ pub fn Line.parse<T: Owned>(self, parse: fn(edit Fields) -> T fails Fault) -> T 
 
   var fields = Fields { line: @bytes.utf8() else panic("ASCII is valid UTF-8"), used: 1 }
   record = parse(edit fields)
-  if @bytes.size > fields.used {
-    fail Fault(:misaligned, "the record should end at column {fields.used}")
-  }
-
+  fields.check_end()
   record
 }
 
 pub type Fields { line: Str, used: Size }
   claim layout.is_printable(@line)
+
+pub fn Fields.check_end(self) {
+  if @line.size > @used {
+    fail Fault(:misaligned, "the record should end at column {@used}")
+  }
+}
 
 // A line's trailing blanks are optional, so this may be shorter than the field.
 fn Fields.next(edit self, field: Field) -> Text {
