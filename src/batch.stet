@@ -16,14 +16,14 @@ pub type Fate =
 
 pub data Removal { line: Size, range: Range, fate: Fate }
 pub data Renaming { line: Size, from: Text, to: Text }
-pub data Listing { line: Size, zone: Zone, center: Text }
+pub data ZoneLine { line: Size, zone: Zone, center: Text }
 
 pub data Batch {
   header: Header,
   insertions: List<Insertion> = [],
   removals: List<Removal> = [],
   renamings: Map<Text, Renaming> = Map(),  // by the street's old name
-  listings: List<Listing> = [],            // the Z lines
+  zone_lines: List<ZoneLine> = [],
 }
 
 pub fn Batch.new_name(self, street: Str) -> Text {
@@ -98,8 +98,8 @@ pub spec fn Batch.brings(self, town: Text, address: Address, zone: Int) -> Bool 
   }
 }
 
-pub spec fn Batch.lists(self, zone: Zone, center: Text) -> Bool {
-  any listing in @listings { listing.zone == zone and listing.center == center }
+pub spec fn Batch.gives_center(self, zone: Zone, center: Text) -> Bool {
+  any zone_line in @zone_lines { zone_line.zone == zone and zone_line.center == center }
 }
 
 pub spec fn Batch.removes(self, address: Address) -> Bool {
@@ -166,7 +166,9 @@ pub spec fn Batch.is_stated_by(self, entries: [Entry]) -> Bool {
       }
     })
     and (every zone: Zone {
-      every center: Text { entries.has(:zone(zone, center)) == @lists(zone, center) }
+      every center: Text {
+        entries.has(:zone(zone, center)) == @gives_center(zone, center)
+      }
     })
     and every from: Text {
       every to: Text {

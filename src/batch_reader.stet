@@ -1,7 +1,7 @@
 // Reads a batch's file: a header, the changes, and a trailer that counts them.
 part proofs/batch_reader
 
-import ./batch { Batch, Fate, Header, Insertion, Listing, Removal, Renaming }
+import ./batch { Batch, Fate, Header, Insertion, ZoneLine, Removal, Renaming }
 import ./columns
 import ./faults { Fault, Rejected, Rejection }
 import ./guide { BatchNumber }
@@ -16,7 +16,7 @@ type Record =
   | insertion(Insertion)
   | removal(Removal)
   | renaming(Renaming)
-  | listing(Listing)
+  | zone_line(ZoneLine)
   | trailer(Trailer)
 
 spec fn Record.entry(self) -> Entry {
@@ -29,7 +29,7 @@ spec fn Record.entry(self) -> Entry {
       :moved(to, town) => :move(removal.range, to, town)
     }
     :renaming(renaming) => :renaming(renaming.from, renaming.to)
-    :listing(listing) => :zone(listing.zone, listing.center)
+    :zone_line(zone_line) => :zone(zone_line.zone, zone_line.center)
     :trailer(trailer) => :trailer(trailer.number, trailer.count)
   }
 }
@@ -92,7 +92,7 @@ fn parse_record(source: columns.Line) -> Record {
     'X' => :removal(Removal { line, range: fields.range(), fate: :retired })
     'M' => :removal(Removal { line, range: fields.range(), fate: parse_move(edit fields) })
     'N' => :renaming(Renaming { line, from: fields.street(), to: parse_new_name(edit fields) })
-    'Z' => :listing(Listing { line, zone: fields.number(:zone), center: fields.name(:center) })
+    'Z' => :zone_line(ZoneLine { line, zone: fields.number(:zone), center: fields.name(:center) })
     'T' => :trailer(Trailer { line, number: fields.number(:batch), count: fields.number(:count) })
     else => fail Fault(:unknown_record, "a batch's records begin with H, I, D, X, M, N, Z or T")
   })
@@ -129,8 +129,8 @@ spec fn has_just(changes: Batch, records: [Record]) -> Bool {
     and (every removal: Removal {
       changes.removals.has(removal) == records.has(:removal(removal))
     })
-    and (every listing: Listing {
-      changes.listings.has(listing) == records.has(:listing(listing))
+    and (every zone_line: ZoneLine {
+      changes.zone_lines.has(zone_line) == records.has(:zone_line(zone_line))
     })
     and (every from, renaming in changes.renamings { renaming.from == from })
     and every renaming: Renaming {
@@ -139,7 +139,7 @@ spec fn has_just(changes: Batch, records: [Record]) -> Bool {
 }
 
 spec fn change_count(changes: Batch) -> Int {
-  changes.insertions.size + changes.removals.size + changes.renamings.size + changes.listings.size
+  changes.insertions.size + changes.removals.size + changes.renamings.size + changes.zone_lines.size
 }
 
 fn assemble(records: [Record]) -> Batch {
@@ -175,7 +175,7 @@ fn assemble(records: [Record]) -> Batch {
     match change {
       :insertion(insertion) => batch.insertions.push(insertion)
       :removal(removal) => batch.removals.push(removal)
-      :listing(listing) => batch.listings.push(listing)
+      :zone_line(zone_line) => batch.zone_lines.push(zone_line)
       :renaming(renaming) => if batch.renamings.put(renaming.from, renaming) is some(earlier) {
         message = "line {earlier.line} also renames {renaming.from}"
         fail Rejected.only(renaming.line, :renamed_twice, message)

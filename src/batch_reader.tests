@@ -27,7 +27,7 @@ test "each kind of change is read" {
   expect batch.removals.map(each => (each.line, each.fate))
     == [(2, :deleted), (4, :retired), (6, moved)]
   expect batch.renamings.values() == [Renaming { line: 5, from: "OAK AVE", to: "KING RD" }]
-  expect batch.listings == [Listing { line: 7, zone: 2, center: "ST IVES FIRE" }]
+  expect batch.zone_lines == [ZoneLine { line: 7, zone: 2, center: "ST IVES FIRE" }]
 }
 
 fn move_to(fields: Str) -> Text { fixed(["H|Ashby|7", "M|ELM ST|1|9|O|1|{fields}", "T|7|1"]) }

@@ -1,6 +1,6 @@
 // Checks that a batch was written for this guide, before its changes are tried.
 import ./addresses { Address, Block, Range, Zone, max_house_number, routes }
-import ./batch { Batch, Insertion, Listing, Removal }
+import ./batch { Batch, Insertion, ZoneLine, Removal }
 import ./faults { Rejected, Rejection }
 import ./guide { Guide }
 import ./index { Index }
@@ -26,18 +26,18 @@ pub fn check_turn(current: Guide, header: batch.Header) {
 
 pub spec fn fits(current: Guide, ranges: [Range], changes: Batch) -> Bool {
   (every insertion in changes.insertions { may_insert(current, changes, insertion) })
-    and (every removal in changes.removals { is_listed(removal.range, ranges) })
+    and (every removal in changes.removals { is_in_guide(removal.range, ranges) })
     and remove_no_address_twice(changes.removals)
     and (every move in changes.moves() { may_arrive(current, changes, move) })
-    and may_list(current.centers, changes.listings)
+    and may_add_zones(current.centers, changes.zone_lines)
     and every street, _ in changes.renamings { has_street(ranges, street) }
 }
 
 // No zone is on two lines, or has another center in the guide.
-pub spec fn may_list(centers: Map<Zone, Text>, listings: [Listing]) -> Bool {
-  every at, listing in listings {
-    (every earlier in 0..at { listings[earlier].zone != listing.zone })
-      and if centers.get(listing.zone) is some(center) { center == listing.center }
+pub spec fn may_add_zones(centers: Map<Zone, Text>, zone_lines: [ZoneLine]) -> Bool {
+  every at, zone_line in zone_lines {
+    (every earlier in 0..at { zone_lines[earlier].zone != zone_line.zone })
+      and if centers.get(zone_line.zone) is some(center) { center == zone_line.center }
   }
 }
 
@@ -54,14 +54,14 @@ pub spec fn may_arrive(current: Guide, changes: Batch, move: Move) -> Bool {
 }
 
 pub spec fn is_known(current: Guide, changes: Batch, zone: Zone) -> Bool {
-  current.centers.has(zone) or any listing in changes.listings { listing.zone == zone }
+  current.centers.has(zone) or any zone_line in changes.zone_lines { zone_line.zone == zone }
 }
 
 pub spec fn is_renamed_away(changes: Batch, street: Text) -> Bool {
   changes.renamings.has(street) and every _, renaming in changes.renamings { renaming.to != street }
 }
 
-pub spec fn is_listed(range: Range, ranges: [Range]) -> Bool {
+pub spec fn is_in_guide(range: Range, ranges: [Range]) -> Bool {
   every address: Address {
     if range.block.has(address) { routes(ranges, address, range.zone) }
   }
@@ -97,7 +97,7 @@ pub fn check_changes(current: Guide, changes: Batch) {
       + repeated_removals(changes)
       + bad_destinations(current, changes)
       + bad_renamings(town, changes)
-      + bad_listings(current.centers, changes.listings)
+      + bad_zone_lines(current.centers, changes.zone_lines)
   )
 }
 
@@ -150,7 +150,7 @@ fn bad_destinations(current: Guide, changes: Batch) -> List<Rejection> {
 fn known_zones(current: Guide, changes: Batch) -> Set<Zone> {
   claim every zone: Zone { result.has(zone) == is_known(current, changes, zone) }
 
-  Set.of(current.centers.keys() + changes.listings.map(listing => listing.zone))
+  Set.of(current.centers.keys() + changes.zone_lines.map(zone_line => zone_line.zone))
 }
 
 fn bad_zone(line: Size, zone: Zone, known: Set<Zone>) -> List<Rejection> {
@@ -174,7 +174,7 @@ fn bad_street(
 // Names the first fault of each removal.
 fn bad_removals(town: Routing, changes: Batch) -> List<Rejection> {
   claim result.is_empty()
-    == every removal in changes.removals { is_listed(removal.range, town.ranges) }
+    == every removal in changes.removals { is_in_guide(removal.range, town.ranges) }
 
   listed = Index.of(town.ranges)
   changes.removals.filter_map(removal => {
@@ -230,29 +230,29 @@ fn bad_renamings(town: Routing, changes: Batch) -> List<Rejection> {
     )
 }
 
-fn bad_listings(centers: Map<Zone, Text>, listings: [Listing]) -> List<Rejection> {
-  claim result.is_empty() == may_list(centers, listings)
+fn bad_zone_lines(centers: Map<Zone, Text>, zone_lines: [ZoneLine]) -> List<Rejection> {
+  claim result.is_empty() == may_add_zones(centers, zone_lines)
 
   var first_lines = Map<Zone, Size>(), found = List<Rejection>()
-  for at, listing in listings {
+  for at, zone_line in zone_lines {
     // A line is judged only by the guide and the lines above it.
-    invariant found.is_empty() == may_list(centers, listings[..at])
+    invariant found.is_empty() == may_add_zones(centers, zone_lines[..at])
     invariant every seen: Zone {
-      first_lines.has(seen) == any done in listings[..at] { done.zone == seen }
+      first_lines.has(seen) == any done in zone_lines[..at] { done.zone == seen }
     }
 
-    zone = listing.zone
+    zone = zone_line.zone
     if first_lines.get(zone) is some(first) {
-      found.push(Rejection(listing.line, :zone_redefined, "line {first} also lists zone {zone}"))
+      found.push(Rejection(zone_line.line, :zone_redefined, "line {first} also lists zone {zone}"))
       continue
     }
 
-    first_lines[zone] = listing.line
+    first_lines[zone] = zone_line.line
 
     // A new center would reroute the zone's addresses in every town, and no account would say so.
-    if centers.get(zone) is some(center) and center != listing.center {
-      message = "zone {zone} is already answered by {center}, not {listing.center}"
-      found.push(Rejection(listing.line, :zone_redefined, message))
+    if centers.get(zone) is some(center) and center != zone_line.center {
+      message = "zone {zone} is already answered by {center}, not {zone_line.center}"
+      found.push(Rejection(zone_line.line, :zone_redefined, message))
     }
   }
 

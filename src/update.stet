@@ -21,7 +21,7 @@ pub fn apply(current: Guide, changes: Batch) -> Guide {
   screening.check_changes(current, changes)
   sharing.check(current, changes)
   var updated = with_annexations(current, changes)
-  updated.centers = with_listings(current.centers, changes)
+  updated.centers = with_added_zones(current.centers, changes)
   updated.towns[changes.header.town] = Town {
     last_batch: changes.header.number,
     routing: reroute(current.towns[changes.header.town].routing, changes),
@@ -62,10 +62,10 @@ pub spec fn has_added_zones(
   changes: Batch,
   after: Map<Zone, Text>,
 ) -> Bool {
-  if changes.listings.size == 0 { return identical(after, before) }
+  if changes.zone_lines.size == 0 { return identical(after, before) }
   (every zone, center in before { after.get(zone) == center })
-    and (every listing in changes.listings { after.get(listing.zone) == listing.center })
-    and every zone, center in after { before.has(zone) or changes.lists(zone, center) }
+    and (every zone_line in changes.zone_lines { after.get(zone_line.zone) == zone_line.center })
+    and every zone, center in after { before.has(zone) or changes.gives_center(zone, center) }
 }
 
 pub spec fn has_annexed(before: Town?, changes: Batch, name: Text, after: Town?) -> Bool {
@@ -136,12 +136,13 @@ pub spec fn is_carried_over(before: [Range], changes: Batch, address: Address, z
 }
 
 // Zones that were typed by hand may be in any order, which only a batch with Z lines changes.
-fn with_listings(centers: Map<Zone, Text>, changes: Batch) -> Map<Zone, Text> {
-  proved require screening.may_list(centers, changes.listings)
+fn with_added_zones(centers: Map<Zone, Text>, changes: Batch) -> Map<Zone, Text> {
+  proved require screening.may_add_zones(centers, changes.zone_lines)
   claim has_added_zones(centers, changes, result)
 
-  if changes.listings.is_empty() { return centers }
-  zones = centers.into_list() + changes.listings.map(listing => (listing.zone, listing.center))
+  if changes.zone_lines.is_empty() { return centers }
+  zones =
+    centers.into_list() + changes.zone_lines.map(zone_line => (zone_line.zone, zone_line.center))
 
   // A zone that's here twice has one center, so it doesn't matter which pair the Map keeps.
   prove every a in zones {
@@ -197,7 +198,7 @@ fn annex(town: Town, moves: [Move]) -> Town {
 
 fn reroute(before: Routing, changes: Batch) -> Routing {
   proved require every removal in changes.removals {
-    screening.is_listed(removal.range, before.ranges)
+    screening.is_in_guide(removal.range, before.ranges)
   }
 
   proved require screening.remove_no_address_twice(changes.removals)

@@ -70,7 +70,7 @@ proof fn old_zone_is_true(run: Run, move: Move, was: House, now: House) {
   claim routes(ranges_of(run.before, was.town), was.address, move.range.zone)
 
   ranges = run.current.towns[was.town].routing.ranges
-  prove screening.is_listed(move.range, ranges)
+  prove screening.is_in_guide(move.range, ranges)
 }
 
 proof fn new_zone_is_true(run: Run, move: Move, was: House, now: House) {

@@ -23,7 +23,7 @@ proof fn removal_is_harmless(
   removal: batch.Removal,
 ) {
   require changes.removals.has(removal), screening.remove_no_address_twice(changes.removals)
-  require screening.is_listed(removal.range, before), keeps_coverage(before, changes, after)
+  require screening.is_in_guide(removal.range, before), keeps_coverage(before, changes, after)
   claim is_harmless(removal, changes, after)
 }
 
