@@ -40,15 +40,16 @@ pub fn Batch.new_name(self, street: Str) -> Text {
 
 pub fn Batch.new_names(self) -> Set<Text> { Set.of(@renamings.map((_, renaming) => renaming.to)) }
 
-pub fn Batch.renamed(self, block: Block) -> Block {
-  // A renaming neither drops a house nor adds one.
+pub fn Batch.renamed(self, range: Range) -> Range {
+  // A renaming neither drops a house nor adds one, and leaves them in their zone.
+  claim result.zone == range.zone
   claim every address: Address {
-    result.has(address)
-      == (address.street == @new_name(block.street)
-        and block.has(Address { ..address, street: block.street }))
+    result.block.has(address)
+      == (address.street == @new_name(range.block.street)
+        and range.block.has(Address { ..address, street: range.block.street }))
   }
 
-  Block { ..block, street: @new_name(block.street) }
+  Range { ..range, block: Block { ..range.block, street: @new_name(range.block.street) } }
 }
 
 pub fn Batch.moves(self) -> List<Move> {

@@ -81,7 +81,7 @@ fn residents(current: Guide, changes: Batch, town: Text) -> List<Range> {
   ranges = current.towns[town].routing.ranges
   if town != changes.header.town { return ranges }
   staying = changes.left_behind(ranges)
-  renamed = staying.map(range => Range { ..range, block: changes.renamed(range.block) })
+  renamed = staying.map(range => changes.renamed(range))
   prove every address: Address {
     covers(renamed, address) == has_resident(current, changes, town, address)
   }
@@ -196,7 +196,7 @@ fn meet_moves(staying: [Range], moves: [Move], changes: Batch) -> List<Rejection
   arriving = Index.of(moves.map(move => move.arrival()))
   prove every range in staying {
     every address: Address {
-      if are_clear_of(moves, staying, changes) and changes.renamed(range.block).has(address) {
+      if are_clear_of(moves, staying, changes) and changes.renamed(range).block.has(address) {
         not covers(arriving.ranges, address)
       }
     }
@@ -205,7 +205,7 @@ fn meet_moves(staying: [Range], moves: [Move], changes: Batch) -> List<Rejection
   staying.filter_map(range => {
     line = try renaming_line(range.block.street, changes)
     piece =
-      try arriving.split(changes.renamed(range.block)).first_where(each => each.owner is not none)
+      try arriving.split(changes.renamed(range).block).first_where(each => each.owner is not none)
     other = moves[try piece.owner]
     rejection(line, changes.header.town, piece.block, "a house that line {other.line} moves")
   })
@@ -214,7 +214,7 @@ fn meet_moves(staying: [Range], moves: [Move], changes: Batch) -> List<Rejection
 fn meet_each_other(staying: [Range], changes: Batch) -> List<Rejection> {
   claim result.is_empty() == differ_once_renamed(staying, changes)
 
-  occupied = Index.of(staying.map(range => Range { ..range, block: changes.renamed(range.block) }))
+  occupied = Index.of(staying.map(range => changes.renamed(range)))
   var by_line = Map<Size, Rejection>()
   for at, range in staying {
     invariant if differ_once_renamed(staying, changes) { by_line.is_empty() }

@@ -238,7 +238,7 @@ fn propose(before: [Range], changes: Batch) -> List<Proposal> {
 
   kept = without_removals(before, changes)
   renamed = kept.map(range => Proposal {
-    range: Range { ..range, block: changes.renamed(range.block) },
+    range: changes.renamed(range),
     line: changes.renamings.get(range.block.street)?.line,
   })
 
@@ -283,9 +283,7 @@ proof fn renaming_moves_routes(
   zone: Zone,
 ) {
   require renamed.size == ranges.size
-  require every at, range in ranges {
-    renamed[at] == Range { ..range, block: changes.renamed(range.block) }
-  }
+  require every at, range in ranges { renamed[at] == changes.renamed(range) }
 
   claim routes(renamed, address, zone) == any former: Address {
     routes(ranges, former, zone) and changes.new_address(former) == address
@@ -314,7 +312,7 @@ fn find_losses(after: [Range], changes: Batch) -> List<Rejection> {
       == every done in changes.removals[..at] { is_harmless(done, changes, after) }
 
     if removal.fate is not :deleted { continue }
-    losses += covered.gaps_in(changes.renamed(removal.range.block)).map(
+    losses += covered.gaps_in(changes.renamed(removal.range).block).map(
       gap => Rejection(
         removal.line,
         :coverage_lost,
@@ -328,7 +326,7 @@ fn find_losses(after: [Range], changes: Batch) -> List<Rejection> {
 
 spec fn is_harmless(removal: batch.Removal, changes: Batch, after: [Range]) -> Bool {
   removal.fate is not :deleted or every address: Address {
-    if changes.renamed(removal.range.block).has(address) { covers(after, address) }
+    if changes.renamed(removal.range).block.has(address) { covers(after, address) }
   }
 }
 
