@@ -22,14 +22,15 @@ pub data Account {
 }
 
 pub fn Account.of(current: Guide, applied: Batch, updated: Guide) -> Account {
-  proved require moving.move_no_house_twice(applied.moves())
+  proved require moving.move_no_house_twice(applied.moves)
   claim result.is_true_of(current, applied, updated)
 
   sender = applied.header.town
   before = current.towns[sender].routing.ranges
   after = updated.towns[sender].routing.ranges
-  moves = applied.moves().filter(move => move.changes_addresses(sender))
-  arrivals = moves.filter(move => move.town == sender).map(move => move.arrival())
+  moves = applied.moves.filter(move => move.changes_addresses(sender))
+  arrivals =
+    applied.local_moves().filter(move => move.changes_addresses(sender)).map(move => move.arrival())
   lookups = follow(before, applied)
   targets = lookups.map(lookup => lookup.target())
   prove every address: Address {
@@ -91,7 +92,7 @@ pub spec fn Account.follows_each_house(
   }
 
   moves_are_exact =
-    @moves == applied.moves().filter(move => move.changes_addresses(applied.header.town))
+    @moves == applied.moves.filter(move => move.changes_addresses(applied.header.town))
 
   // The gains are exactly the addresses that weren't there before, under any name or number.
   gains_are_exact = every address: Address {
@@ -108,7 +109,7 @@ pub spec fn Account.follows_each_house(
 
 // Whether a move gives this address's house another.
 pub spec fn is_readdressed(applied: Batch, address: Address) -> Bool {
-  any move in applied.moves() {
+  any move in applied.moves {
     move.changes_addresses(applied.header.town) and move.range.block.has(address)
   }
 }
@@ -116,7 +117,7 @@ pub spec fn is_readdressed(applied: Batch, address: Address) -> Bool {
 // Whether a move brings a house to this address of the sender's from another.
 pub spec fn is_moved_into(applied: Batch, address: Address) -> Bool {
   sender = applied.header.town
-  any move in applied.moves() {
+  any move in applied.moves {
     move.changes_addresses(sender) and move.town == sender and move.fills(address)
   }
 }
@@ -217,7 +218,7 @@ fn Lookup.target(self) -> Range {
 
 // Leaves out the houses that a move gives another address.
 fn follow(before: [Range], applied: Batch) -> List<Lookup> {
-  proved require moving.move_no_house_twice(applied.moves())
+  proved require moving.move_no_house_twice(applied.moves)
   claim every lookup in result {
     every address: Address {
       if lookup.was.block.has(address) {
@@ -234,15 +235,15 @@ fn follow(before: [Range], applied: Batch) -> List<Lookup> {
     }
   }
 
-  moves = applied.moves()
-  spec moved = moves.map(move => move.range)
-  in_place =
-    moves.filter(move => not move.changes_addresses(applied.header.town)).map(move => move.range)
+  spec moved = applied.moves.map(move => move.range)
+  in_place = applied.moves
+    .filter(move => not move.changes_addresses(applied.header.town))
+    .map(move => move.range)
   staying = applied.left_behind(before)
 
   // Selecting by the X lines would cut a range at each line's ends. Subtracting everything else
   // leaves neighboring retirements in one piece, so that they share a line of the account.
-  retired = Index.of(staying + moves.map(move => move.range)).subtract_from(before)
+  retired = Index.of(staying + applied.moves.map(move => move.range)).subtract_from(before)
 
   // A move that keeps its town, street and numbers can only change the zone, so it's told as a
   // change. Like retired houses, these don't take their street's new name.

@@ -3,25 +3,19 @@ import ./addresses { Address, Block, Range, Zone, covers, routes }
 import ./guide { BatchNumber }
 import ./index { Index }
 import ./layout { Entry }
-import ./moving { Destination, Move }
+import ./moving { Move }
 
 pub data Header { line: Size, town: Text, number: BatchNumber }
-pub data Insertion { line: Size, range: Range }
-
-// What becomes of a removed range. Only a retired one may be left with no zone.
-pub type Fate =
-  | deleted
-  | retired
-  | moved(Destination, town: Text?)  // With no town, it stays in the sender's.
-
-pub data Removal { line: Size, range: Range, fate: Fate }
+pub data RangeLine { line: Size, range: Range }
 pub data Renaming { line: Size, from: Text, to: Text }
 pub data ZoneLine { line: Size, zone: Zone, center: Text }
 
 pub data Batch {
   header: Header,
-  insertions: List<Insertion> = [],
-  removals: List<Removal> = [],
+  insertions: List<RangeLine> = [],
+  deletions: List<RangeLine> = [],    // These have to be covered again.
+  retirements: List<RangeLine> = [],  // These may be left with no zone.
+  moves: List<Move> = [],
   renamings: Map<Text, Renaming> = Map(),  // by the street's old name
   zone_lines: List<ZoneLine> = [],
 }
@@ -52,35 +46,19 @@ pub fn Batch.renamed(self, range: Range) -> Range {
   Range { ..range, block: Block { ..range.block, street: @new_name(range.block.street) } }
 }
 
-pub fn Batch.moves(self) -> List<Move> {
-  claim every move: Move {
-    result.has(move) == any each in @removals {
-      each.fate is :moved(to, town)
-        and (each.line, each.range, to) == (move.line, move.range, move.to)
-        and move.town == (town else @header.town)
-    }
-  }
-
-  @removals.filter_map(removal => removal.as_move(@header.town))
-}
+// The moves whose houses stay in the sender's town.
+pub fn Batch.local_moves(self) -> List<Move> { @moves.filter(move => move.town == @header.town) }
 
 // The moves that go to each town.
 pub fn Batch.moves_by_town(self) -> Map<Text, List<Move>> {
-  claim every move in @moves() { result.has(move.town) }
+  claim every move in @moves { result.has(move.town) }
   claim every town, moves in result { moves.size > 0 and @sends_just(moves, town) }
 
-  @moves().group_by(move => move.town)
+  @moves.group_by(move => move.town)
 }
 
 pub spec fn Batch.sends_just(self, moves: [Move], town: Text) -> Bool {
-  every move: Move {
-    moves.has(move) == (@moves().has(move) and move.town == town)
-  }
-}
-
-pub fn Removal.as_move(self, sender: Text) -> Move? {
-  :moved(to, town) = @fate else return none
-  Move { line: @line, range: @range, to, town: town else sender }
+  every move: Move { moves.has(move) == (@moves.has(move) and move.town == town) }
 }
 
 pub spec fn Batch.new_address(self, address: Address) -> Address {
@@ -94,7 +72,7 @@ pub spec fn Batch.inserts(self, address: Address, zone: Int) -> Bool {
 }
 
 pub spec fn Batch.brings(self, town: Text, address: Address, zone: Int) -> Bool {
-  any move in @moves() {
+  any move in @moves {
     move.town == town and move.fills(address) and move.to.zone == zone
   }
 }
@@ -104,15 +82,20 @@ pub spec fn Batch.gives_center(self, zone: Zone, center: Text) -> Bool {
 }
 
 pub spec fn Batch.removes(self, address: Address) -> Bool {
-  any removal in @removals { removal.range.block.has(address) }
+  @vacates(address) or any deletion in @deletions { deletion.range.block.has(address) }
 }
 
 // Whether the address's house is retired or moved. A deleted one stays, and has to be covered
 // again.
 pub spec fn Batch.vacates(self, address: Address) -> Bool {
-  any removal in @removals {
-    removal.fate is not :deleted and removal.range.block.has(address)
-  }
+  (any retirement in @retirements { retirement.range.block.has(address) })
+    or any move in @moves { move.range.block.has(address) }
+}
+
+pub fn Batch.vacated(self) -> List<Range> {
+  claim every address: Address { covers(result, address) == @vacates(address) }
+
+  @retirements.map(retirement => retirement.range) + @moves.map(move => move.range)
 }
 
 // What's left of the sender's ranges without the retired and the moved houses.
@@ -127,8 +110,7 @@ pub fn Batch.left_behind(self, ranges: [Range]) -> List<Range> {
     covers(result, address) == (covers(ranges, address) and not @vacates(address))
   }
 
-  vacated = @removals.filter(removal => removal.fate is not :deleted).map(removal => removal.range)
-  left = Index.of(vacated).subtract_from(ranges)
+  left = Index.of(@vacated()).subtract_from(ranges)
   prove every address: Address {
     covers(left, address) == (covers(ranges, address) and not @vacates(address))
   } by {
@@ -151,20 +133,18 @@ pub spec fn Batch.is_stated_by(self, entries: [Entry]) -> Bool {
       entries.has(:insertion(range)) == any each in @insertions { each.range == range }
     })
     and (every range: Range {
-      entries.has(:deletion(range))
-        == any each in @removals { each.fate is :deleted and each.range == range }
+      entries.has(:deletion(range)) == any each in @deletions { each.range == range }
     })
     and (every range: Range {
-      entries.has(:retirement(range))
-        == any each in @removals { each.fate is :retired and each.range == range }
+      entries.has(:retirement(range)) == any each in @retirements { each.range == range }
     })
-    and (every range: Range {
-      every to: Destination {
-        every town: Text? {
-          entries.has(:move(range, to, town))
-            == any each in @removals { each.fate == :moved(to, town) and each.range == range }
-        }
+    and (every entry in entries {
+      if entry is :move(_, _, _) {
+        any move in @moves { states(entry, @header.town, move) }
       }
+    })
+    and (every move in @moves {
+      any entry in entries { states(entry, @header.town, move) }
     })
     and (every zone: Zone {
       every center: Text {
@@ -176,4 +156,12 @@ pub spec fn Batch.is_stated_by(self, entries: [Entry]) -> Bool {
         entries.has(:renaming(from, to)) == (@renamings.get(from)?.to == to)
       }
     }
+}
+
+// Whether this is the move's M line. One with no town is for the sender's own.
+pub spec fn states(line: Entry, sender: Text, move: Move) -> Bool {
+  line is :move(range, to, town)
+    and move.range == range
+    and move.to == to
+    and move.town == (town else sender)
 }

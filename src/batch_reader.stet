@@ -1,20 +1,22 @@
 // Reads a batch's file: a header, the changes, and a trailer that counts them.
 part proofs/batch_reader
 
-import ./batch { Batch, Fate, Header, Insertion, ZoneLine, Removal, Renaming }
+import ./batch { Batch, Header, RangeLine, Renaming, ZoneLine }
 import ./columns
 import ./faults { Fault, Rejected, Rejection }
 import ./guide { BatchNumber }
 import ./layout { Entry }
-import ./moving { Destination }
+import ./moving { Destination, Move }
 import ./names
 
 data Trailer { line: Size, number: BatchNumber, count: Size }
 
 type Record =
   | header(Header)
-  | insertion(Insertion)
-  | removal(Removal)
+  | insertion(RangeLine)
+  | deletion(RangeLine)
+  | retirement(RangeLine)
+  | move(RangeLine, Destination, town: Text?)  // A blank town is filled in from the header.
   | renaming(Renaming)
   | zone_line(ZoneLine)
   | trailer(Trailer)
@@ -23,11 +25,9 @@ spec fn Record.entry(self) -> Entry {
   match self {
     :header(header) => :header(header.town, header.number)
     :insertion(insertion) => :insertion(insertion.range)
-    :removal(removal) => match removal.fate {
-      :deleted => :deletion(removal.range)
-      :retired => :retirement(removal.range)
-      :moved(to, town) => :move(removal.range, to, town)
-    }
+    :deletion(deletion) => :deletion(deletion.range)
+    :retirement(retirement) => :retirement(retirement.range)
+    :move(from, to, town) => :move(from.range, to, town)
     :renaming(renaming) => :renaming(renaming.from, renaming.to)
     :zone_line(zone_line) => :zone(zone_line.zone, zone_line.center)
     :trailer(trailer) => :trailer(trailer.number, trailer.count)
@@ -87,10 +87,10 @@ fn parse_record(source: columns.Line) -> Record {
   line = source.number
   source.parse((edit fields) => match source.letter() {
     'H' => Record.header(Header { line, town: fields.name(:town), number: fields.number(:batch) })
-    'I' => :insertion(Insertion { line, range: fields.range() })
-    'D' => :removal(Removal { line, range: fields.range(), fate: :deleted })
-    'X' => :removal(Removal { line, range: fields.range(), fate: :retired })
-    'M' => :removal(Removal { line, range: fields.range(), fate: parse_move(edit fields) })
+    'I' => :insertion(RangeLine { line, range: fields.range() })
+    'D' => :deletion(RangeLine { line, range: fields.range() })
+    'X' => :retirement(RangeLine { line, range: fields.range() })
+    'M' => parse_move(line, edit fields)
     'N' => :renaming(Renaming { line, from: fields.street(), to: parse_new_name(edit fields) })
     'Z' => :zone_line(ZoneLine { line, zone: fields.number(:zone), center: fields.name(:center) })
     'T' => :trailer(Trailer { line, number: fields.number(:batch), count: fields.number(:count) })
@@ -111,23 +111,28 @@ fn parse_new_name(edit fields: columns.Fields) -> Text {
   fail Fault(:range_as_name, "the line looks like a range, which should begin with I, D or X")
 }
 
-fn parse_move(edit fields: columns.Fields) -> Fate {
+fn parse_move(line: Size, edit fields: columns.Fields) -> Record {
+  from = RangeLine { line, range: fields.range() }
   to = Destination {
     street: fields.street(),
     first: fields.number(:first),
     zone: fields.number(:zone),
   }
 
-  :moved(to, fields.optional_name(:town))
+  :move(from, to, fields.optional_name(:town))
 }
 
 // Whether the batch has each change that's among these records, and no other.
 spec fn has_just(changes: Batch, records: [Record]) -> Bool {
-  (every insertion: Insertion {
-    changes.insertions.has(insertion) == records.has(:insertion(insertion))
+  (every each: RangeLine {
+    changes.insertions.has(each) == records.has(:insertion(each))
   })
-    and (every removal: Removal {
-      changes.removals.has(removal) == records.has(:removal(removal))
+    and (every each: RangeLine { changes.deletions.has(each) == records.has(:deletion(each)) })
+    and (every each: RangeLine {
+      changes.retirements.has(each) == records.has(:retirement(each))
+    })
+    and (every move: Move {
+      changes.moves.has(move) == any record in records { record.is_for(move, changes.header.town) }
     })
     and (every zone_line: ZoneLine {
       changes.zone_lines.has(zone_line) == records.has(:zone_line(zone_line))
@@ -138,8 +143,17 @@ spec fn has_just(changes: Batch, records: [Record]) -> Bool {
     }
 }
 
+spec fn Record.is_for(self, move: Move, sender: Text) -> Bool {
+  self is :move(from, _, _) and from.line == move.line and batch.states(@entry(), sender, move)
+}
+
 spec fn change_count(changes: Batch) -> Int {
-  changes.insertions.size + changes.removals.size + changes.renamings.size + changes.zone_lines.size
+  changes.insertions.size
+    + changes.deletions.size
+    + changes.retirements.size
+    + changes.moves.size
+    + changes.renamings.size
+    + changes.zone_lines.size
 }
 
 fn assemble(records: [Record]) -> Batch {
@@ -174,7 +188,14 @@ fn assemble(records: [Record]) -> Batch {
 
     match change {
       :insertion(insertion) => batch.insertions.push(insertion)
-      :removal(removal) => batch.removals.push(removal)
+      :deletion(deletion) => batch.deletions.push(deletion)
+      :retirement(retirement) => batch.retirements.push(retirement)
+      :move(from, to, town) => batch.moves.push(Move {
+        line: from.line,
+        range: from.range,
+        to,
+        town: town else header.town,
+      })
       :zone_line(zone_line) => batch.zone_lines.push(zone_line)
       :renaming(renaming) => if batch.renamings.put(renaming.from, renaming) is some(earlier) {
         message = "line {earlier.line} also renames {renaming.from}"

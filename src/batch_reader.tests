@@ -23,9 +23,10 @@ test "each kind of change is read" {
   batch = parse(sample())
   expect batch.header == Header { line: 1, town: "ASHBY", number: 7 }
   expect batch.insertions.map(each => (each.line, each.range.zone)) == [(3, 2)]
-  moved = Fate.moved(Destination { street: "POND RD", first: 200, zone: 2 }, "ST IVES")
-  expect batch.removals.map(each => (each.line, each.fate))
-    == [(2, :deleted), (4, :retired), (6, moved)]
+  expect batch.deletions.map(each => each.line) == [2]
+  expect batch.retirements.map(each => each.line) == [4]
+  expect batch.moves.map(each => (each.line, each.to, each.town))
+    == [(6, Destination { street: "POND RD", first: 200, zone: 2 }, "ST IVES")]
   expect batch.renamings.values() == [Renaming { line: 5, from: "OAK AVE", to: "KING RD" }]
   expect batch.zone_lines == [ZoneLine { line: 7, zone: 2, center: "ST IVES FIRE" }]
 }
@@ -34,7 +35,7 @@ fn move_to(fields: Str) -> Text { fixed(["H|Ashby|7", "M|ELM ST|1|9|O|1|{fields}
 
 test "a move stays in the sender's town unless it names another" {
   (written, town) = each(("", "ASHBY"), (".", "ASHBY"), (" ashby", "ASHBY"), ("Brook", "BROOK"))
-  expect parse(move_to("OAK ST|     1|2|{written}")).moves().map(move => move.town) == [town]
+  expect parse(move_to("OAK ST|     1|2|{written}")).moves.map(move => move.town) == [town]
 }
 
 test "a move's fields are read like others of their kind" {

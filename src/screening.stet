@@ -1,6 +1,8 @@
 // Checks that a batch was written for this guide, before its changes are tried.
+part proofs/screening
+
 import ./addresses { Address, Block, Range, Zone, max_house_number, routes }
-import ./batch { Batch, Insertion, ZoneLine, Removal }
+import ./batch { Batch, RangeLine, ZoneLine }
 import ./faults { Rejected, Rejection }
 import ./guide { Guide }
 import ./index { Index }
@@ -26,9 +28,9 @@ pub fn check_turn(current: Guide, header: batch.Header) {
 
 pub spec fn fits(current: Guide, ranges: [Range], changes: Batch) -> Bool {
   (every insertion in changes.insertions { may_insert(current, changes, insertion) })
-    and (every removal in changes.removals { is_in_guide(removal.range, ranges) })
-    and remove_no_address_twice(changes.removals)
-    and (every move in changes.moves() { may_arrive(current, changes, move) })
+    and removes_only_from(ranges, changes)
+    and removes_no_address_twice(changes)
+    and (every move in changes.moves { may_arrive(current, changes, move) })
     and may_add_zones(current.centers, changes.zone_lines)
     and every street, _ in changes.renamings { has_street(ranges, street) }
 }
@@ -41,7 +43,7 @@ pub spec fn may_add_zones(centers: Map<Zone, Text>, zone_lines: [ZoneLine]) -> B
   }
 }
 
-pub spec fn may_insert(current: Guide, changes: Batch, insertion: Insertion) -> Bool {
+pub spec fn may_insert(current: Guide, changes: Batch, insertion: RangeLine) -> Bool {
   is_known(current, changes, insertion.range.zone)
     and not is_renamed_away(changes, insertion.range.block.street)
 }
@@ -67,19 +69,24 @@ pub spec fn is_in_guide(range: Range, ranges: [Range]) -> Bool {
   }
 }
 
-pub spec fn remove_no_address_twice(removals: [Removal]) -> Bool {
-  every address: Address {
-    every i, a in removals {
-      every j, b in removals {
-        if a.range.block.has(address) and b.range.block.has(address) { i == j }
-      }
-    }
-  }
+pub spec fn removes_only_from(ranges: [Range], changes: Batch) -> Bool {
+  (every deletion in changes.deletions { is_in_guide(deletion.range, ranges) })
+    and (every retirement in changes.retirements { is_in_guide(retirement.range, ranges) })
+    and every move in changes.moves { is_in_guide(move.range, ranges) }
 }
 
-pub proof fn no_house_moves_twice(changes: Batch) {
-  require remove_no_address_twice(changes.removals)
-  claim moving.move_no_house_twice(changes.moves())
+pub spec fn removes_no_address_twice(changes: Batch) -> Bool {
+  every address: Address { times_removed(changes, address) <= 1 }
+}
+
+pub spec fn times_removed(changes: Batch, address: Address) -> Int {
+  times_named(changes.deletions, address)
+    + times_named(changes.retirements, address)
+    + changes.moves.count(move => move.range.block.has(address))
+}
+
+pub spec fn times_named(lines: [RangeLine], address: Address) -> Int {
+  lines.count(each => each.range.block.has(address))
 }
 
 pub spec fn has_street(ranges: [Range], street: Str) -> Bool {
@@ -91,10 +98,11 @@ pub fn check_changes(current: Guide, changes: Batch) {
   claim succeeds == fits(current, current.towns[changes.header.town].routing.ranges, changes)
 
   town = current.towns[changes.header.town].routing
+  removals = removals_in(changes)
   faults.reject_if_any(
     bad_insertions(current, changes)
-      + bad_removals(town, changes)
-      + repeated_removals(changes)
+      + bad_removals(town, removals)
+      + repeated_removals(removals)
       + bad_destinations(current, changes)
       + bad_renamings(town, changes)
       + bad_zone_lines(current.centers, changes.zone_lines)
@@ -123,12 +131,12 @@ fn bad_insertions(current: Guide, changes: Batch) -> List<Rejection> {
 }
 
 fn bad_destinations(current: Guide, changes: Batch) -> List<Rejection> {
-  claim result.is_empty() == every move in changes.moves() { may_arrive(current, changes, move) }
+  claim result.is_empty() == every move in changes.moves { may_arrive(current, changes, move) }
 
   zones = known_zones(current, changes)
   names = changes.new_names()
   var found = List<Rejection>()
-  for move in changes.moves() {
+  for move in changes.moves {
     found += bad_zone(move.line, move.to.zone, zones)
     if move.town == changes.header.town {
       found += bad_street(move.line, move.to.street, changes, names, "move to")
@@ -171,13 +179,34 @@ fn bad_street(
   [Rejection(line, :old_name, "line {renaming.line} renames {street}, so {advice} {renaming.to}")]
 }
 
+// The range that each D, X or M line takes out. They're in the batch's order, so that of two that
+// start together, the later is blamed for the overlap.
+fn removals_in(changes: Batch) -> List<RangeLine> {
+  claim every ranges: List<Range> {
+    (every removal in result { is_in_guide(removal.range, ranges) })
+      == removes_only_from(ranges, changes)
+  }
+
+  claim are_disjoint(result) == removes_no_address_twice(changes)
+
+  var removals = changes.deletions
+    + changes.retirements
+    + changes.moves.map(move => RangeLine { line: move.line, range: move.range })
+  removals.sort_by(removal => removal.line)
+  prove every address: Address {
+    times_named(removals, address) == times_removed(changes, address)
+  }
+
+  proof disjoint_lines_name_once(removals)
+  removals
+}
+
 // Names the first fault of each removal.
-fn bad_removals(town: Routing, changes: Batch) -> List<Rejection> {
-  claim result.is_empty()
-    == every removal in changes.removals { is_in_guide(removal.range, town.ranges) }
+fn bad_removals(town: Routing, removals: [RangeLine]) -> List<Rejection> {
+  claim result.is_empty() == every removal in removals { is_in_guide(removal.range, town.ranges) }
 
   listed = Index.of(town.ranges)
-  changes.removals.filter_map(removal => {
+  removals.filter_map(removal => {
     zone = removal.range.zone
     pieces = listed.split(removal.range.block)
     piece = try pieces.first_where(each => listed.zone_of(each) != zone)
@@ -189,20 +218,20 @@ fn bad_removals(town: Routing, changes: Batch) -> List<Rejection> {
   })
 }
 
-fn repeated_removals(changes: Batch) -> List<Rejection> {
-  claim result.is_empty() == remove_no_address_twice(changes.removals)
+fn repeated_removals(removals: [RangeLine]) -> List<Rejection> {
+  claim result.is_empty() == are_disjoint(removals)
 
-  removed = Index.of(changes.removals.map(removal => removal.range))
+  removed = Index.of(removals.map(removal => removal.range))
   var found = List<Rejection>()
-  for at, removal in changes.removals {
-    invariant if remove_no_address_twice(changes.removals) { found.is_empty() }
+  for at, removal in removals {
+    invariant if are_disjoint(removals) { found.is_empty() }
     invariant if found.is_empty() {
-      every done in 0..at { owns(removed, done, changes.removals[done].range.block) }
+      every done in 0..at { owns(removed, done, removals[done].range.block) }
     }
 
     for piece in removed.split(removal.range.block) {
       if piece.owner is some(owner) and owner != at {
-        message = "line {changes.removals[owner].line} also removes {piece.block}"
+        message = "line {removals[owner].line} also removes {piece.block}"
         found.push(Rejection(removal.line, :removed_twice, message))
         break
       }

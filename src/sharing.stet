@@ -10,7 +10,7 @@ import ./index { Index }
 import ./moving { Move }
 
 pub spec fn is_avoided(current: Guide, changes: Batch) -> Bool {
-  (every move in changes.moves() { has_room(current, changes, move) })
+  (every move in changes.moves { has_room(current, changes, move) })
     and current.towns.get(changes.header.town) is some(sender)
     and merges_no_houses(sender.routing.ranges, changes)
 }
@@ -35,7 +35,7 @@ pub spec fn stays(ranges: [Range], changes: Batch, address: Address) -> Bool {
 pub spec fn has_room(current: Guide, changes: Batch, move: Move) -> Bool {
   every address: Address {
     if move.fills(address) {
-      not has_resident(current, changes, move.town, address) and every other in changes.moves() {
+      not has_resident(current, changes, move.town, address) and every other in changes.moves {
         if other.town == move.town and other.fills(address) { other == move }
       }
     }
@@ -59,7 +59,7 @@ pub fn check(current: Guide, changes: Batch) {
   by_town = changes.moves_by_town()
   for town, moves in by_town {
     invariant found.is_empty()
-      == every move in changes.moves() { _rest.has(move.town) or has_room(current, changes, move) }
+      == every move in changes.moves { _rest.has(move.town) or has_room(current, changes, move) }
 
     staying = residents(current, changes, town)
     prove changes.sends_just(moves, town)
@@ -178,7 +178,7 @@ fn find_merged(current: Guide, changes: Batch) -> List<Rejection> {
   ranges = current.towns[changes.header.town].routing.ranges
   staying =
     changes.left_behind(ranges.filter(range => names.has(changes.new_name(range.block.street))))
-  moves = changes.moves().filter(move => move.town == changes.header.town)
+  moves = changes.local_moves()
   prove every address: Address {
     covers(staying, address)
       == (stays(ranges, changes, address) and names.has(changes.new_name(address.street)))

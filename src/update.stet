@@ -4,7 +4,7 @@
 part proofs/update
 
 import ./addresses { Address, Range, Zone, covers, routes }
-import ./batch { Batch, Insertion }
+import ./batch { Batch, RangeLine }
 import ./faults { Rejected, Rejection }
 import ./guide { Guide, Town }
 import ./index { Index }
@@ -69,7 +69,7 @@ pub spec fn has_added_zones(
 }
 
 pub spec fn has_annexed(before: Town?, changes: Batch, name: Text, after: Town?) -> Bool {
-  if every move in changes.moves() { move.town != name } { return identical(after, before) }
+  if every move in changes.moves { move.town != name } { return identical(after, before) }
   before is some(was)
     and after is some(now)
     and now.last_batch == was.last_batch
@@ -197,11 +197,8 @@ fn annex(town: Town, moves: [Move]) -> Town {
 }
 
 fn reroute(before: Routing, changes: Batch) -> Routing {
-  proved require every removal in changes.removals {
-    screening.is_in_guide(removal.range, before.ranges)
-  }
-
-  proved require screening.remove_no_address_twice(changes.removals)
+  proved require screening.removes_only_from(before.ranges, changes)
+  proved require screening.removes_no_address_twice(changes)
   claim succeeds
     == (would_give_one_zone_each(before.ranges, changes)
       and would_keep_coverage(before.ranges, changes))
@@ -217,8 +214,8 @@ fn reroute(before: Routing, changes: Batch) -> Routing {
   proof coverage_is_as_foretold(before.ranges, changes, ranges)
   prove routing.gives_one_zone_each(ranges) == would_give_one_zone_each(before.ranges, changes)
   prove if keeps_coverage(before.ranges, changes, ranges) { losses.is_empty() } by {
-    prove every removal in changes.removals { is_harmless(removal, changes, ranges) } by {
-      removal_is_harmless(before.ranges, changes, ranges, removal)
+    prove every deletion in changes.deletions { is_harmless(deletion, changes, ranges) } by {
+      deletion_is_harmless(before.ranges, changes, ranges, deletion)
     }
   }
 
@@ -260,7 +257,7 @@ fn propose(before: [Range], changes: Batch) -> List<Proposal> {
 
 // The insertions and the moves within the town, in order, so that a clash is given at its later
 // line.
-fn additions(changes: Batch) -> List<Insertion> {
+fn additions(changes: Batch) -> List<RangeLine> {
   claim every address: Address {
     every zone: Zone {
       (any each in result { each.range.block.has(address) and each.range.zone == zone })
@@ -268,9 +265,9 @@ fn additions(changes: Batch) -> List<Insertion> {
     }
   }
 
-  arriving = changes.moves().filter(move => move.town == changes.header.town)
+  arriving = changes.local_moves()
   var added =
-    changes.insertions + arriving.map(move => Insertion { line: move.line, range: move.arrival() })
+    changes.insertions + arriving.map(move => RangeLine { line: move.line, range: move.arrival() })
   added.sort_by(each => each.line)
   added
 }
@@ -298,23 +295,23 @@ fn without_removals(ranges: [Range], changes: Batch) -> List<Range> {
     }
   }
 
-  Index.of(changes.removals.map(removal => removal.range)).subtract_from(ranges)
+  deleted = changes.deletions.map(deletion => deletion.range)
+  Index.of(deleted + changes.vacated()).subtract_from(ranges)
 }
 
 fn find_losses(after: [Range], changes: Batch) -> List<Rejection> {
   claim result.is_empty()
-    == every removal in changes.removals { is_harmless(removal, changes, after) }
+    == every deletion in changes.deletions { is_harmless(deletion, changes, after) }
 
   covered = Index.of(after)
   var losses = List<Rejection>()
-  for at, removal in changes.removals {
+  for at, deletion in changes.deletions {
     invariant losses.is_empty()
-      == every done in changes.removals[..at] { is_harmless(done, changes, after) }
+      == every done in changes.deletions[..at] { is_harmless(done, changes, after) }
 
-    if removal.fate is not :deleted { continue }
-    losses += covered.gaps_in(changes.renamed(removal.range).block).map(
+    losses += covered.gaps_in(changes.renamed(deletion.range).block).map(
       gap => Rejection(
-        removal.line,
+        deletion.line,
         :coverage_lost,
         "{gap} would have no zone: insert it again, or retire it",
       )
@@ -324,9 +321,9 @@ fn find_losses(after: [Range], changes: Batch) -> List<Rejection> {
   losses
 }
 
-spec fn is_harmless(removal: batch.Removal, changes: Batch, after: [Range]) -> Bool {
-  removal.fate is not :deleted or every address: Address {
-    if changes.renamed(removal.range).block.has(address) { covers(after, address) }
+spec fn is_harmless(deletion: RangeLine, changes: Batch, after: [Range]) -> Bool {
+  every address: Address {
+    if changes.renamed(deletion.range).block.has(address) { covers(after, address) }
   }
 }
 

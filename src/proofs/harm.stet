@@ -106,14 +106,6 @@ proof fn lines_say_the_same(changes: Batch, lines: [Entry], address: Address) {
     any line in lines { line is :deletion(range) and range.block.has(address) }
   }
 
-  prove every removal in changes.removals {
-    if removal.fate is :moved(to, town) { lines.has(:move(removal.range, to, town)) }
-  }
-
-  prove every line in lines {
-    if line is :move(range, to, town) { lines.has(:move(range, to, town)) }
-  }
-
   if lines.first_where(line => line is :renaming(from, _) and from == address.street)
       is some(:renaming(_, to)) {
     prove lines.has(:renaming(address.street, to))

@@ -13,42 +13,35 @@ proof fn every_move_is_safe(run: Run) {
         and is_sender(run.lines, was.town)
         and range.block.has(was.address) {
       line_has_its_move(run.changes, run.lines, line)
-      if run.changes.moves().first_where(each => states(line, was.town, each)) is some(move) {
+      if run.changes.moves.first_where(each => batch.states(line, was.town, each)) is some(move) {
         house_arrives(run, line, move, was)
       }
     }
   }
 }
 
-spec fn states(line: Entry, sender: Text, move: Move) -> Bool {
-  line is :move(range, to, town)
-    and move.range == range
-    and move.to == to
-    and move.town == (town else sender)
-}
-
 proof fn line_has_its_move(changes: Batch, lines: [Entry], line: Entry) {
   require changes.is_stated_by(lines), lines.has(line), line is :move(_, _, _)
-  claim any move in changes.moves() { states(line, changes.header.town, move) }
+  claim any move in changes.moves { batch.states(line, changes.header.town, move) }
 }
 
 proof fn line_sends_as_its_move(line: Entry, move: Move, was: House, now: House) {
-  require states(line, was.town, move)
+  require batch.states(line, was.town, move)
   claim sends(line, was, now) == (now.town == move.town and move.takes(was.address, now.address))
 }
 
 // Whether one of the batch's moves takes the house there.
 spec fn carries(changes: Batch, move: Move, was: House, now: House) -> Bool {
-  changes.moves().has(move)
+  changes.moves.has(move)
     and was.town == changes.header.town
     and now.town == move.town
     and move.takes(was.address, now.address)
 }
 
 proof fn house_arrives(run: Run, line: Entry, move: Move, was: House) {
-  require run.is_as_claimed(), run.lines.has(line), run.changes.moves().has(move)
+  require run.is_as_claimed(), run.lines.has(line), run.changes.moves.has(move)
   require was.town == run.changes.header.town,
-    states(line, was.town, move),
+    batch.states(line, was.town, move),
     move.range.block.has(was.address)
   claim arrives_safely(run.before, run.lines, run.after, line, was)
 
@@ -84,11 +77,11 @@ proof fn new_zone_is_true(run: Run, move: Move, was: House, now: House) {
 proof fn is_carried(changes: Batch, lines: [Entry], was: House, now: House) {
   require changes.is_stated_by(lines), was.town == changes.header.town
   require is_moved(lines, was.address), ends_up(lines, was, now)
-  claim any move in changes.moves() { carries(changes, move, was, now) }
+  claim any move in changes.moves { carries(changes, move, was, now) }
 
   if lines.first_where(each => sends(each, was, now)) is some(line) {
     line_has_its_move(changes, lines, line)
-    if changes.moves().first_where(each => states(line, was.town, each)) is some(move) {
+    if changes.moves.first_where(each => batch.states(line, was.town, each)) is some(move) {
       line_sends_as_its_move(line, move, was, now)
     }
   }
@@ -103,7 +96,7 @@ proof fn has_one_address(
   other: House,
 ) {
   require changes.is_stated_by(lines),
-    moving.move_no_house_twice(changes.moves()),
+    moving.move_no_house_twice(changes.moves),
     carries(changes, move, was, now)
   require is_moved(lines, was.address), ends_up(lines, was, other)
   claim other == now
@@ -162,7 +155,7 @@ proof fn moved_house_is_alone(run: Run, was: House, other: House, now: House) {
   claim other == was
 
   is_carried(run.changes, run.lines, was, now)
-  if run.changes.moves().first_where(each => carries(run.changes, each, was, now)) is some(move) {
+  if run.changes.moves.first_where(each => carries(run.changes, each, was, now)) is some(move) {
     is_alone(run, move, was, now, other)
   }
 }

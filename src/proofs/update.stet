@@ -16,15 +16,15 @@ proof fn coverage_is_as_foretold(before: [Range], changes: Batch, after: [Range]
   }
 }
 
-proof fn removal_is_harmless(
+proof fn deletion_is_harmless(
   before: [Range],
   changes: Batch,
   after: [Range],
-  removal: batch.Removal,
+  deletion: RangeLine,
 ) {
-  require changes.removals.has(removal), screening.remove_no_address_twice(changes.removals)
-  require screening.is_in_guide(removal.range, before), keeps_coverage(before, changes, after)
-  claim is_harmless(removal, changes, after)
+  require changes.deletions.has(deletion), screening.removes_no_address_twice(changes)
+  require screening.is_in_guide(deletion.range, before), keeps_coverage(before, changes, after)
+  claim is_harmless(deletion, changes, after)
 }
 
 spec fn adds_just(was: Town, moves: [Move], now: Town) -> Bool {
