@@ -236,9 +236,8 @@ fn follow(before: [Range], applied: Batch) -> List<Lookup> {
   }
 
   spec moved = applied.moves.map(move => move.range)
-  in_place = applied.moves
-    .filter(move => not move.changes_addresses(applied.header.town))
-    .map(move => move.range)
+  moves_in_place = applied.moves.filter(move => not move.changes_addresses(applied.header.town))
+  spec in_place = moves_in_place.map(move => move.range)
   staying = applied.left_behind(before)
 
   // Selecting by the X lines would cut a range at each line's ends. Subtracting everything else
@@ -247,7 +246,7 @@ fn follow(before: [Range], applied: Batch) -> List<Lookup> {
 
   // A move that keeps its town, street and numbers can only change the zone, so it's told as a
   // change. Like retired houses, these don't take their street's new name.
-  moved_in_place = Index.of(in_place).select_from(before)
+  moved_in_place = Index.of(moves_in_place.map(move => move.range)).select_from(before)
 
   prove every address: Address {
     if covers(moved, address) { applied.vacates(address) }

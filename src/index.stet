@@ -30,10 +30,10 @@ pub spec fn Index.owner_of(self, address: Address) -> Size? {
   }
 }
 
-pub fn Index.of(ranges: [Range]) -> Index {
-  claim result.ranges == ranges
+pub fn Index.of(take ranges: List<Range>) -> Index {
+  claim result.ranges == old ranges
 
-  Index { ranges, odd: index_side(ranges, :odd), even: index_side(ranges, :even) }
+  Index { odd: index_side(ranges, :odd), even: index_side(ranges, :even), ranges }
 }
 
 fn index_side(ranges: [Range], side: Side) -> Map<Text, Runs> {

@@ -55,224 +55,176 @@ pub fn check(current: Guide, changes: Batch) {
   require current.towns.has(changes.header.town)
   claim succeeds == is_avoided(current, changes)
 
-  var found = List<Rejection>()
-  by_town = changes.moves_by_town()
+  // The sender's renamings are checked even if no move stays in its town.
+  var by_town = changes.moves_by_town(), found = List<Rejection>()
+  if not by_town.has(changes.header.town) { by_town[changes.header.town] = [] }
   for town, moves in by_town {
     invariant found.is_empty()
-      == every move in changes.moves { _rest.has(move.town) or has_room(current, changes, move) }
+      == every done, _ in by_town { _rest.has(done) or is_avoided_in(current, changes, done) }
 
-    staying = residents(current, changes, town)
-    prove changes.sends_just(moves, town)
-    prove every move in moves {
-      fits_among(move, moves, staying) == has_room(current, changes, move)
-    }
-
-    found += find_shared(moves, staying)
+    found += rejections_in(current, changes, town, moves)
   }
 
-  faults.reject_if_any(found + find_merged(current, changes))
+  faults.reject_if_any(found)
 }
 
-fn residents(current: Guide, changes: Batch, town: Text) -> List<Range> {
-  claim every address: Address {
-    covers(result, address) == has_resident(current, changes, town, address)
-  }
+// What brings houses to the addresses where they end up. Those with one source can't meet.
+type Source = untouched | renamed(line: Size, old_name: Text) | moved(read Move)
+
+// Houses of the old guide, at the addresses where they end up. Two groups meet if they have an
+// address in common, and different sources.
+data Group { range: Range, source: Source }
+
+fn rejections_in(current: Guide, changes: Batch, town: Text, moves: [Move]) -> List<Rejection> {
+  proved require changes.sends_just(moves, town)
+  claim result.is_empty() == is_avoided_in(current, changes, town)
 
   ranges = current.towns[town].routing.ranges
-  if town != changes.header.town { return ranges }
-  staying = changes.left_behind(ranges)
-  renamed = staying.map(range => changes.renamed(range))
-  prove every address: Address {
-    covers(renamed, address) == has_resident(current, changes, town, address)
+  is_sender = town == changes.header.town
+  new_names = if is_sender { changes.new_names() } else { Set<Text>() }
+  staying = if is_sender {
+    // Houses can only meet on a street that a renaming or a move brings some to.
+    var streets = copy new_names
+    streets.extend(moves.map(move => move.to.street))
+    residents_on(streets, ranges, changes)
+  } else {
+    ranges.map(range => Group { range, source: :untouched })
   }
 
-  renamed
-}
-
-// Gives one rejection for each of a town's moves that meets a resident or another move.
-fn find_shared(moves: [Move], staying: [Range]) -> List<Rejection> {
-  spec all_fit = every move in moves { fits_among(move, moves, staying) }
-  claim result.is_empty() == all_fit
-
-  occupied = Index.of(staying)
-  arriving = Index.of(moves.map(move => move.arrival()))
-  var by_line = Map<Size, Rejection>()
-  for at, move in moves {
-    invariant if all_fit { by_line.is_empty() }
-    invariant if by_line.is_empty() {
-      every done in 0..at {
-        is_free(arriving.ranges[done].block, staying)
-          and owns(moves[done], arriving.ranges[done].block, arriving, moves)
-      }
-    }
-
-    block = arriving.ranges[at].block
-    if occupied.overlaps_in(block).first() is some(shared) {
-      by_line[move.line] = rejection(move.line, move.town, shared, a_resident)
-    }
-
-    // An overlap's owner doesn't see it in its own pieces, so both moves are blamed here.
-    spec was_clear = by_line.is_empty()
-    pieces = arriving.split(block)
-    for count, piece in pieces {
-      invariant if all_fit { by_line.is_empty() }
-      invariant if by_line.is_empty() {
-        was_clear and every done in pieces[..count] { owns(move, done.block, arriving, moves) }
-      }
-
-      other = moves[piece.owner else panic("every address of an indexed range has an owner")]
-      if other != move {
-        blame_once(edit by_line, move, piece.block, other)
-        blame_once(edit by_line, other, piece.block, move)
-      }
-    }
-  }
-
-  by_line.values()
-}
-
-spec fn fits_among(move: Move, moves: [Move], staying: [Range]) -> Bool {
-  every address: Address {
-    if move.fills(address) {
-      not covers(staying, address) and every other in moves {
-        if other.fills(address) { other == move }
-      }
-    }
-  }
-}
-
-spec fn is_free(block: Block, staying: [Range]) -> Bool {
-  every address: Address {
-    if block.has(address) { not covers(staying, address) }
-  }
-}
-
-spec fn owns(move: Move, block: Block, arriving: Index, moves: [Move]) -> Bool {
-  every address: Address {
-    if block.has(address) {
-      arriving.owner_of(address) is some(owner) and moves.get(owner) == move
-    }
-  }
-}
-
-fn blame_once(edit by_line: Map<Size, Rejection>, move: Move, shared: Block, other: Move) {
-  if not by_line.has(move.line) {
-    by_line[move.line] =
-      rejection(move.line, move.town, shared, "a house that line {other.line} moves")
-  }
-}
-
-// Gives one rejection for each renaming whose houses meet another street's, or a move's.
-fn find_merged(current: Guide, changes: Batch) -> List<Rejection> {
-  require current.towns.has(changes.header.town)
-  claim if result.is_empty() {
-    merges_no_houses(current.towns[changes.header.town].routing.ranges, changes)
-  }
-
-  claim if is_avoided(current, changes) { result.is_empty() }
-
-  if changes.renamings.is_empty() { return [] }
-
-  // A renamed house can only meet another under one of the new names.
-  names = changes.new_names()
-  ranges = current.towns[changes.header.town].routing.ranges
-  staying =
-    changes.left_behind(ranges.filter(range => names.has(changes.new_name(range.block.street))))
-  moves = changes.local_moves()
-  prove every address: Address {
-    covers(staying, address)
-      == (stays(ranges, changes, address) and names.has(changes.new_name(address.street)))
-  }
-
-  prove if is_avoided(current, changes) { are_clear_of(moves, staying, changes) }
-
-  found = meet_moves(staying, moves, changes) + meet_each_other(staying, changes)
-  Map.of(found, each => (each.line, each)).values()
-}
-
-fn meet_moves(staying: [Range], moves: [Move], changes: Batch) -> List<Rejection> {
-  claim if are_clear_of(moves, staying, changes) { result.is_empty() }
-
-  arriving = Index.of(moves.map(move => move.arrival()))
-  prove every range in staying {
+  arriving = moves.map(move => Group { range: move.arrival(), source: :moved(move) })
+  prove never_meet(staying, staying) == if is_sender { merges_no_houses(ranges, changes) }
+  prove every move in moves {
     every address: Address {
-      if are_clear_of(moves, staying, changes) and changes.renamed(range).block.has(address) {
-        not covers(arriving.ranges, address)
+      if move.fills(address) {
+        (any group in staying { group.range.block.has(address) })
+          == has_resident(current, changes, town, address)
       }
     }
   }
 
-  staying.filter_map(range => {
-    line = try renaming_line(range.block.street, changes)
-    piece =
-      try arriving.split(changes.renamed(range).block).first_where(each => each.owner is not none)
-    other = moves[try piece.owner]
-    rejection(line, changes.header.town, piece.block, "a house that line {other.line} moves")
+  prove (never_meet(arriving, staying) and never_meet(arriving, arriving))
+    == every move in moves { has_room(current, changes, move) }
+
+  find_meetings(town, staying, arriving, new_names)
+}
+
+// The sender's houses that are neither moved nor retired, and that end up on these streets.
+fn residents_on(streets: Set<Text>, ranges: [Range], changes: Batch) -> List<Group> {
+  from changes
+  claim are_residents_on(result, streets, ranges, changes)
+
+  nearby = ranges.filter(range => streets.has(changes.new_name(range.block.street)))
+  changes.left_behind(nearby).map(range => Group {
+    range: changes.renamed(range),
+    source: source_of(range.block.street, changes),
   })
 }
 
-fn meet_each_other(staying: [Range], changes: Batch) -> List<Rejection> {
-  claim result.is_empty() == differ_once_renamed(staying, changes)
+fn source_of(street: Text, changes: Batch) -> Source {
+  match changes.renamings.get(street) {
+    some(renaming) if renaming.to != street => :renamed(renaming.line, street)
+    else => :untouched
+  }
+}
 
-  occupied = Index.of(staying.map(range => changes.renamed(range)))
-  var by_line = Map<Size, Rejection>()
-  for at, range in staying {
-    invariant if differ_once_renamed(staying, changes) { by_line.is_empty() }
-    invariant if by_line.is_empty() {
-      every done in 0..at {
-        comes_from(staying[done].block.street, occupied.ranges[done].block, occupied, staying)
-      }
+// A line's rejection tells the first meeting that's found for it, so the order of these searches
+// decides its words. For moves and renamings alike, a house that stays comes before a moved one.
+fn find_meetings(
+  town: Text,
+  staying: [Group],
+  arriving: [Group],
+  new_names: Set<Text>,
+) -> List<Rejection> {
+  proved require every group in arriving { group.source is :moved(_) }
+  proved require every group in staying {
+    group.source is :untouched
+      or (group.source is :renamed(_, _) and new_names.has(group.range.block.street))
+  }
+
+  claim result.is_empty()
+    == (never_meet(arriving, staying)
+      and never_meet(arriving, arriving)
+      and never_meet(staying, staying))
+
+  (residents, arrivals) = (Occupants.of(staying), Occupants.of(arriving))
+  var blame = Blame { town }
+
+  // These find the M lines at fault.
+  blame.search(arriving, among: residents)
+  blame.search(arriving, among: arrivals)
+
+  // These find the N lines. One that meets only moved houses is told of its last range that does.
+  var merging = staying.filter(group => new_names.has(group.range.block.street))
+  blame.search(merging, among: residents)
+  merging.retain(group => group.source is not :untouched)
+  merging.reverse()
+  blame.search(merging, among: arrivals)
+  blame.by_line.values()
+}
+
+// Groups that can be looked up by address.
+type Occupants { groups: [Group], index: Index }
+  claim @index.ranges == @groups.map(group => group.range)
+
+fn Occupants.of(groups: [Group]) -> Occupants {
+  Occupants { groups, index: Index.of(groups.map(group => group.range)) }
+}
+
+// The one rejection for each line at fault in a town.
+type Blame { town: Text, by_line: Map<Size, Rejection> = Map() }
+
+// Blames each of these groups that meets one of the occupants.
+fn Blame.search(edit self, groups: [Group], among: Occupants) {
+  spec was_empty = old @by_line.is_empty()
+  claim if was_empty and never_meet(groups, among.groups) { @by_line.is_empty() }
+  claim if @by_line.is_empty() {
+    was_empty and every group in groups { among.allow(group.source, group.range.block) }
+  }
+
+  for at, group in groups {
+    invariant if was_empty and never_meet(groups, among.groups) { @by_line.is_empty() }
+    invariant if @by_line.is_empty() {
+      was_empty and every done in groups[..at] { among.allow(done.source, done.range.block) }
     }
 
-    street = range.block.street
-    spec was_clear = by_line.is_empty()
-    pieces = occupied.split(occupied.ranges[at].block)
+    spec is_clear_so_far = @by_line.is_empty()
+    pieces = among.index.split(group.range.block)
     for count, piece in pieces {
-      invariant if differ_once_renamed(staying, changes) { by_line.is_empty() }
-      invariant if by_line.is_empty() {
-        was_clear
-          and every done in pieces[..count] { comes_from(street, done.block, occupied, staying) }
+      invariant if was_empty and never_meet(groups, among.groups) { @by_line.is_empty() }
+      invariant if @by_line.is_empty() {
+        is_clear_so_far and every done in pieces[..count] { among.allow(group.source, done.block) }
       }
 
-      owner = piece.owner else panic("every address of an indexed range has an owner")
-      other = staying[owner].block.street
-      if other != street {
-        // Two houses would be at the piece's first address, so at least one of them is renamed.
-        prove range.block.has(Address { street, number: piece.block.low })
-        prove staying[owner].block.has(Address { street: other, number: piece.block.low })
-        blame_renaming(edit by_line, changes, street, piece.block, other)
-        blame_renaming(edit by_line, changes, other, piece.block, street)
+      owner = piece.owner else continue
+      other = among.groups[owner].source
+      if other == group.source { continue }
+      @add(group.source, piece.block, other)
+
+      // If both are moved, or neither is, they're in one index. The owner's own search then finds
+      // only itself at these addresses, so it's blamed from here.
+      if (other is :moved(_)) == (group.source is :moved(_)) {
+        @add(other, piece.block, group.source)
       }
     }
   }
-
-  by_line.values()
 }
 
-// The N line that gives this street another name, if any does.
-fn renaming_line(street: Text, changes: Batch) -> Size? {
-  renaming = try changes.renamings.get(street)
-  if renaming.to == street { none } else { renaming.line }
-}
+fn Blame.add(edit self, source: Source, shared: Block, other: Source) {
+  claim @by_line.is_empty() == (old @by_line.is_empty() and source is :untouched)
 
-fn blame_renaming(
-  edit by_line: Map<Size, Rejection>,
-  changes: Batch,
-  street: Text,
-  shared: Block,
-  other: Text,
-) {
-  claim by_line.is_empty() == (old by_line.is_empty() and changes.new_name(street) == street)
+  line = match source {
+    :untouched => return
+    :renamed(its, _) => its
+    :moved(move) => move.line
+  }
 
-  line = renaming_line(street, changes) else return
-  if by_line.has(line) { return }
-  house =
-    renaming_line(other, changes).map(its => "a house that line {its} renames") else a_resident
-  by_line[line] = rejection(line, changes.header.town, shared, house)
-}
+  if @by_line.has(line) { return }
+  house = match other {
+    :moved(move) => "a house that line {move.line} moves"
+    :renamed(its, _) if source is :renamed(_, _) => "a house that line {its} renames"
+    else => "a house that isn't moved or retired"
+  }
 
-const a_resident = "a house that isn't moved or retired"
-
-fn rejection(line: Size, town: Str, shared: Block, other: Str) -> Rejection {
-  Rejection(line, :shared_address, "{shared} in {town} would be shared with {other}")
+  @by_line[line] =
+    Rejection(line, :shared_address, "{shared} in {@town} would be shared with {house}")
 }

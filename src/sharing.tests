@@ -92,10 +92,14 @@ test "a renamed house doesn't meet those that go to another town" {
   expect rejections_of(["N|OAK AVE|KING RD", "M|ELM ST|1|9|B|1|KING RD|1|3|Bolton"]) == []
 }
 
-test "a line that meets both names the house that stays, and not the moved one" {
+test "a line that meets a moved house and one that stays names the one that stays" {
   expect rejections_of(["M|ELM ST|1|9|O|1|OAK AVE|95|1|", "M|ELM ST|11|19|O|1|OAK AVE|99|1|"]) == [
     "E42 0000002 OAK AVE 95-99 odd in ASHBY {resident}",
     "E42 0000003 OAK AVE 99-99 odd in ASHBY {resident}",
+  ]
+  expect rejections_of(["N|OAK AVE|ELM ST", "M|ELM ST|1|9|O|1|ELM ST|1|1|"]) == [
+    "E42 0000002 ELM ST 11-99 odd in ASHBY {resident}",
+    "E42 0000003 ELM ST 1-9 odd in ASHBY {resident}",
   ]
 }
 
