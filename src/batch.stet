@@ -114,10 +114,6 @@ pub fn Batch.left_behind(self, ranges: [Range]) -> List<Range> {
   prove every address: Address {
     covers(left, address) == (covers(ranges, address) and not @vacates(address))
   } by {
-    if ranges.first_where(range => range.block.has(address)) is some(range) {
-      prove routes(ranges, address, range.zone)
-    }
-
     if left.first_where(range => range.block.has(address)) is some(range) {
       prove routes(left, address, range.zone)
     }

@@ -182,6 +182,7 @@ fn Blame.search(edit self, groups: [Group], among: Occupants) {
   }
 
   for at, group in groups {
+    // No line is blamed without a meeting, and none of the meetings so far was missed.
     invariant if was_empty and never_meet(groups, among.groups) { @by_line.is_empty() }
     invariant if @by_line.is_empty() {
       was_empty and every done in groups[..at] { among.allow(done.source, done.range.block) }

@@ -241,6 +241,7 @@ fn propose(before: [Range], changes: Batch) -> List<Proposal> {
 
   inserted = additions(changes).map(each => Proposal { range: each.range, line: each.line })
 
+  // The renamed ranges route just what's carried over, and the others just what's added.
   spec carried = renamed.map(proposal => proposal.range)
   spec added = inserted.map(proposal => proposal.range)
   prove every address: Address {

@@ -19,6 +19,8 @@ pub fn judge(current: Guide, batch_file: [u8]) -> Verdict {
 
   changes = batch_reader.parse(batch_file) catch rejected { return :rejected(rejected) }
   updated = update.apply(current, changes) catch rejected { return :rejected(rejected) }
+
+  // The account can follow each house to one address, since screening let none move twice.
   proof screening.no_house_moves_twice(changes)
   found = Account.of(current, changes, updated)
   :accepted(Accepted {

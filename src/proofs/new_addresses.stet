@@ -12,7 +12,6 @@ proof fn every_move_is_safe(run: Run) {
     if line is :move(range, _, _)
         and is_sender(run.lines, was.town)
         and range.block.has(was.address) {
-      line_has_its_move(run.changes, run.lines, line)
       if run.changes.moves.first_where(each => batch.states(line, was.town, each)) is some(move) {
         house_arrives(run, line, move, was)
       }
@@ -53,8 +52,6 @@ proof fn house_arrives(run: Run, line: Entry, move: Move, was: House) {
   screening.no_house_moves_twice(run.changes)
   prove every other: House {
     if ends_up(run.lines, was, other) { other == now }
-  } by {
-    has_one_address(run.changes, run.lines, move, was, now, other)
   }
 }
 
@@ -85,23 +82,6 @@ proof fn is_carried(changes: Batch, lines: [Entry], was: House, now: House) {
       line_sends_as_its_move(line, move, was, now)
     }
   }
-}
-
-proof fn has_one_address(
-  changes: Batch,
-  lines: [Entry],
-  move: Move,
-  was: House,
-  now: House,
-  other: House,
-) {
-  require changes.is_stated_by(lines),
-    moving.move_no_house_twice(changes.moves),
-    carries(changes, move, was, now)
-  require is_moved(lines, was.address), ends_up(lines, was, other)
-  claim other == now
-
-  is_carried(changes, lines, was, other)
 }
 
 proof fn is_alone(run: Run, move: Move, was: House, now: House, other: House) {

@@ -4,16 +4,6 @@ part of update
 proof fn coverage_is_as_foretold(before: [Range], changes: Batch, after: [Range]) {
   require does_just_what_it_says(before, changes, after)
   claim keeps_coverage(before, changes, after) == would_keep_coverage(before, changes)
-
-  if keeps_coverage(before, changes, after) {
-    prove every address: Address {
-      if covers(before, address) and not changes.vacates(address) {
-        any zone: Zone {
-          would_route(before, changes, changes.new_address(address), zone)
-        }
-      }
-    }
-  }
 }
 
 proof fn deletion_is_harmless(
