@@ -127,7 +127,7 @@ pub fn Fields.check_end(self) {
 }
 
 // A line's trailing blanks are optional, so this may be shorter than the field.
-fn Fields.next(edit self, field: Field) -> Text {
+fn Fields.next(edit self, field: Field) -> Str {
   spec found = layout.field_at(old @line, old @used + 2, old @used + 1 + field.width)
   claim if succeeds {
     found == result.bytes and @used == old @used + 1 + field.width

@@ -210,7 +210,8 @@ fn Blame.search(edit self, groups: [Group], among: Occupants) {
   }
 }
 
-fn Blame.add(edit self, source: Source, shared: Block, other: Source) {
+// Ranges that all overlap call this for each pair, and it nearly always returns at once.
+inline fn Blame.add(edit self, source: Source, shared: Block, other: Source) {
   claim @by_line.is_empty() == (old @by_line.is_empty() and source is :untouched)
 
   line = match source {
